@@ -1,0 +1,21 @@
+# Notes
+
+## Open questions
+- **Should a count with no usable ballots go ahead?** It does: every candidate has 0 votes, and the
+  drawn order fills the seats, with each tie in the record. A quorum is taken to be the voting
+  service's business, like eligibility.
+- **Should a tie look at earlier rounds before the drawn order?** Some public elections do. The spec
+  names only the drawn order, so that alone settles a tie.
+- **Is it an error to have fewer candidates than seats?** It isn't. All of them are elected, and the
+  record says how many seats stay vacant.
+
+## Rules that must always hold
+1. Every vote is accounted for in every round: it's with a candidate, exhausted, or lost to
+   rounding.
+2. Nobody is eliminated while another remaining candidate has fewer votes.
+3. Whenever a tie decides something, the record says so, and shows how it was settled.
+4. Shuffling the ballots never changes the result, or any line of the record.
+5. Every seat is filled if there are enough candidates, and never more than that. Whoever reaches
+   the quota gets one.
+6. I can get from each round to the next with a calculator and the record.
+7. A mismarked ballot never counts for somebody whom it doesn't name, and never stops the count.

@@ -1,0 +1,1 @@
+// Counts ranked ballots for several board seats, and returns a record that any member can check.
