@@ -1,0 +1,89 @@
+// Reads what a member marked, and decides how a mismarked ballot counts.
+
+// One member's anonymous ballot, just as it was marked.
+pub data Ballot {
+  // The names marked at each rank, first choice first. A well-marked rank has exactly one.
+  ranks: List<List<Text>>,
+}
+
+// What became of the ballots before the first round. Each ballot that was cast is counted, blank
+// or spoiled. The other figures are numbers of ballots too, and one ballot may be in several.
+pub data BallotSummary {
+  cast: Int,
+  // These have a usable choice, and begin with one vote each.
+  counted: Int,
+  // These have no marks at all.
+  blank: Int,
+  // These have marks, but no usable choice.
+  spoiled: Int,
+  // An empty rank above a marked one was passed over.
+  with_skipped_rank: Int,
+  // A name that isn't a candidate's was crossed out.
+  with_unknown_name: Int,
+  // A candidate's name was crossed out where it appeared again.
+  with_repeated_name: Int,
+  // Several candidates shared a rank, so the ballot was read only down to the rank above.
+  with_shared_rank: Int,
+}
+
+// What one ballot says once its mismarks are dealt with.
+pub data Reading {
+  // Positions in the list of candidates, first choice first.
+  choices: List<Int> = [],
+  is_marked: Bool = false,
+  has_skipped_rank: Bool = false,
+  has_unknown_name: Bool = false,
+  has_repeated_name: Bool = false,
+  has_shared_rank: Bool = false,
+}
+
+pub fn read_ballot(ballot: Ballot, candidates: [Text]) -> Reading {
+  var reading = Reading {}, has_passed_empty_rank = false
+  for names in ballot.ranks {
+    if names.is_empty() {
+      has_passed_empty_rank = true
+      continue
+    }
+
+    reading.is_marked = true
+    reading.has_skipped_rank = has_passed_empty_rank
+    match reading.cross_out(names, candidates) {
+      [] => {}
+      [candidate] => reading.choices.push(candidate)
+      else => {
+        // To pick one of them, or to go on to a lower rank, would be to guess what was meant.
+        reading.has_shared_rank = true
+        break
+      }
+    }
+  }
+
+  reading
+}
+
+// Crosses out one rank's unknown and repeated names, and returns the candidates that are left.
+fn Reading.cross_out(edit self, names: [Text], candidates: [Text]) -> List<Int> {
+  var left = List<Int>()
+  for name in names {
+    match candidates.find(name) {
+      none => @has_unknown_name = true
+      some(candidate) if @choices.has(candidate) or left.has(candidate) => @has_repeated_name = true
+      some(candidate) => left.push(candidate)
+    }
+  }
+
+  left
+}
+
+pub fn summarize(readings: [Reading]) -> BallotSummary {
+  BallotSummary {
+    cast: readings.size,
+    counted: readings.count(reading => not reading.choices.is_empty()),
+    blank: readings.count(reading => reading.choices.is_empty() and not reading.is_marked),
+    spoiled: readings.count(reading => reading.choices.is_empty() and reading.is_marked),
+    with_skipped_rank: readings.count(reading => reading.has_skipped_rank),
+    with_unknown_name: readings.count(reading => reading.has_unknown_name),
+    with_repeated_name: readings.count(reading => reading.has_repeated_name),
+    with_shared_rank: readings.count(reading => reading.has_shared_rank),
+  }
+}
