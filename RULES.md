@@ -15,3 +15,27 @@ Each ballot is read from its first rank down, one rank at a time.
 
 A ballot with no marks is **blank**. One with marks but no choice is **spoiled**. All the others are
 **counted**. The record says how many there were of each, and how many had each kind of mismark.
+
+## The quota
+Divide the number of counted ballots by one more than the number of seats. Drop any fraction, and
+add 1. With 20 ballots and 2 seats, 20 ÷ 3 is 6.67, so the quota is 7. It never changes during the
+count.
+
+## The rounds
+In round 1, each counted ballot is worth 1 vote, and goes to its first choice. A candidate is
+**continuing** until they're elected or eliminated. At the end of every round:
+
+1. Each continuing candidate who has the quota or more is elected.
+2. If no more candidates are continuing than there are open seats, they're all elected.
+3. If the seats are filled, or nobody is continuing, the count is over.
+
+Otherwise there's another round, which moves one candidate's ballots. The continuing candidate with
+the fewest votes is eliminated, and each of their ballots moves at its current worth.
+
+A ballot that moves goes to its highest choice who's still continuing. If it has none, it's
+**exhausted**, and its worth is added to the exhausted total.
+
+## Ties
+Before the count, all the candidates are drawn into a **tiebreak order**. If several are tied for
+the fewest votes, the one of them who comes last in that order is eliminated. The record lists
+everyone who was tied, in that order. Nothing else is left to chance.

@@ -1,1 +1,68 @@
 // Counts ranked ballots for several board seats, and returns a record that any member can check.
+// RULES.md gives the rules of the count in a member's words.
+
+import ./src/ballot { Ballot, BallotSummary, read_ballot, summarize }
+import ./src/counting { count_rounds }
+import ./src/decide { Terms, quota_for }
+import ./src/round { Round, Standing, Votes }
+import ./src/setup { Problem, check_setup }
+
+pub data Election {
+  // Each candidate's name or id, spelled exactly as it is on the ballots.
+  candidates: List<Text>,
+  seats: Int,
+  // Their order makes no difference.
+  ballots: List<Ballot>,
+  // Every candidate once, as drawn before the count. An earlier name wins a tie.
+  tiebreak: List<Text>,
+}
+
+// The whole count. Everywhere in it, a candidate is a position in its list of candidates, from 0.
+pub data Record {
+  candidates: List<Text>,
+  seats: Int,
+  tiebreak: List<Int>,
+  ballots: BallotSummary,
+  // A candidate who has this many votes is elected.
+  quota: Votes,
+  rounds: List<Round>,
+  // The winners' names, in the order of the list of candidates. Their seats are all equal.
+  winners: List<Text>,
+  // This is 0 unless there were fewer candidates than seats.
+  vacant_seats: Int,
+}
+
+// Counts an election by the single transferable vote.
+export fn count(election: Election) -> Record fails Problem {
+  Election { candidates, seats, .. } = election
+  tiebreak = check_setup(candidates, seats, election.tiebreak)
+  readings = election.ballots.map(ballot => read_ballot(ballot, candidates))
+
+  // Once they're sorted, nothing that follows can depend on the order that the ballots came in.
+  var rankings = readings.map(reading => reading.choices).filter(choices => not choices.is_empty())
+  rankings.sort()
+
+  quota = quota_for(rankings.size, seats)
+  rounds = count_rounds(rankings, candidates.size, Terms { seats, quota, tiebreak })
+  winners = elected_names(candidates, rounds[rounds.size - 1].standings)
+  vacant_seats = seats - winners.size
+  Record {
+    candidates,
+    seats,
+    tiebreak,
+    ballots: summarize(readings),
+    quota,
+    rounds,
+    winners,
+    vacant_seats,
+  }
+}
+
+fn elected_names(candidates: [Text], standings: [Standing]) -> List<Text> {
+  var names = List<Text>()
+  for candidate, standing in standings {
+    if standing.status == :elected { names.push(candidates[candidate]) }
+  }
+
+  names
+}

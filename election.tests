@@ -1,0 +1,65 @@
+import ./src/round { Parcel, Transfer }
+
+fn names(text: Str) -> List<Text> { text.words().map(word => Text(word)) }
+
+// Each pile is a number of ballots and their ranking, as in (3, "A B").
+fn election_of(candidates: Str, seats: Int, tiebreak: Str, piles: [(Int, Str)]) -> Election {
+  var ballots = List<Ballot>()
+  for (size, ranking) in piles {
+    ballots.grow_by(size, Ballot { ranks: names(ranking).map(name => List.filled(1, name)) })
+  }
+
+  Election { candidates: names(candidates), seats, ballots, tiebreak: names(tiebreak) }
+}
+
+fn votes_in(round: Round) -> List<Votes> { round.standings.map(standing => standing.votes) }
+
+fn transfer_in(round: Round) -> Transfer { round.transfer else panic("it's the first round") }
+
+test "the quota leaves out blank and spoiled ballots" {
+  record = count(election_of("A B", 1, "A B", [(3, "A"), (2, "B"), (4, ""), (5, "Zed")]))
+  expect record.ballots.counted == 5 and record.quota == 3
+  expect record.rounds.map(votes_in) == [[3, 2]]
+  expect record.winners == ["A"]
+}
+
+test "an eliminated candidate's ballots move on, or are exhausted" {
+  record = count(election_of("A B C", 1, "A B C", [(5, "A"), (4, "B"), (2, "C B"), (1, "C")]))
+  expect record.quota == 7
+  expect record.rounds.map(votes_in) == [[5, 4, 3], [5, 6, 0], [0, 6, 0]]
+  expect record.rounds.map(round => round.exhausted) == [0, 1, 6]
+  expect transfer_in(record.rounds[1]).parcels.map(parcel => (parcel.to, parcel.votes))
+    == [(some(1), 2), (none, 1)]
+
+  // B is short of the quota, but is the last one left.
+  expect record.rounds.map(round => round.elected) == [[], [], [1]]
+  expect record.winners == ["B"]
+}
+
+test "the last in the tiebreak order of those tied for fewest is eliminated" {
+  record = count(election_of("A B C D", 1, "D B C A", [(3, "A"), (2, "B"), (2, "C"), (2, "D")]))
+  transfers = record.rounds[1..].map(transfer_in)
+  expect transfers.map(transfer => transfer.from) == [2, 1, 3]
+  expect transfers.map(transfer => transfer.tied) == [[3, 1, 2], [3, 1], []]
+}
+
+test "a tie that decides nothing isn't recorded" {
+  record = count(election_of("A B C", 2, "C B A", [(2, "A"), (2, "B"), (1, "C A")]))
+  expect record.rounds.size == 1 and record.winners == ["A", "B"]
+}
+
+test "with no ballots, the tiebreak order fills the seats in the open" {
+  record = count(election_of("A B C", 2, "C A B", []))
+  expect transfer_in(record.rounds[1]).tied == [2, 0, 1]
+  expect record.winners == ["A", "C"]
+}
+
+test "seats stay vacant only for lack of candidates" {
+  seats = each(2, 3, Int.max_value())
+  record = count(election_of("A B", seats, "A B", [(1, "B")]))
+  expect record.rounds.size == 1 and record.winners == ["A", "B"]
+  expect record.vacant_seats == seats - 2
+  expect count(election_of("", seats, "", [(1, "B")])).vacant_seats == seats
+}
+
+expect count(election_of("A B", 1, "A", [(1, "A")])) fails :missing_from_tiebreak("B")

@@ -1,0 +1,54 @@
+// The count's decisions: the quota, who's elected, and whose ballots move next.
+
+import ./round { Reason, Standing, Votes }
+
+// What stays the same from round to round.
+pub data Terms { seats: Int, quota: Votes, tiebreak: List<Int> }
+
+// Whose ballots move next, and why. The fields mean what they do in a Transfer.
+pub data Decision { reason: Reason, from: Int, tied: List<Int> }
+
+// The smallest whole number of votes that no more candidates can reach than there are seats.
+pub fn quota_for(ballots: Size, seats: Int) -> Votes {
+  require seats >= 1
+
+  // The first case follows from the second, but keeps `seats + 1` from overflowing.
+  Votes(if seats >= ballots { 1 } else { ballots / (seats + 1) + 1 })
+}
+
+// Marks those who win a seat as things stand, and returns them.
+pub fn elect(edit standings: [Standing], terms: Terms) -> List<Int> {
+  is_uncontested = standings.count(standing => standing.status != :eliminated) <= terms.seats
+  var elected = List<Int>()
+  for candidate in 0..standings.size {
+    edit standing = standings[candidate]
+    if standing.status == :continuing and (standing.votes >= terms.quota or is_uncontested) {
+      standing.status = :elected
+      elected.push(candidate)
+    }
+  }
+
+  elected
+}
+
+pub fn is_over(standings: [Standing], seats: Int) -> Bool {
+  standings.count(standing => standing.status == :elected) >= seats
+    or standings.all(standing => standing.status != :continuing)
+}
+
+pub fn decide(standings: [Standing], terms: Terms) -> Decision {
+  continuing = terms.tiebreak.filter(candidate => standings[candidate].status == :continuing)
+  trailer =
+    continuing.min_by(candidate => standings[candidate].votes) else panic("the count is over")
+  level = level_with(trailer, standings, terms.tiebreak)
+  Decision { reason: :elimination, from: level[level.size - 1], tied: as_tie(level) }
+}
+
+// Returns the candidates who stand just as this one does, this one included, in tiebreak order.
+fn level_with(candidate: Int, standings: [Standing], tiebreak: [Int]) -> List<Int> {
+  tiebreak.filter(other => standings[other] == standings[candidate])
+}
+
+fn as_tie(level: [Int]) -> List<Int> {
+  if level.size > 1 { level } else { [] }
+}
