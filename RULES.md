@@ -29,13 +29,31 @@ In round 1, each counted ballot is worth 1 vote, and goes to its first choice. A
 2. If no more candidates are continuing than there are open seats, they're all elected.
 3. If the seats are filled, or nobody is continuing, the count is over.
 
-Otherwise there's another round, which moves one candidate's ballots. The continuing candidate with
-the fewest votes is eliminated, and each of their ballots moves at its current worth.
+Otherwise there's another round, which moves one candidate's ballots:
+
+- **A surplus moves first.** An elected candidate's surplus is their votes minus the quota. If anyone
+  has one, the largest moves, and that candidate keeps exactly the quota. All of their ballots move,
+  each at a lower worth (see below).
+- **If nobody has a surplus,** the continuing candidate with the fewest votes is eliminated. Each of
+  their ballots moves at its current worth.
 
 A ballot that moves goes to its highest choice who's still continuing. If it has none, it's
 **exhausted**, and its worth is added to the exhausted total.
 
+## What a ballot is worth after a surplus moves
+    new worth = old worth × surplus ÷ the candidate's votes
+
+Multiply first, and then divide. Keep five decimal places and drop the rest, without rounding up.
+Whatever part of the surplus that leaves behind is **lost to rounding**. It's never more than
+0.00001 of a vote for each ballot that moved.
+
+In every round, the candidates' votes, the exhausted total and the total lost to rounding add up to
+exactly the number of counted ballots.
+
 ## Ties
-Before the count, all the candidates are drawn into a **tiebreak order**. If several are tied for
-the fewest votes, the one of them who comes last in that order is eliminated. The record lists
-everyone who was tied, in that order. Nothing else is left to chance.
+Before the count, all the candidates are drawn into a **tiebreak order**, where earlier is better.
+
+- If several are tied for the fewest votes, the one who comes last in that order is eliminated.
+- If several are tied for the largest surplus, the surplus of the one who comes first moves first.
+
+Either way, the record lists everyone who was tied, in that order. Nothing else is left to chance.

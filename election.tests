@@ -43,6 +43,63 @@ test "the last in the tiebreak order of those tied for fewest is eliminated" {
   expect transfers.map(transfer => transfer.tied) == [[3, 1, 2], [3, 1], []]
 }
 
+test "a surplus moves as a fraction of every ballot, rounded down" {
+  piles = [(6, "A B"), (2, "A C"), (1, "A"), (3, "B"), (4, "C B"), (4, "D C")]
+  record = count(election_of("A B C D", 2, "A B C D", piles))
+  expect record.quota == 7
+  expect transfer_in(record.rounds[1]) == Transfer {
+    reason: :surplus,
+    from: 0,
+    tied: [],
+    held: 9,
+    moved: 2,
+    parcels: [
+      Parcel { to: 1, ballots: 6, worth_before: 1, worth_after: 0.22222, votes: 1.33332 },
+      Parcel { to: 2, ballots: 2, worth_before: 1, worth_after: 0.22222, votes: 0.44444 },
+      Parcel { to: none, ballots: 1, worth_before: 1, worth_after: 0.22222, votes: 0.22222 },
+    ],
+    lost_to_rounding: 0.00002,
+  }
+
+  // The surplus saves B, who was last.
+  expect record.rounds.map(votes_in)
+    == [[9, 3, 4, 4], [7, 4.33332, 4.44444, 4], [7, 4.33332, 8.44444, 0]]
+  expect record.winners == ["A", "C"]
+}
+
+test "a ballot that's in a second surplus is reduced again, in a parcel of its own" {
+  piles = [(9, "A B C"), (5, "B C"), (3, "C"), (4, "D"), (2, "E")]
+  record = count(election_of("A B C D E", 3, "A B C D E", piles))
+  second = transfer_in(record.rounds[2])
+  expect (second.from, second.held, second.moved) == (1, 7.99997, 1.99997)
+  expect second.parcels == [
+    Parcel { to: 2, ballots: 5, worth_before: 1, worth_after: 0.24999, votes: 1.24995 },
+    Parcel { to: 2, ballots: 9, worth_before: 0.33333, worth_after: 0.08333, votes: 0.74997 },
+  ]
+
+  expect record.rounds[..3].map(round => round.lost_to_rounding) == [0, 0.00003, 0.00008]
+}
+
+test "the largest surplus moves first, and passes over those already elected" {
+  piles = [(6, "A C"), (8, "B A D"), (2, "C"), (1, "D")]
+  record = count(election_of("A B C D", 3, "A B C D", piles))
+  expect record.rounds[1..3].map(round => transfer_in(round).from) == [1, 0]
+  expect votes_in(record.rounds[1]) == [6, 5, 2, 4]
+}
+
+test "of equal surpluses, the first in the tiebreak order moves first" {
+  piles = [(7, "A C"), (7, "B D"), (1, "C"), (2, "D")]
+  record = count(election_of("A B C D", 3, "C B D A", piles))
+  expect record.rounds[1..3].map(transfer_in).map(transfer => (transfer.from, transfer.tied))
+    == [(1, [1, 0]), (0, [])]
+}
+
+test "a winner with exactly the quota has nothing to move" {
+  record = count(election_of("A B C", 2, "A B C", [(4, "A C"), (3, "B"), (2, "C")]))
+  expect transfer_in(record.rounds[1]).reason == :elimination
+  expect record.winners == ["A", "B"]
+}
+
 test "a tie that decides nothing isn't recorded" {
   record = count(election_of("A B C", 2, "C B A", [(2, "A"), (2, "B"), (1, "C A")]))
   expect record.rounds.size == 1 and record.winners == ["A", "B"]

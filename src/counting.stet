@@ -1,6 +1,6 @@
 // Runs the rounds, from the first choices until the seats are filled.
 
-import ./decide { Terms, decide, elect, is_over }
+import ./decide { Decision, Terms, decide, elect, is_over }
 import ./piles { Paper, deal, move_pile, worth_of }
 import ./round { Parcel, Round, Standing, Transfer, Votes }
 
@@ -23,21 +23,25 @@ fn first_round(piles: [List<Paper>], terms: Terms) -> Round {
 }
 
 fn next_round(previous: Round, edit piles: [List<Paper>], terms: Terms) -> Round {
-  decision = decide(previous.standings, terms)
-  from = decision.from
-  held = previous.standings[from].votes
-
+  Decision { reason, from, tied } = decide(previous.standings, terms)
   var standings = previous.standings, exhausted = previous.exhausted
-  standings[from] = Standing { votes: 0, status: :eliminated }
-  parcels = move_pile(edit piles, from, standings)
+  standings[from] = match reason {
+    :surplus => Standing { votes: terms.quota, status: :elected }
+    :elimination => Standing { votes: 0, status: :eliminated }
+  }
+
+  held = previous.standings[from].votes
+  moved = held - standings[from].votes
+  parcels = move_pile(edit piles, from, standings, held, moved)
+  lost = moved - parcels.sum(parcel => parcel.votes)
   credit(edit standings, edit exhausted, parcels)
   elected = elect(edit standings, terms)
 
   Round {
-    transfer: Transfer { reason: decision.reason, from, tied: decision.tied, held, parcels },
+    transfer: Transfer { reason, from, tied, held, moved, parcels, lost_to_rounding: lost },
     standings,
     exhausted,
-    lost_to_rounding: previous.lost_to_rounding,
+    lost_to_rounding: previous.lost_to_rounding + lost,
     elected,
   }
 }

@@ -36,7 +36,14 @@ pub fn is_over(standings: [Standing], seats: Int) -> Bool {
     or standings.all(standing => standing.status != :continuing)
 }
 
+// Surpluses move before anyone is eliminated, since one of them might save the trailing candidate.
 pub fn decide(standings: [Standing], terms: Terms) -> Decision {
+  with_surplus = terms.tiebreak.filter(candidate => standings[candidate].votes > terms.quota)
+  if with_surplus.max_by(candidate => standings[candidate].votes) is some(leader) {
+    level = level_with(leader, standings, terms.tiebreak)
+    return Decision { reason: :surplus, from: level[0], tied: as_tie(level) }
+  }
+
   continuing = terms.tiebreak.filter(candidate => standings[candidate].status == :continuing)
   trailer =
     continuing.min_by(candidate => standings[candidate].votes) else panic("the count is over")

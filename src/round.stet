@@ -24,19 +24,26 @@ pub data Round {
   elected: List<Int>,
 }
 
-pub type Reason = elimination
+pub type Reason = surplus | elimination
 
 // One candidate's ballots, moving on to their next choices.
 pub data Transfer {
   reason: Reason,
   from: Int,
   // If the tiebreak order decided whose ballots moved, these are all the candidates who were tied,
-  // in that order. The last is eliminated. Otherwise it's empty.
+  // in that order. The first one's surplus moves, or the last one is eliminated. Otherwise it's
+  // empty.
   tied: List<Int>,
   // The candidate's votes before the transfer.
   held: Votes,
-  // Where the ballots went, in the order of the list of candidates, with exhausted ones last.
+  // The surplus, or in an elimination all that was held. The exact fraction of each ballot that
+  // moves on is moved ÷ held.
+  moved: Votes,
+  // Where the ballots went, in the order of the list of candidates, with exhausted ones last. Among
+  // those that went to one place, the ones that were worth most come first.
   parcels: List<Parcel>,
+  // What was moved, less what the parcels delivered.
+  lost_to_rounding: Votes,
 }
 
 // The ballots in a transfer that had the same worth and went to the same place.
@@ -44,6 +51,10 @@ pub data Parcel {
   // This is absent if the ballots were exhausted.
   to: Int?,
   ballots: Int,
-  // The number of ballots times the worth of each.
+  // What each ballot was worth before the transfer.
+  worth_before: Votes,
+  // The worth before × moved ÷ held, rounded down to five places. An elimination doesn't change it.
+  worth_after: Votes,
+  // The number of ballots × the worth after.
   votes: Votes,
 }
