@@ -57,3 +57,33 @@ Before the count, all the candidates are drawn into a **tiebreak order**, where 
 - If several are tied for the largest surplus, the surplus of the one who comes first moves first.
 
 Either way, the record lists everyone who was tied, in that order. Nothing else is left to chance.
+
+## An example
+Ana, Ben, Cy and Dee stand for 2 seats. The tiebreak order is Dee, Ana, Cy, Ben. Of 22 ballots, one
+is blank and one is spoiled, so 20 are counted and the quota is 7.
+
+| Ballots | Choices |
+|-:|-|
+| 6 | Ana, then Ben |
+| 3 | Ana |
+| 3 | Ben |
+| 4 | Cy, then Ben |
+| 4 | Dee, then Cy |
+
+**Round 1.** Ana has 9 votes, and is elected.
+
+**Round 2.** Ana's surplus is 2, so each of her ballots moves on at 1 × 2 ÷ 9 = 0.22222. Six go to
+Ben, for 1.33332, and three are exhausted, for 0.66666. That leaves 0.00002 lost to rounding.
+
+**Round 3.** Cy and Dee are tied for the fewest votes. Cy comes later in the tiebreak order, and is
+eliminated. Cy's 4 ballots go to Ben, who passes the quota and takes the second seat.
+
+| | Round 1 | Round 2 | Round 3 |
+|-|-:|-:|-:|
+| Ana | 9.00000 | 7.00000 | 7.00000 |
+| Ben | 3.00000 | 4.33332 | 8.33332 |
+| Cy | 4.00000 | 4.00000 | 0.00000 |
+| Dee | 4.00000 | 4.00000 | 4.00000 |
+| Exhausted | 0.00000 | 0.66666 | 0.66666 |
+| Lost to rounding | 0.00000 | 0.00002 | 0.00002 |
+| In all | 20.00000 | 20.00000 | 20.00000 |

@@ -1,0 +1,59 @@
+package main
+
+import (
+	"bytes"
+	"os"
+	"strings"
+	"testing"
+)
+
+// The figures in board.txt were checked by hand. RULES.md works through them.
+func TestReportOfTheExample(t *testing.T) {
+	input, err := os.ReadFile("testdata/board.json")
+	if err != nil {
+		t.Fatal(err)
+	}
+	want, err := os.ReadFile("testdata/board.txt")
+	if err != nil {
+		t.Fatal(err)
+	}
+
+	var got strings.Builder
+	if err := run(bytes.NewReader(input), &got); err != nil {
+		t.Fatal(err)
+	}
+	if got.String() != string(want) {
+		t.Errorf("got:\n%s\nwant:\n%s", &got, want)
+	}
+}
+
+func TestReportExplainsRarerEvents(t *testing.T) {
+	const vacancy = `{"candidates": ["A"], "seats": 3, "tiebreak": ["A"]}`
+	const equalSurpluses = `{"candidates": ["A", "B", "C", "D"], "seats": 3, "tiebreak": ["D", "C", "B", "A"],
+		"ballots": [{"ranks": [["A"]]}, {"ranks": [["A"]]}, {"ranks": [["A"]]},
+		            {"ranks": [["B"]]}, {"ranks": [["B"]]}, {"ranks": [["B"]]}]}`
+
+	for _, c := range []struct{ input, want string }{
+		{vacancy, "A is elected, as there's a seat for everyone who remains.\n"},
+		{vacancy, "Winners: A\nVacant seats: 2\n"},
+		{equalSurpluses, "Tied at 3.00000: B, A. Of these, B comes first in the tiebreak order.\n"},
+	} {
+		var got strings.Builder
+		if err := run(strings.NewReader(c.input), &got); err != nil || !strings.Contains(got.String(), c.want) {
+			t.Errorf("got %v and:\n%s\nwant it to have %q", err, &got, c.want)
+		}
+	}
+}
+
+func TestBadInputPrintsNoReport(t *testing.T) {
+	for _, c := range []struct{ input, want string }{
+		{`{"seats": 1, "ballots": [{"rank": []}]}`, `can't read the election: json: unknown field "rank"`},
+		{`{"seats": 1} {"seats": 2}`, `can't read the election: there's more input after it`},
+		{`{"seats": 1, "candidates": ["A"]}`, `the tiebreak order leaves out "A"`},
+	} {
+		var got strings.Builder
+		if err := run(strings.NewReader(c.input), &got); err == nil || err.Error() != c.want || got.Len() > 0 {
+			t.Errorf("%s: got %v and %q, want %s", c.input, err, &got, c.want)
+		}
+	}
+}
