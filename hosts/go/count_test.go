@@ -1,0 +1,160 @@
+package main
+
+import (
+	"errors"
+	"math/rand/v2"
+	"reflect"
+	"slices"
+	"sync"
+	"testing"
+
+	"stet/election"
+)
+
+func TestEveryVoteIsAccountedFor(t *testing.T) {
+	forManyElections(t, func(t *testing.T, e election.Election, record election.Record) {
+		usable := len(e.Ballots) - record.Ballots.Blank - record.Ballots.Spoiled
+		for i, round := range record.Rounds {
+			total := round.Exhausted.Units() + round.LostToRounding.Units()
+			for _, standing := range round.Standings {
+				total += standing.Votes.Units()
+			}
+			if total != int64(usable)*oneVote {
+				t.Errorf("round %d has %v of %d votes", i+1, election.VotesFromUnits(total), usable)
+			}
+		}
+	})
+}
+
+func TestNobodyIsEliminatedAheadOfSomeoneWithFewerVotes(t *testing.T) {
+	forManyElections(t, func(t *testing.T, _ election.Election, record election.Record) {
+		for i, round := range record.Rounds[1:] {
+			before := record.Rounds[i].Standings
+			for candidate, standing := range round.Standings {
+				if standing.Status != election.StatusEliminated || before[candidate].Status == standing.Status {
+					continue
+				}
+				for other, rival := range before {
+					if rival.Status != election.StatusEliminated && rival.Votes.Units() < before[candidate].Votes.Units() {
+						t.Errorf("round %d eliminates %d ahead of %d", i+2, candidate, other)
+					}
+				}
+			}
+		}
+	})
+}
+
+// If another draw would have changed anything, the round where the counts part has to show a tie.
+func TestTheDrawMattersOnlyWhereTheRecordShowsATie(t *testing.T) {
+	random := rand.New(rand.NewPCG(1, 1))
+	decided := map[election.Reason]int{}
+	forManyElections(t, func(t *testing.T, e election.Election, record election.Record) {
+		e.Tiebreak = shuffled(random, e.Tiebreak)
+		other := mustCount(t, e)
+		for i, round := range record.Rounds {
+			if i > 0 && round.Transfer.From != other.Rounds[i].Transfer.From {
+				if !slices.Contains(round.Transfer.Tied, other.Rounds[i].Transfer.From) {
+					t.Errorf("the draw decided round %d, which shows the tie %v", i+1, round.Transfer.Tied)
+				}
+				decided[round.Transfer.Reason]++
+				return
+			}
+		}
+		if !slices.Equal(record.Winners, other.Winners) {
+			t.Errorf("the draw changed the winners from %v to %v", record.Winners, other.Winners)
+		}
+	})
+	if decided[election.ReasonSurplus] == 0 || decided[election.ReasonElimination] == 0 {
+		t.Errorf("a kind of tie was never tried: %v", decided)
+	}
+}
+
+func TestShufflingChangesNothing(t *testing.T) {
+	random := rand.New(rand.NewPCG(2, 2))
+	forManyElections(t, func(t *testing.T, e election.Election, record election.Record) {
+		e.Ballots = shuffled(random, e.Ballots)
+		if !reflect.DeepEqual(mustCount(t, e), record) {
+			t.Error("shuffling the ballots changed the record")
+		}
+	})
+}
+
+func TestTheOrderOfCandidatesFavorsNobody(t *testing.T) {
+	random := rand.New(rand.NewPCG(3, 3))
+	forManyElections(t, func(t *testing.T, e election.Election, record election.Record) {
+		e.Candidates = shuffled(random, e.Candidates)
+		winners := slices.Sorted(slices.Values(mustCount(t, e).Winners))
+		if !slices.Equal(winners, record.Winners) {
+			t.Errorf("got %v, and then %v", record.Winners, winners)
+		}
+	})
+}
+
+// This is the point of the single transferable vote, and it doesn't depend on our own rules.
+func TestAGroupWithSeveralQuotasWinsAsManySeats(t *testing.T) {
+	for seed := range uint64(2000) {
+		random := rand.New(rand.NewPCG(seed, 4))
+		seats, quota := 1+random.IntN(5), 1+random.IntN(20)
+		due := 1 + random.IntN(seats)
+
+		// The others cast as many ballots as they can without raising the quota.
+		e := invent(random, 9, seats, (seats+1-due)*quota-1)
+		slate := shuffled(random, e.Candidates)[:due+random.IntN(3)]
+		for range due * quota {
+			var ballot election.Ballot
+			for _, name := range shuffled(random, slate) {
+				ballot.Ranks = append(ballot.Ranks, []string{name})
+			}
+			e.Ballots = append(e.Ballots, ballot)
+		}
+
+		winners := mustCount(t, e).Winners
+		won := slices.DeleteFunc(slices.Clone(winners), func(name string) bool { return !slices.Contains(slate, name) })
+		if len(winners) != seats || len(won) < due {
+			t.Fatalf("seed %d: %v were due %d of %d seats, and the winners are %v", seed, slate, due, seats, winners)
+		}
+	}
+}
+
+func TestCountsAtOnceLeaveTheirElectionAlone(t *testing.T) {
+	fresh := func() election.Election { return invent(rand.New(rand.NewPCG(5, 5)), 9, 4, 2000) }
+	shared, want := fresh(), mustCount(t, fresh())
+
+	var group sync.WaitGroup
+	for range 8 {
+		group.Add(1)
+		go func() {
+			defer group.Done()
+			if got, err := election.Count(shared); err != nil || !reflect.DeepEqual(got, want) {
+				t.Errorf("a count differed, with the error %v", err)
+			}
+		}()
+	}
+	group.Wait()
+	if !reflect.DeepEqual(shared, fresh()) {
+		t.Error("counting changed the election")
+	}
+}
+
+func TestABadSetupIsATypedError(t *testing.T) {
+	_, err := election.Count(election.Election{Candidates: []string{"A", "B"}, Seats: 1, Tiebreak: []string{"A"}})
+	var missing election.ProblemMissingFromTiebreak
+	if !errors.As(err, &missing) || missing.Value != "B" {
+		t.Errorf("got %v", err)
+	}
+}
+
+// Crossing such a name out would quietly cost José every vote that was stored in Latin-1.
+func TestDamagedTextIsRefusedAndLocated(t *testing.T) {
+	_, err := election.Count(election.Election{
+		Candidates: []string{"José"},
+		Seats:      1,
+		Tiebreak:   []string{"José"},
+		Ballots:    []election.Ballot{{}, {Ranks: [][]string{{"Jos\xe9"}}}},
+	})
+	var refusal *election.CallError
+	if !errors.Is(err, election.ErrInvalidArgument) || !errors.As(err, &refusal) ||
+		refusal.Path != "election.Ballots[1].Ranks[0][0]" {
+		t.Errorf("got %v", err)
+	}
+}

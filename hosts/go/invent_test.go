@@ -1,0 +1,71 @@
+package main
+
+import (
+	"fmt"
+	"math/rand/v2"
+	"slices"
+	"testing"
+
+	"stet/election"
+)
+
+// A vote, in the units of election.Votes.
+const oneVote = 100_000
+
+// forManyElections counts invented elections. Most are tiny, since that's where the ties are.
+func forManyElections(t *testing.T, check func(t *testing.T, e election.Election, record election.Record)) {
+	for seed := range uint64(5000) {
+		random := rand.New(rand.NewPCG(seed, 0))
+		ballots := random.IntN([]int{8, 30, 30, 300}[seed%4])
+		e := invent(random, random.IntN(10), 1+random.IntN(6), ballots)
+		check(t, e, mustCount(t, e))
+		if t.Failed() {
+			t.Fatalf("seed %d: %+v", seed, e)
+		}
+	}
+}
+
+// invent makes an election with some popular candidates, and with short and mismarked ballots.
+func invent(random *rand.Rand, candidates, seats, ballots int) election.Election {
+	e := election.Election{Seats: seats}
+	for i := range candidates {
+		e.Candidates = append(e.Candidates, fmt.Sprint("Member ", i))
+	}
+	e.Tiebreak = shuffled(random, e.Candidates)
+
+	popular := shuffled(random, e.Candidates)
+	anyName := append([]string{"Stranger"}, e.Candidates...)
+	for range ballots {
+		var ranks [][]string
+		left := slices.Clone(popular)
+		for range random.IntN(candidates + 1) {
+			at := random.IntN(1 + random.IntN(len(left)))
+			ranks = append(ranks, []string{left[at]})
+			left = slices.Delete(left, at, at+1)
+		}
+		for random.IntN(5) == 0 {
+			var mismarked []string
+			for range random.IntN(4) {
+				mismarked = append(mismarked, anyName[random.IntN(len(anyName))])
+			}
+			ranks = slices.Insert(ranks, random.IntN(len(ranks)+1), mismarked)
+		}
+		e.Ballots = append(e.Ballots, election.Ballot{Ranks: ranks})
+	}
+	return e
+}
+
+func shuffled[T any](random *rand.Rand, items []T) []T {
+	items = slices.Clone(items)
+	random.Shuffle(len(items), func(i, j int) { items[i], items[j] = items[j], items[i] })
+	return items
+}
+
+func mustCount(t *testing.T, e election.Election) election.Record {
+	t.Helper()
+	record, err := election.Count(e)
+	if err != nil {
+		t.Fatal(err)
+	}
+	return record
+}
