@@ -1,0 +1,197 @@
+package main
+
+import (
+	"encoding/json"
+	"math/rand/v2"
+	"reflect"
+	"slices"
+	"testing"
+
+	"stet/election"
+)
+
+func TestTheRecordMatchesARecount(t *testing.T) {
+	forManyElections(t, expectRecount)
+}
+
+func TestALargeElectionMatchesARecount(t *testing.T) {
+	e := invent(rand.New(rand.NewPCG(6, 6)), 30, 9, 100_000)
+	expectRecount(t, e, mustCount(t, e))
+}
+
+func expectRecount(t *testing.T, e election.Election, record election.Record) {
+	quota, rounds, winners := recount(e)
+	if record.Quota.Units() != quota || !slices.Equal(record.Winners, winners) || len(record.Rounds) != len(rounds) {
+		t.Errorf("got the quota %v and %v in %d rounds, want %v and %v in %d",
+			record.Quota, record.Winners, len(record.Rounds), votes(quota), winners, len(rounds))
+		return
+	}
+	for i, round := range record.Rounds {
+		if !reflect.DeepEqual(round, rounds[i]) {
+			got, _ := json.Marshal(round)
+			want, _ := json.Marshal(rounds[i])
+			t.Errorf("round %d:\n got %s\nwant %s", i+1, got, want)
+			return
+		}
+	}
+}
+
+var votes = election.VotesFromUnits
+
+// A counted ballot. Its place is a candidate, or one past the last of them if it's exhausted.
+type paper struct {
+	choices []int
+	place   int
+	worth   int64
+}
+
+// recount follows RULES.md as plainly as it can, and calls nothing in the library that counts.
+func recount(e election.Election) (quota int64, rounds []election.Round, winners []string) {
+	exhausted := len(e.Candidates)
+	totals := make([]int64, exhausted+1)
+	status := slices.Repeat([]election.Status{election.StatusContinuing}, len(e.Candidates))
+	those := func(wanted election.Status) (inDrawnOrder []int) {
+		for _, name := range e.Tiebreak {
+			if candidate := slices.Index(e.Candidates, name); status[candidate] == wanted {
+				inDrawnOrder = append(inDrawnOrder, candidate)
+			}
+		}
+		return
+	}
+
+	var papers []paper
+	for _, ballot := range e.Ballots {
+		if choices := readByHand(ballot, e.Candidates); len(choices) > 0 {
+			papers = append(papers, paper{choices, choices[0], oneVote})
+			totals[choices[0]] += oneVote
+		}
+	}
+	quota = int64(len(papers)/(e.Seats+1)+1) * oneVote
+
+	var transfer *election.Transfer
+	var lost int64
+	for {
+		round := election.Round{
+			Transfer:       transfer,
+			Standings:      []election.Standing{},
+			Exhausted:      votes(totals[exhausted]),
+			LostToRounding: votes(lost),
+			Elected:        []int{},
+		}
+		for _, candidate := range those(election.StatusContinuing) {
+			if totals[candidate] >= quota {
+				status[candidate] = election.StatusElected
+				round.Elected = append(round.Elected, candidate)
+			}
+		}
+		if left := those(election.StatusContinuing); len(left) <= e.Seats-len(those(election.StatusElected)) {
+			for _, candidate := range left {
+				status[candidate] = election.StatusElected
+				round.Elected = append(round.Elected, candidate)
+			}
+		}
+		slices.Sort(round.Elected)
+		for candidate := range e.Candidates {
+			round.Standings = append(round.Standings, election.Standing{Votes: votes(totals[candidate]), Status: status[candidate]})
+		}
+		rounds = append(rounds, round)
+
+		elected, continuing := those(election.StatusElected), those(election.StatusContinuing)
+		if len(elected) == e.Seats || len(continuing) == 0 {
+			for _, candidate := range slices.Sorted(slices.Values(elected)) {
+				winners = append(winners, e.Candidates[candidate])
+			}
+			return
+		}
+
+		var kept int64
+		transfer = &election.Transfer{Parcels: []election.Parcel{}}
+		if most := extreme(elected, totals, +1); len(most) > 0 && totals[most[0]] > quota {
+			transfer.Reason, transfer.From, transfer.Tied, kept = election.ReasonSurplus, most[0], most, quota
+		} else {
+			fewest := extreme(continuing, totals, -1)
+			transfer.Reason, transfer.From, transfer.Tied = election.ReasonElimination, fewest[len(fewest)-1], fewest
+			status[transfer.From] = election.StatusEliminated
+		}
+		if len(transfer.Tied) == 1 {
+			transfer.Tied = []int{}
+		}
+		moveByHand(transfer, kept, papers, totals, status)
+		lost += transfer.LostToRounding.Units()
+	}
+}
+
+func readByHand(ballot election.Ballot, candidates []string) (choices []int) {
+	for _, rank := range ballot.Ranks {
+		var left []int
+		for candidate, name := range candidates {
+			if slices.Contains(rank, name) && !slices.Contains(choices, candidate) {
+				left = append(left, candidate)
+			}
+		}
+		if len(left) > 1 {
+			break
+		}
+		choices = append(choices, left...)
+	}
+	return
+}
+
+// extreme returns the candidates with the most votes if sign is +1, or the fewest if it's -1.
+func extreme(candidates []int, totals []int64, sign int64) (level []int) {
+	for _, candidate := range candidates {
+		if !slices.ContainsFunc(candidates, func(other int) bool { return sign*totals[other] > sign*totals[candidate] }) {
+			level = append(level, candidate)
+		}
+	}
+	return
+}
+
+// moveByHand moves the papers of transfer.From, and fills in the rest of the transfer.
+func moveByHand(transfer *election.Transfer, kept int64, papers []paper, totals []int64, status []election.Status) {
+	exhausted := len(status)
+	held := totals[transfer.From]
+	moved, lost := held-kept, held-kept
+	totals[transfer.From] = kept
+
+	type kind struct{ place, before, after int64 }
+	sizes := map[kind]int{}
+	for i := range papers {
+		p := &papers[i]
+		if p.place != transfer.From {
+			continue
+		}
+		before := p.worth
+		if transfer.Reason == election.ReasonSurplus {
+			p.worth = before * moved / held
+		}
+		p.place = exhausted
+		for _, choice := range p.choices {
+			if status[choice] == election.StatusContinuing {
+				p.place = choice
+				break
+			}
+		}
+		totals[p.place] += p.worth
+		lost -= p.worth
+		sizes[kind{int64(p.place), before, p.worth}]++
+	}
+
+	for place := range exhausted + 1 {
+		var parcels []election.Parcel
+		for k, size := range sizes {
+			if k.place == int64(place) {
+				parcel := election.Parcel{
+					Ballots: size, WorthBefore: votes(k.before), WorthAfter: votes(k.after), Votes: votes(int64(size) * k.after),
+				}
+				if place != exhausted {
+					parcel.To = &place
+				}
+				parcels = append(parcels, parcel)
+			}
+		}
+		slices.SortFunc(parcels, func(a, b election.Parcel) int { return int(b.WorthBefore.Units() - a.WorthBefore.Units()) })
+		transfer.Parcels = append(transfer.Parcels, parcels...)
+	}
+	transfer.Held, transfer.Moved, transfer.LostToRounding = votes(held), votes(moved), votes(lost)
+}
