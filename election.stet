@@ -1,7 +1,9 @@
 // Counts ranked ballots for several board seats, and returns a record that any member can check.
 // RULES.md gives the rules of the count in a member's words.
 
-import ./src/ballot { Ballot, BallotSummary, read_ballot, summarize }
+import ./src/ballot {
+  Ballot, BallotSummary, order_of_readings_is_ignored, rankings_of, read_ballot, summarize,
+}
 import ./src/counting { count_rounds }
 import ./src/decide { Terms, quota_for }
 import ./src/round { Round, Standing, Votes }
@@ -37,11 +39,7 @@ export fn count(election: Election) -> Record fails Problem {
   Election { candidates, seats, .. } = election
   tiebreak = check_setup(candidates, seats, election.tiebreak)
   readings = election.ballots.map(ballot => read_ballot(ballot, candidates))
-
-  // Once they're sorted, nothing that follows can depend on the order that the ballots came in.
-  var rankings = readings.map(reading => reading.choices).filter(choices => not choices.is_empty())
-  rankings.sort()
-
+  rankings = rankings_of(readings)
   quota = quota_for(rankings.size, seats)
   rounds = count_rounds(rankings, candidates.size, Terms { seats, quota, tiebreak })
   winners = elected_names(candidates, rounds[rounds.size - 1].standings)
@@ -65,4 +63,22 @@ fn elected_names(candidates: [Text], standings: [Standing]) -> List<Text> {
   }
 
   names
+}
+
+// Shuffling the ballots never changes the result, or any line of the record.
+pub proof fn shuffling_changes_nothing(a: Election, b: Election) {
+  require a.candidates == b.candidates, a.seats == b.seats, a.tiebreak == b.tiebreak
+  require is_permutation(a.ballots, b.ballots)
+
+  claim if count(a) returns first {
+    if count(b) returns second { first == second }
+  }
+
+  if every ballot in a.ballots + b.ballots { read_ballot(ballot, a.candidates) returns _ } {
+    permutation_map(a.ballots, b.ballots, ballot => read_ballot(ballot, a.candidates))
+    order_of_readings_is_ignored(
+      a.ballots.map(ballot => read_ballot(ballot, a.candidates)),
+      b.ballots.map(ballot => read_ballot(ballot, a.candidates)),
+    )
+  }
 }

@@ -38,6 +38,11 @@ pub data Reading {
 }
 
 pub fn read_ballot(ballot: Ballot, candidates: [Text]) -> Reading {
+  // A ballot's choices are all candidates whom it names.
+  claim every choice in result.choices {
+    0 <= choice < candidates.size and any names in ballot.ranks { names.has(candidates[choice]) }
+  }
+
   var reading = Reading {}, has_passed_empty_rank = false
   for names in ballot.ranks {
     if names.is_empty() {
@@ -63,6 +68,11 @@ pub fn read_ballot(ballot: Ballot, candidates: [Text]) -> Reading {
 
 // Crosses out one rank's unknown and repeated names, and returns the candidates that are left.
 fn Reading.cross_out(edit self, names: [Text], candidates: [Text]) -> List<Int> {
+  claim @choices == old @choices
+  claim every candidate in result {
+    0 <= candidate < candidates.size and names.has(candidates[candidate])
+  }
+
   var left = List<Int>()
   for name in names {
     match candidates.find(name) {
@@ -78,12 +88,36 @@ fn Reading.cross_out(edit self, names: [Text], candidates: [Text]) -> List<Int> 
 pub fn summarize(readings: [Reading]) -> BallotSummary {
   BallotSummary {
     cast: readings.size,
-    counted: readings.count(reading => not reading.choices.is_empty()),
-    blank: readings.count(reading => reading.choices.is_empty() and not reading.is_marked),
-    spoiled: readings.count(reading => reading.choices.is_empty() and reading.is_marked),
+    counted: readings.count(is_counted),
+    blank: readings.count(reading => not is_counted(reading) and not reading.is_marked),
+    spoiled: readings.count(reading => not is_counted(reading) and reading.is_marked),
     with_skipped_rank: readings.count(reading => reading.has_skipped_rank),
     with_unknown_name: readings.count(reading => reading.has_unknown_name),
     with_repeated_name: readings.count(reading => reading.has_repeated_name),
     with_shared_rank: readings.count(reading => reading.has_shared_rank),
   }
+}
+
+// Returns the choices of each counted ballot. They're sorted, so that the count can't depend on the
+// order that the ballots came in.
+pub fn rankings_of(readings: [Reading]) -> List<List<Int>> {
+  claim is_permutation(result, readings.filter(is_counted).map(reading => reading.choices))
+  claim result.sorted((a, b) => a < b)
+
+  var rankings = readings.filter(is_counted).map(reading => reading.choices)
+  rankings.sort()
+  rankings
+}
+
+fn is_counted(reading: Reading) -> Bool { not reading.choices.is_empty() }
+
+pub proof fn order_of_readings_is_ignored(a: [Reading], b: [Reading]) {
+  require is_permutation(a, b)
+
+  claim summarize(a) == summarize(b)
+  claim rankings_of(a) == rankings_of(b)
+
+  permutation_filter(a, b, is_counted)
+  permutation_map(a.filter(is_counted), b.filter(is_counted), reading => reading.choices)
+  permutation_sorted(rankings_of(a), rankings_of(b), (x, y) => x < y)
 }
