@@ -7,7 +7,7 @@ import ./src/ballot {
 import ./src/counting { count_rounds }
 import ./src/decide { Terms, quota_for }
 import ./src/round { Round, Standing, Votes }
-import ./src/setup { Problem, check_setup }
+import ./src/setup { Problem, check_setup, is_sound_setup, spells }
 
 pub data Election {
   // Each candidate's name or id, spelled exactly as it is on the ballots.
@@ -36,6 +36,14 @@ pub data Record {
 
 // Counts an election by the single transferable vote.
 export fn count(election: Election) -> Record fails Problem {
+  // Only the setup can be refused, whatever is on the ballots.
+  claim succeeds == is_sound_setup(election.candidates, election.seats, election.tiebreak)
+  claim if succeeds {
+    result.candidates == election.candidates
+      and result.seats == election.seats
+      and spells(result.tiebreak, election.candidates, election.tiebreak)
+  }
+
   Election { candidates, seats, .. } = election
   tiebreak = check_setup(candidates, seats, election.tiebreak)
   readings = election.ballots.map(ballot => read_ballot(ballot, candidates))

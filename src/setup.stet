@@ -20,22 +20,63 @@ pub Problem is Shown {
   }
 }
 
+pub spec fn is_sound_setup(candidates: [Text], seats: Int, tiebreak: [Text]) -> Bool {
+  seats >= 1
+    and has_no_repeats(candidates)
+    and has_no_repeats(tiebreak)
+    and (every name in tiebreak { candidates.has(name) })
+    and (every name in candidates { tiebreak.has(name) })
+}
+
+// The positions are those of these names, in the same order.
+pub spec fn spells(positions: [Int], candidates: [Text], names: [Text]) -> Bool {
+  positions.size == names.size and every at, position in positions {
+    0 <= position < candidates.size and candidates[position] == names[at]
+  }
+}
+
+// The order has each candidate exactly once.
+pub spec fn is_order_of(order: [Int], candidates: Int) -> Bool {
+  has_no_repeats(order)
+    and (every candidate in order { 0 <= candidate < candidates })
+    and (every candidate in 0..candidates { order.has(candidate) })
+}
+
+pub spec fn has_no_repeats<T: Exact>(items: [T]) -> Bool {
+  every i in 0..items.size {
+    every j in 0..i { not identical(items[i], items[j]) }
+  }
+}
+
 // Returns the tiebreak order as positions in the list of candidates. An order that's incomplete is
 // refused even if no tie would come up, so that nobody gets to finish it after seeing the votes.
 pub fn check_setup(candidates: [Text], seats: Int, tiebreak: [Text]) -> List<Int> fails Problem {
+  claim succeeds == is_sound_setup(candidates, seats, tiebreak)
+  claim if succeeds {
+    spells(result, candidates, tiebreak) and is_order_of(result, candidates.size)
+  }
+
   if seats < 1 { fail :no_seats }
   for at, name in candidates {
+    invariant has_no_repeats(candidates[..at])
+
     if candidates[..at].has(name) { fail :duplicate_candidate(name) }
   }
 
   var order = List<Int>()
-  for name in tiebreak {
+  for at, name in tiebreak {
+    invariant spells(order, candidates, tiebreak[..at]) and has_no_repeats(order)
+
     candidate = candidates.find(name) else fail :unknown_in_tiebreak(name)
     if order.has(candidate) { fail :duplicate_in_tiebreak(name) }
     order.push(candidate)
   }
 
   for candidate, name in candidates {
+    prove every at, other in tiebreak {
+      if other == name { order[at] == candidate }
+    }
+
     if not order.has(candidate) { fail :missing_from_tiebreak(name) }
   }
 
