@@ -1,6 +1,8 @@
 // The count's decisions: the quota, who's elected, and whose ballots move next.
 
+import ./promises { has_won, is_due, remaining, shows_any_tie }
 import ./round { Reason, Standing, Votes }
+import ./setup { is_order_of }
 
 // What stays the same from round to round.
 pub data Terms { seats: Int, quota: Votes, tiebreak: List<Int> }
@@ -12,12 +14,27 @@ pub data Decision { reason: Reason, from: Int, tied: List<Int> }
 pub fn quota_for(ballots: Size, seats: Int) -> Votes {
   require seats >= 1
 
+  claim result.units == (ballots / (seats + 1) + 1) * 100_000
+  claim result.units * (seats + 1) > ballots * 100_000
+
   // The first case follows from the second, but keeps `seats + 1` from overflowing.
   Votes(if seats >= ballots { 1 } else { ballots / (seats + 1) + 1 })
 }
 
 // Marks those who win a seat as things stand, and returns them.
 pub fn elect(edit standings: [Standing], terms: Terms) -> List<Int> {
+  spec before = old standings
+
+  claim standings.size == before.size
+  claim every candidate, standing in before {
+    has_seat = has_won(standing, remaining(before), terms.seats, terms.quota)
+    standings[candidate].votes == standing.votes
+      and standings[candidate].status == (if has_seat { :elected } else { standing.status })
+      and result.has(candidate) == has_seat
+  }
+
+  claim every candidate in result { 0 <= candidate < standings.size }
+
   is_uncontested = standings.count(standing => standing.status != :eliminated) <= terms.seats
   var elected = List<Int>()
   for candidate in 0..standings.size {
@@ -38,6 +55,11 @@ pub fn is_over(standings: [Standing], seats: Int) -> Bool {
 
 // Surpluses move before anyone is eliminated, since one of them might save the trailing candidate.
 pub fn decide(standings: [Standing], terms: Terms) -> Decision {
+  proved require is_order_of(terms.tiebreak, standings.size)
+
+  claim is_due(result.reason, result.from, standings, terms.quota)
+  claim shows_any_tie(result.reason, result.from, result.tied, standings, terms.tiebreak)
+
   with_surplus = terms.tiebreak.filter(candidate => standings[candidate].votes > terms.quota)
   if with_surplus.max_by(candidate => standings[candidate].votes) is some(leader) {
     level = level_with(leader, standings, terms.tiebreak)
