@@ -1,5 +1,8 @@
 // The ballots as they'd lie on a table in a hand count, with one pile for each candidate.
 
+import ./promises {
+  are_valued_rightly, can_receive, delivered, is_valued_rightly, new_worth, worth_before,
+}
 import ./round { Parcel, Standing, Votes }
 
 // A counted ballot, and how much of its one vote it still carries.
@@ -8,14 +11,29 @@ pub data Paper { choices: List<Int>, worth: Votes }
 // A paper that's on its way to a candidate's pile, or to none if it's exhausted.
 data Move { to: Int?, paper: Paper }
 
+pub spec fn units_in(pile: [Paper]) -> Int { pile.sum(paper => paper.worth.units) }
+
+pub spec fn has_no_negative_worth(piles: [List<Paper>]) -> Bool {
+  every pile in piles {
+    every paper in pile { paper.worth >= 0 }
+  }
+}
+
 // Puts each ballot on the pile of its first choice.
 pub fn deal(rankings: [List<Int>], candidates: Size) -> List<List<Paper>> {
+  claim result.size == candidates and has_no_negative_worth(result)
+  claim result.sum(pile => units_in(pile)) == rankings.size * 100_000
+
   var piles = List.filled(candidates, List<Paper>())
   for choices in rankings { piles[choices[0]].push(Paper { choices, worth: 1 }) }
   piles
 }
 
-pub fn worth_of(pile: [Paper]) -> Votes { pile.sum(paper => paper.worth) }
+pub fn worth_of(pile: [Paper]) -> Votes {
+  claim result.units == units_in(pile)
+
+  pile.sum(paper => paper.worth)
+}
 
 // Moves each paper in one pile to its next choice, and says where they went. The pile is worth
 // `held` votes, of which `moved` go with the papers.
@@ -26,6 +44,16 @@ pub fn move_pile(
   held: Votes,
   moved: Votes,
 ) -> List<Parcel> {
+  proved require piles.size == standings.size, has_no_negative_worth(piles)
+  proved require 0 <= from < piles.size, 0 <= moved <= held, units_in(piles[from]) == held.units
+
+  claim are_valued_rightly(result, held, moved)
+  claim every parcel in result { can_receive(parcel.to, standings) }
+  claim piles.size == standings.size and has_no_negative_worth(piles)
+  claim every candidate, pile in old piles {
+    candidate == from or units_in(piles[candidate]) == units_in(pile) + delivered(result, candidate)
+  }
+
   pile = replace(edit piles[from], [])
   var moves = pile.map(paper => Move { to: next_choice(paper.choices, standings), paper })
 
@@ -33,7 +61,19 @@ pub fn move_pile(
   moves.sort_by(move => (move.to else standings.size, -move.paper.worth))
 
   var parcels = List<Parcel>()
-  for move in take moves {
+  spec all_moves = moves
+  for at, move in take moves {
+    invariant piles.size == standings.size and has_no_negative_worth(piles)
+    invariant every parcel in parcels {
+      is_valued_rightly(parcel, held, moved) and can_receive(parcel.to, standings)
+    }
+
+    invariant worth_before(parcels) == all_moves[..at].sum(done => done.paper.worth.units)
+    invariant every candidate, before in old piles {
+      candidate == from
+        or units_in(piles[candidate]) == units_in(before) + delivered(parcels, candidate)
+    }
+
     worth = share_of(move.paper.worth, held, moved)
     add_to_parcels(edit parcels, move.to, move.paper.worth, worth)
     if move.to is some(candidate) { piles[candidate].push(Paper { ..move.paper, worth }) }
@@ -43,22 +83,34 @@ pub fn move_pile(
 }
 
 fn next_choice(choices: [Int], standings: [Standing]) -> Int? {
+  claim can_receive(result, standings)
+
   choices.first_where(candidate => standings[candidate].status == :continuing)
 }
 
 // The part of a paper's worth that moves on. It's rounded down, so that no vote is ever made up.
 fn share_of(worth: Votes, held: Votes, moved: Votes) -> Votes {
+  proved require worth >= 0, 0 <= moved <= held
+
+  claim result >= 0 and result.units == new_worth(worth.units, held.units, moved.units)
+
   // A candidate with no votes can be eliminated, so this mustn't divide.
   if moved == held { return worth }
   Votes.units(worth.units.mul_div(moved.units, held.units, :floor) else panic("moved exceeds held"))
 }
 
-fn add_to_parcels(edit parcels: List<Parcel>, to: Int?, worth_before: Votes, worth_after: Votes) {
-  if parcels.last() is some(last) and last.to == to and last.worth_before == worth_before {
+fn add_to_parcels(edit parcels: List<Parcel>, to: Int?, before: Votes, after: Votes) {
+  claim worth_before(parcels) == worth_before(old parcels) + before.units
+  claim every place: Int? {
+    delivered(parcels, place)
+      == delivered(old parcels, place) + if place == to { after.units } else { 0 }
+  }
+
+  if parcels.last() is some(last) and last.to == to and last.worth_before == before {
     edit parcel = parcels[parcels.size - 1]
     parcel.ballots += 1
-    parcel.votes += worth_after
+    parcel.votes += after
   } else {
-    parcels.push(Parcel { to, ballots: 1, worth_before, worth_after, votes: worth_after })
+    parcels.push(Parcel { to, ballots: 1, worth_before: before, worth_after: after, votes: after })
   }
 }
