@@ -6,6 +6,7 @@ import ./src/ballot {
 }
 import ./src/counting { count_rounds }
 import ./src/decide { Terms, quota_for }
+import ./src/promises { accounts_for, begins, eliminates_only_the_lowest, follows }
 import ./src/round { Round, Standing, Votes }
 import ./src/setup { Problem, check_setup, is_sound_setup, spells }
 
@@ -42,6 +43,33 @@ export fn count(election: Election) -> Record fails Problem {
     result.candidates == election.candidates
       and result.seats == election.seats
       and spells(result.tiebreak, election.candidates, election.tiebreak)
+  }
+
+  // Every ballot, and then every vote in every round, is accounted for.
+  claim if succeeds {
+    BallotSummary { cast, counted, blank, spoiled, .. } = result.ballots
+    cast == election.ballots.size
+      and cast == counted + blank + spoiled
+      and result.quota.units == (counted / (election.seats + 1) + 1) * 100_000
+      and every round in result.rounds {
+        round.standings.size == election.candidates.size and accounts_for(round, counted)
+      }
+  }
+
+  // Nobody is eliminated while another remaining candidate has fewer votes.
+  claim if succeeds {
+    every i in 1..result.rounds.size {
+      eliminates_only_the_lowest(result.rounds[i - 1].standings, result.rounds[i].standings)
+    }
+  }
+
+  // Each round follows from the one before by the rules, and shows any tie that decided it.
+  claim if succeeds {
+    result.rounds.size >= 1
+      and begins(result.rounds[0], result.seats, result.quota)
+      and every i in 1..result.rounds.size {
+        follows(result.rounds[i - 1], result.rounds[i], result.seats, result.quota, result.tiebreak)
+      }
   }
 
   Election { candidates, seats, .. } = election

@@ -1,14 +1,44 @@
 // Runs the rounds, from the first choices until the seats are filled.
 
 import ./decide { Decision, Terms, decide, elect, is_over }
-import ./piles { Paper, deal, move_pile, worth_of }
+import ./piles { Paper, deal, has_no_negative_worth, move_pile, units_in, worth_of }
+import ./promises {
+  accounts_for, adds_up, begins, carries_statuses, carries_totals, delivered,
+  eliminates_only_the_lowest, follows, remaining, rounding_loses_little, seated, votes_held,
+  worth_after,
+}
 import ./round { Parcel, Round, Standing, Transfer, Votes }
+import ./setup { is_order_of }
 
 // Each ranking is a counted ballot's choices.
 pub fn count_rounds(rankings: [List<Int>], candidates: Size, terms: Terms) -> List<Round> {
+  proved require are_sound_terms(terms, candidates, rankings.size)
+
+  claim result.size >= 1 and begins(result[0], terms.seats, terms.quota)
+  claim every round in result {
+    round.standings.size == candidates and accounts_for(round, rankings.size)
+  }
+
+  claim every i in 1..result.size {
+    follows(result[i - 1], result[i], terms.seats, terms.quota, terms.tiebreak)
+      and eliminates_only_the_lowest(result[i - 1].standings, result[i].standings)
+  }
+
   var piles = deal(rankings, candidates)
   var rounds: List<Round> = [first_round(piles, terms)]
   while not is_over(rounds[rounds.size - 1].standings, terms.seats) {
+    invariant rounds.size >= 1 and begins(rounds[0], terms.seats, terms.quota)
+    invariant every each in rounds {
+      each.standings.size == candidates and accounts_for(each, rankings.size)
+    }
+
+    invariant is_settled(rounds[rounds.size - 1].standings, terms)
+    invariant match_piles(rounds[rounds.size - 1].standings, piles, terms.quota)
+    invariant every i in 1..rounds.size {
+      follows(rounds[i - 1], rounds[i], terms.seats, terms.quota, terms.tiebreak)
+        and eliminates_only_the_lowest(rounds[i - 1].standings, rounds[i].standings)
+    }
+
     round = next_round(rounds[rounds.size - 1], edit piles, terms)
     rounds.push(round)
   }
@@ -16,13 +46,67 @@ pub fn count_rounds(rankings: [List<Int>], candidates: Size, terms: Terms) -> Li
   rounds
 }
 
+// The quota is high enough that no more candidates can reach it than there are seats.
+spec fn are_sound_terms(terms: Terms, candidates: Int, ballots: Int) -> Bool {
+  terms.seats >= 1
+    and terms.quota > 0
+    and terms.quota.units * (terms.seats + 1) > ballots * 100_000
+    and is_order_of(terms.tiebreak, candidates)
+}
+
+// Everyone who has won is elected, and nobody else.
+spec fn is_settled(standings: [Standing], terms: Terms) -> Bool {
+  is_contested = remaining(standings) > terms.seats
+  every standing in standings {
+    match standing.status {
+      :continuing => is_contested and standing.votes < terms.quota
+      :elected => not is_contested or standing.votes >= terms.quota
+      :eliminated => standing.votes == 0
+    }
+  }
+}
+
+// Each pile that may yet move is worth just what the record says that its candidate holds.
+spec fn match_piles(standings: [Standing], piles: [List<Paper>], quota: Votes) -> Bool {
+  piles.size == standings.size
+    and has_no_negative_worth(piles)
+    and every candidate, standing in standings {
+      if standing.status == :continuing or standing.votes > quota {
+        units_in(piles[candidate]) == standing.votes.units
+      }
+    }
+}
+
 fn first_round(piles: [List<Paper>], terms: Terms) -> Round {
+  proved require has_no_negative_worth(piles)
+
+  claim begins(result, terms.seats, terms.quota)
+  claim votes_held(result.standings) == piles.sum(pile => units_in(pile))
+  claim every standing in result.standings { standing.votes >= 0 }
+  claim is_settled(result.standings, terms)
+  claim match_piles(result.standings, piles, terms.quota)
+
   var standings = piles.map(pile => Standing { votes: worth_of(pile), status: :continuing })
   elected = elect(edit standings, terms)
   Round { transfer: none, standings, exhausted: 0, lost_to_rounding: 0, elected }
 }
 
 fn next_round(previous: Round, edit piles: [List<Paper>], terms: Terms) -> Round {
+  proved require is_order_of(terms.tiebreak, previous.standings.size), terms.quota > 0
+  proved require is_settled(previous.standings, terms),
+    match_piles(previous.standings, piles, terms.quota)
+  proved require every standing in previous.standings { standing.votes >= 0 }
+  proved require any standing in previous.standings { standing.status == :continuing }
+
+  claim follows(previous, result, terms.seats, terms.quota, terms.tiebreak)
+  claim eliminates_only_the_lowest(previous.standings, result.standings)
+  claim every ballots: Size {
+    if accounts_for(previous, ballots) { accounts_for(result, ballots) }
+  }
+
+  claim is_settled(result.standings, terms)
+  claim match_piles(result.standings, piles, terms.quota)
+
   Decision { reason, from, tied } = decide(previous.standings, terms)
   var standings = previous.standings, exhausted = previous.exhausted
   standings[from] = match reason {
@@ -33,6 +117,7 @@ fn next_round(previous: Round, edit piles: [List<Paper>], terms: Terms) -> Round
   held = previous.standings[from].votes
   moved = held - standings[from].votes
   parcels = move_pile(edit piles, from, standings, held, moved)
+  proof rounding_loses_little(parcels, held, moved)
   lost = moved - parcels.sum(parcel => parcel.votes)
   credit(edit standings, edit exhausted, parcels)
   elected = elect(edit standings, terms)
@@ -48,6 +133,18 @@ fn next_round(previous: Round, edit piles: [List<Paper>], terms: Terms) -> Round
 
 // Adds each parcel's votes to the total of the place where it went.
 fn credit(edit standings: [Standing], edit exhausted: Votes, parcels: [Parcel]) {
+  spec before = old standings
+
+  claim standings.size == before.size and remaining(standings) == remaining(before)
+  claim every candidate, standing in before {
+    standings[candidate].status == standing.status
+      and standings[candidate].votes.units == standing.votes.units + delivered(parcels, candidate)
+  }
+
+  claim exhausted.units == (old exhausted).units + delivered(parcels, none)
+  claim votes_held(standings) + exhausted.units
+    == votes_held(before) + (old exhausted).units + worth_after(parcels)
+
   for parcel in parcels {
     match parcel.to {
       some(candidate) => standings[candidate].votes += parcel.votes

@@ -1,6 +1,6 @@
 // The count's decisions: the quota, who's elected, and whose ballots move next.
 
-import ./promises { has_won, is_due, remaining, shows_any_tie }
+import ./promises { has_won, is_due, remaining, shows_any_tie, votes_held }
 import ./round { Reason, Standing, Votes }
 import ./setup { is_order_of }
 
@@ -26,6 +26,7 @@ pub fn elect(edit standings: [Standing], terms: Terms) -> List<Int> {
   spec before = old standings
 
   claim standings.size == before.size
+  claim remaining(standings) == remaining(before) and votes_held(standings) == votes_held(before)
   claim every candidate, standing in before {
     has_seat = has_won(standing, remaining(before), terms.seats, terms.quota)
     standings[candidate].votes == standing.votes

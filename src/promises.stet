@@ -2,7 +2,118 @@
 // share no code with the count, so that one slip can't change both.
 // Amounts are compared in `units`, which are hundred-thousandths of a vote.
 
-import ./round { Parcel, Reason, Standing, Votes }
+import ./round { Parcel, Reason, Round, Standing, Status, Transfer, Votes }
+
+// Every vote is with a candidate, exhausted, or lost to rounding, and no amount is negative.
+pub spec fn accounts_for(round: Round, ballots: Int) -> Bool {
+  votes_held(round.standings) + round.exhausted.units + round.lost_to_rounding.units
+      == ballots * 100_000
+    and round.exhausted >= 0
+    and round.lost_to_rounding >= 0
+    and every standing in round.standings { standing.votes >= 0 }
+}
+
+pub spec fn votes_held(standings: [Standing]) -> Int {
+  standings.sum(standing => standing.votes.units)
+}
+
+// Nobody is eliminated while another remaining candidate has fewer votes.
+pub spec fn eliminates_only_the_lowest(before: [Standing], after: [Standing]) -> Bool {
+  after.size == before.size and every candidate, standing in before {
+    if standing.status != :eliminated and after[candidate].status == :eliminated {
+      every rival in before { rival.status == :eliminated or rival.votes >= standing.votes }
+    }
+  }
+}
+
+// The round can be worked out from the one before it and its own list of parcels.
+pub spec fn follows(
+  before: Round,
+  after: Round,
+  seats: Int,
+  quota: Votes,
+  tiebreak: [Int],
+) -> Bool {
+  after.transfer is some(transfer)
+    and is_due(transfer.reason, transfer.from, before.standings, quota)
+    and shows_any_tie(transfer.reason, transfer.from, transfer.tied, before.standings, tiebreak)
+    and adds_up(transfer, before.standings, quota)
+    and carries_totals(before, after, transfer)
+    and carries_statuses(before.standings, after, transfer, seats, quota)
+}
+
+// A transfer's own arithmetic is right, and its ballots go only to continuing candidates.
+pub spec fn adds_up(transfer: Transfer, before: [Standing], quota: Votes) -> Bool {
+  Transfer { reason, from, held, moved, parcels, lost_to_rounding, .. } = transfer
+  0 <= from < before.size
+    and held == before[from].votes
+    and moved.units == held.units - (if reason == :surplus { quota.units } else { 0 })
+    and are_valued_rightly(parcels, held, moved)
+    and lost_to_rounding.units == moved.units - worth_after(parcels)
+    and 0 <= lost_to_rounding.units <= (if reason == :surplus { ballots_in(parcels) } else { 0 })
+    and every parcel in parcels { parcel.to != from and can_receive(parcel.to, before) }
+}
+
+// Each total changes by just what the transfer lists.
+pub spec fn carries_totals(before: Round, after: Round, transfer: Transfer) -> Bool {
+  after.exhausted.units == before.exhausted.units + delivered(transfer.parcels, none)
+    and after.lost_to_rounding.units
+      == before.lost_to_rounding.units + transfer.lost_to_rounding.units
+    and after.standings.size == before.standings.size
+    and every candidate, standing in before.standings {
+      given = if candidate == transfer.from { transfer.moved.units } else { 0 }
+      after.standings[candidate].votes.units
+        == standing.votes.units - given + delivered(transfer.parcels, candidate)
+    }
+}
+
+// A status changes only by the transfer's elimination, or by a win that the round announces.
+pub spec fn carries_statuses(
+  before: [Standing],
+  after: Round,
+  transfer: Transfer,
+  seats: Int,
+  quota: Votes,
+) -> Bool {
+  after.standings.size == before.size and every candidate, standing in before {
+    is_out = transfer.reason == :elimination and candidate == transfer.from
+    is_judged_rightly(
+      after,
+      candidate,
+      if is_out { :eliminated } else { standing.status },
+      seats,
+      quota,
+    )
+  }
+}
+
+// The first round moves and loses nothing, and everyone begins it as a continuing candidate.
+pub spec fn begins(round: Round, seats: Int, quota: Votes) -> Bool {
+  round.transfer is none
+    and round.exhausted == 0
+    and round.lost_to_rounding == 0
+    and every candidate in 0..round.standings.size {
+      is_judged_rightly(round, candidate, :continuing, seats, quota)
+    }
+}
+
+// A candidate who had this status after the round's transfer is elected just if they've won.
+pub spec fn is_judged_rightly(
+  round: Round,
+  candidate: Int,
+  status: Status,
+  seats: Int,
+  quota: Votes,
+) -> Bool {
+  standing = round.standings.get(candidate) else return false
+  has_seat = has_won(Standing { ..standing, status }, remaining(round.standings), seats, quota)
+  round.elected.has(candidate) == has_seat
+    and standing.status == (if has_seat { :elected } else { status })
+}
+
+pub spec fn seated(standings: [Standing]) -> Int {
+  standings.count(standing => standing.status == :elected)
+}
 
 // The largest surplus moves. Only if there's none is somebody eliminated, who has the fewest votes.
 pub spec fn is_due(reason: Reason, from: Int, before: [Standing], quota: Votes) -> Bool {
