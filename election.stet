@@ -6,9 +6,9 @@ import ./src/ballot {
 }
 import ./src/counting { count_rounds }
 import ./src/decide { Terms, quota_for }
-import ./src/promises { accounts_for, begins, eliminates_only_the_lowest, follows }
+import ./src/promises { accounts_for, begins, eliminates_only_the_lowest, follows, seated }
 import ./src/round { Round, Standing, Votes }
-import ./src/setup { Problem, check_setup, is_sound_setup, spells }
+import ./src/setup { Problem, check_setup, has_no_repeats, is_sound_setup, spells }
 
 pub data Election {
   // Each candidate's name or id, spelled exactly as it is on the ballots.
@@ -37,6 +37,8 @@ pub data Record {
 
 // Counts an election by the single transferable vote.
 export fn count(election: Election) -> Record fails Problem {
+  claim terminates
+
   // Only the setup can be refused, whatever is on the ballots.
   claim succeeds == is_sound_setup(election.candidates, election.seats, election.tiebreak)
   claim if succeeds {
@@ -72,6 +74,25 @@ export fn count(election: Election) -> Record fails Problem {
       }
   }
 
+  // The winners are those who stand elected at the end, and they fill as many seats as they can.
+  claim if succeeds {
+    last = result.rounds[result.rounds.size - 1]
+    result.winners.size == min(election.seats, election.candidates.size)
+      and result.winners.size + result.vacant_seats == election.seats
+      and every candidate, name in election.candidates {
+        result.winners.has(name) == (last.standings[candidate].status == :elected)
+      }
+  }
+
+  // Nobody who ever has the quota goes without a seat.
+  claim if succeeds {
+    every round in result.rounds {
+      every candidate, standing in round.standings {
+        standing.votes < result.quota or result.winners.has(election.candidates[candidate])
+      }
+    }
+  }
+
   Election { candidates, seats, .. } = election
   tiebreak = check_setup(candidates, seats, election.tiebreak)
   readings = election.ballots.map(ballot => read_ballot(ballot, candidates))
@@ -93,6 +114,13 @@ export fn count(election: Election) -> Record fails Problem {
 }
 
 fn elected_names(candidates: [Text], standings: [Standing]) -> List<Text> {
+  proved require has_no_repeats(candidates), candidates.size == standings.size
+
+  claim result.size == seated(standings)
+  claim every candidate, name in candidates {
+    result.has(name) == (standings[candidate].status == :elected)
+  }
+
   var names = List<Text>()
   for candidate, standing in standings {
     if standing.status == :elected { names.push(candidates[candidate]) }

@@ -14,9 +14,15 @@ import ./setup { is_order_of }
 pub fn count_rounds(rankings: [List<Int>], candidates: Size, terms: Terms) -> List<Round> {
   proved require are_sound_terms(terms, candidates, rankings.size)
 
+  claim terminates
   claim result.size >= 1 and begins(result[0], terms.seats, terms.quota)
+  claim seated(result[result.size - 1].standings) == min(terms.seats, candidates)
   claim every round in result {
     round.standings.size == candidates and accounts_for(round, rankings.size)
+  }
+
+  claim every round in result {
+    keeps_its_winners(round.standings, result[result.size - 1].standings, terms.quota)
   }
 
   claim every i in 1..result.size {
@@ -27,6 +33,8 @@ pub fn count_rounds(rankings: [List<Int>], candidates: Size, terms: Terms) -> Li
   var piles = deal(rankings, candidates)
   var rounds: List<Round> = [first_round(piles, terms)]
   while not is_over(rounds[rounds.size - 1].standings, terms.seats) {
+    decreases transfers_left(rounds[rounds.size - 1].standings, terms.quota)
+    invariant remaining(rounds[rounds.size - 1].standings) >= min(terms.seats, candidates)
     invariant rounds.size >= 1 and begins(rounds[0], terms.seats, terms.quota)
     invariant every each in rounds {
       each.standings.size == candidates and accounts_for(each, rankings.size)
@@ -34,6 +42,10 @@ pub fn count_rounds(rankings: [List<Int>], candidates: Size, terms: Terms) -> Li
 
     invariant is_settled(rounds[rounds.size - 1].standings, terms)
     invariant match_piles(rounds[rounds.size - 1].standings, piles, terms.quota)
+    invariant every each in rounds {
+      keeps_its_winners(each.standings, rounds[rounds.size - 1].standings, terms.quota)
+    }
+
     invariant every i in 1..rounds.size {
       follows(rounds[i - 1], rounds[i], terms.seats, terms.quota, terms.tiebreak)
         and eliminates_only_the_lowest(rounds[i - 1].standings, rounds[i].standings)
@@ -43,7 +55,40 @@ pub fn count_rounds(rankings: [List<Int>], candidates: Size, terms: Terms) -> Li
     rounds.push(round)
   }
 
+  proof fills_the_seats(rounds[rounds.size - 1], terms, rankings.size)
   rounds
+}
+
+// Whoever had the quota earlier stands elected later.
+spec fn keeps_its_winners(earlier: [Standing], later: [Standing], quota: Votes) -> Bool {
+  later.size == earlier.size and every candidate, standing in earlier {
+    standing.votes < quota or later[candidate].status == :elected
+  }
+}
+
+// A candidate's ballots move at most once.
+spec fn transfers_left(standings: [Standing], quota: Votes) -> Int {
+  standings.count(standing => standing.status == :continuing or standing.votes > quota)
+}
+
+// No more are elected than there are seats, since that would take more votes than were cast.
+proof fn fills_the_seats(round: Round, terms: Terms, ballots: Int) {
+  require are_sound_terms(terms, round.standings.size, ballots)
+  require accounts_for(round, ballots), is_settled(round.standings, terms)
+
+  claim seated(round.standings) <= terms.seats
+
+  if remaining(round.standings) > terms.seats { quotas_take_votes(round.standings, terms.quota) }
+}
+
+proof fn quotas_take_votes(standings: [Standing], quota: Votes) {
+  require every standing in standings {
+    standing.votes >= 0 and (standing.status != :elected or standing.votes >= quota)
+  }
+
+  claim seated(standings) * quota.units <= votes_held(standings)
+
+  if standings.size > 0 { quotas_take_votes(standings[..standings.size - 1], quota) }
 }
 
 // The quota is high enough that no more candidates can reach it than there are seats.
@@ -80,7 +125,7 @@ spec fn match_piles(standings: [Standing], piles: [List<Paper>], quota: Votes) -
 fn first_round(piles: [List<Paper>], terms: Terms) -> Round {
   proved require has_no_negative_worth(piles)
 
-  claim begins(result, terms.seats, terms.quota)
+  claim begins(result, terms.seats, terms.quota) and remaining(result.standings) == piles.size
   claim votes_held(result.standings) == piles.sum(pile => units_in(pile))
   claim every standing in result.standings { standing.votes >= 0 }
   claim is_settled(result.standings, terms)
@@ -100,6 +145,9 @@ fn next_round(previous: Round, edit piles: [List<Paper>], terms: Terms) -> Round
 
   claim follows(previous, result, terms.seats, terms.quota, terms.tiebreak)
   claim eliminates_only_the_lowest(previous.standings, result.standings)
+  claim remaining(result.standings) >= terms.seats
+  claim transfers_left(result.standings, terms.quota)
+    < transfers_left(previous.standings, terms.quota)
   claim every ballots: Size {
     if accounts_for(previous, ballots) { accounts_for(result, ballots) }
   }
