@@ -139,7 +139,6 @@ pub proof fn shuffling_changes_nothing(a: Election, b: Election) {
   }
 
   if every ballot in a.ballots + b.ballots { read_ballot(ballot, a.candidates) returns _ } {
-    permutation_map(a.ballots, b.ballots, ballot => read_ballot(ballot, a.candidates))
     order_of_readings_is_ignored(
       a.ballots.map(ballot => read_ballot(ballot, a.candidates)),
       b.ballots.map(ballot => read_ballot(ballot, a.candidates)),

@@ -63,12 +63,13 @@ pub fn move_pile(
   var parcels = List<Parcel>()
   spec all_moves = moves
   for at, move in take moves {
-    invariant piles.size == standings.size and has_no_negative_worth(piles)
     invariant every parcel in parcels {
       is_valued_rightly(parcel, held, moved) and can_receive(parcel.to, standings)
     }
 
     invariant worth_before(parcels) == all_moves[..at].sum(done => done.paper.worth.units)
+
+    // What lands on each pile is just what the parcels say went there.
     invariant every candidate, before in old piles {
       candidate == from
         or units_in(piles[candidate]) == units_in(before) + delivered(parcels, candidate)
