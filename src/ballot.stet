@@ -37,14 +37,36 @@ pub data Reading {
   has_shared_rank: Bool = false,
 }
 
+// Each rank has one candidate, and nobody is ranked twice.
+spec fn is_well_marked(ranks: [List<Text>], candidates: [Text]) -> Bool {
+  every at, names in ranks {
+    names.size == 1 and candidates.has(names[0]) and every above in 0..at { ranks[above] != names }
+  }
+}
+
+// The choices are these ranks' candidates, in the same order.
+spec fn is_read_as_marked(choices: [Int], ranks: [List<Text>], candidates: [Text]) -> Bool {
+  choices.size == ranks.size and every at, choice in choices {
+    0 <= choice < candidates.size and ranks[at].size == 1 and ranks[at][0] == candidates[choice]
+  }
+}
+
 pub fn read_ballot(ballot: Ballot, candidates: [Text]) -> Reading {
   // A ballot's choices are all candidates whom it names.
   claim every choice in result.choices {
     0 <= choice < candidates.size and any names in ballot.ranks { names.has(candidates[choice]) }
   }
 
+  spec is_clean = is_well_marked(ballot.ranks, candidates)
+
+  claim if is_clean { is_read_as_marked(result.choices, ballot.ranks, candidates) }
+
   var reading = Reading {}, has_passed_empty_rank = false
-  for names in ballot.ranks {
+  for at, names in ballot.ranks {
+    invariant if is_clean {
+      is_read_as_marked(reading.choices, ballot.ranks[..at], candidates)
+    }
+
     if names.is_empty() {
       has_passed_empty_rank = true
       continue
@@ -69,6 +91,10 @@ pub fn read_ballot(ballot: Ballot, candidates: [Text]) -> Reading {
 // Crosses out one rank's unknown and repeated names, and returns the candidates that are left.
 fn Reading.cross_out(edit self, names: [Text], candidates: [Text]) -> List<Int> {
   claim @choices == old @choices
+  claim if names.size == 1 and candidates.find(names[0]) is some(only) and not @choices.has(only) {
+    result == [only]
+  }
+
   claim every candidate in result {
     0 <= candidate < candidates.size and names.has(candidates[candidate])
   }
