@@ -19,3 +19,17 @@
    the quota gets one.
 6. I can get from each round to the next with a calculator and the record.
 7. A mismarked ballot never counts for somebody whom it doesn't name, and never stops the count.
+
+## Other rules
+The rules of the count itself are in RULES.md, which has to change whenever they do.
+
+- A name on a ballot has to match a candidate's exactly, including its case and spaces. Any other
+  name is crossed out, and its ballot is reported as having an unknown name.
+- Text that isn't UTF-8 is damaged data and not a mismark, so the call is refused. Crossing it out
+  could quietly take votes from a candidate whose name has an accent.
+- An incomplete tiebreak order is refused even if no tie would have come up.
+- Candidates are eliminated one to a round, even those who have no votes.
+- Winners, and those elected in the same round, are listed in the order of the list of candidates.
+  That order is no ranking, so no tie is recorded for it.
+- Mismarks below a shared rank aren't read, so they aren't reported. Empty ranks at the bottom of a
+  ballot aren't a mismark.

@@ -31,9 +31,9 @@ In round 1, each counted ballot is worth 1 vote, and goes to its first choice. A
 
 Otherwise there's another round, which moves one candidate's ballots:
 
-- **A surplus moves first.** An elected candidate's surplus is their votes minus the quota. If anyone
-  has one, the largest moves, and that candidate keeps exactly the quota. All of their ballots move,
-  each at a lower worth (see below).
+- **A surplus moves first.** An elected candidate's surplus is their votes minus the quota. If
+  anyone has one, the largest moves, and that candidate keeps exactly the quota. All of their
+  ballots move, each at a lower worth (see below).
 - **If nobody has a surplus,** the continuing candidate with the fewest votes is eliminated. Each of
   their ballots moves at its current worth.
 
