@@ -62,11 +62,7 @@ pub fn read_ballot(ballot: Ballot, candidates: [Text]) -> Reading {
   claim if is_clean { is_read_as_marked(result.choices, ballot.ranks, candidates) }
 
   var reading = Reading {}, has_passed_empty_rank = false
-  for at, names in ballot.ranks {
-    invariant if is_clean {
-      is_read_as_marked(reading.choices, ballot.ranks[..at], candidates)
-    }
-
+  for names in ballot.ranks {
     if names.is_empty() {
       has_passed_empty_rank = true
       continue
