@@ -36,6 +36,14 @@ test "an eliminated candidate's ballots move on, or are exhausted" {
   expect record.winners == ["B"]
 }
 
+test "a moving ballot passes over any number of candidates who are out" {
+  // Those in between have no votes, and go first. Then the one long ballot decides the seat.
+  between = List.filled_by(each(0, 3, 4, 40), at => "X{at}").join(" ")
+  candidates = "A B C {between}"
+  record = count(election_of(candidates, 1, candidates, [(2, "A"), (2, "B"), (1, "C {between} B")]))
+  expect record.winners == ["B"]
+}
+
 test "the last in the tiebreak order of those tied for fewest is eliminated" {
   record = count(election_of("A B C D", 1, "D B C A", [(3, "A"), (2, "B"), (2, "C"), (2, "D")]))
   transfers = record.rounds[1..].map(transfer_in)

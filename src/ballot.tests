@@ -36,6 +36,25 @@ test "names are crossed out before a rank is judged to be shared" {
     == Reading { choices: [1, 2], is_marked: true, has_unknown_name: true, has_repeated_name: true }
 }
 
+test "one ballot can have every kind of mismark, and is in each figure" {
+  ranks: List<List<Text>> = each(
+    [["Ben"], [], ["Zed"], ["Ben"], ["Ana", "Cy"]],
+    // The shared rank's own mismarks are reported, even those that follow its second candidate.
+    [["Ben"], [], ["Ana", "Cy", "Ben", "Zed"]],
+  )
+
+  expect summarize([reading_of(ranks)]) == BallotSummary {
+    cast: 1,
+    counted: 1,
+    blank: 0,
+    spoiled: 0,
+    with_skipped_rank: 1,
+    with_unknown_name: 1,
+    with_repeated_name: 1,
+    with_shared_rank: 1,
+  }
+}
+
 test "the summary counts ballots, and not marks" {
   readings = [
     reading_of([["Ana"]]),

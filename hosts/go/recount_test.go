@@ -19,7 +19,37 @@ func TestALargeElectionMatchesARecount(t *testing.T) {
 	expectRecount(t, e, mustCount(t, e))
 }
 
+// Invented ballots seldom have several mismarks, so this tries every ballot of up to three ranks
+// with up to three names at each. Each is counted alone, so that two mistakes can't cancel out.
+func TestEverySmallBallotMatchesARecount(t *testing.T) {
+	candidates := []string{"A", "B"}
+	for _, ranks := range listsOf(listsOf([]string{"A", "B", "Stranger"}, 3), 3) {
+		e := election.Election{Candidates: candidates, Seats: 1, Tiebreak: candidates}
+		e.Ballots = []election.Ballot{{Ranks: ranks}}
+		expectRecount(t, e, mustCount(t, e))
+		if t.Failed() {
+			t.Fatalf("the ballot was %q", ranks)
+		}
+	}
+}
+
+// listsOf returns every list of these items that's no longer than the limit.
+func listsOf[T any](items []T, limit int) [][]T {
+	lists := [][]T{{}}
+	if limit > 0 {
+		for _, rest := range listsOf(items, limit-1) {
+			for _, item := range items {
+				lists = append(lists, append([]T{item}, rest...))
+			}
+		}
+	}
+	return lists
+}
+
 func expectRecount(t *testing.T, e election.Election, record election.Record) {
+	if want := summarizeByHand(e); record.Ballots != want {
+		t.Errorf("got the ballots %+v, want %+v", record.Ballots, want)
+	}
 	quota, rounds, winners := recount(e)
 	if record.Quota.Units() != quota || !slices.Equal(record.Winners, winners) || len(record.Rounds) != len(rounds) {
 		t.Errorf("got the quota %v and %v in %d rounds, want %v and %v in %d",
@@ -61,7 +91,7 @@ func recount(e election.Election) (quota int64, rounds []election.Round, winners
 
 	var papers []paper
 	for _, ballot := range e.Ballots {
-		if choices := readByHand(ballot, e.Candidates); len(choices) > 0 {
+		if choices, _ := readByHand(ballot, e.Candidates); len(choices) > 0 {
 			papers = append(papers, paper{choices, choices[0], oneVote})
 			totals[choices[0]] += oneVote
 		}
@@ -121,8 +151,9 @@ func recount(e election.Election) (quota int64, rounds []election.Round, winners
 	}
 }
 
-func readByHand(ballot election.Ballot, candidates []string) (choices []int) {
-	for _, rank := range ballot.Ranks {
+// readByHand returns a ballot's choices, and the position of its first shared rank, or else -1.
+func readByHand(ballot election.Ballot, candidates []string) (choices []int, shared int) {
+	for at, rank := range ballot.Ranks {
 		var left []int
 		for candidate, name := range candidates {
 			if slices.Contains(rank, name) && !slices.Contains(choices, candidate) {
@@ -130,11 +161,46 @@ func readByHand(ballot election.Ballot, candidates []string) (choices []int) {
 			}
 		}
 		if len(left) > 1 {
-			break
+			return choices, at
 		}
 		choices = append(choices, left...)
 	}
-	return
+	return choices, -1
+}
+
+// summarizeByHand looks for each kind of mismark by itself, in the ranks that are read.
+func summarizeByHand(e election.Election) election.BallotSummary {
+	summary := election.BallotSummary{Cast: len(e.Ballots)}
+	for _, ballot := range e.Ballots {
+		choices, shared := readByHand(ballot, e.Candidates)
+		switch {
+		case len(choices) > 0:
+			summary.Counted++
+		case len(slices.Concat(ballot.Ranks...)) == 0:
+			summary.Blank++
+		default:
+			summary.Spoiled++
+		}
+
+		read := ballot.Ranks
+		if shared >= 0 {
+			read = read[:shared+1]
+			summary.WithSharedRank++
+		}
+		names := slices.Concat(read...)
+		known := slices.DeleteFunc(slices.Clone(names), func(name string) bool { return !slices.Contains(e.Candidates, name) })
+		if len(known) < len(names) {
+			summary.WithUnknownName++
+		}
+		if len(slices.Compact(slices.Sorted(slices.Values(known)))) < len(known) {
+			summary.WithRepeatedName++
+		}
+		empty := slices.IndexFunc(read, func(rank []string) bool { return len(rank) == 0 })
+		if empty >= 0 && len(slices.Concat(read[empty:]...)) > 0 {
+			summary.WithSkippedRank++
+		}
+	}
+	return summary
 }
 
 // extreme returns the candidates with the most votes if sign is +1, or the fewest if it's -1.
