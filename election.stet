@@ -138,7 +138,8 @@ pub proof fn shuffling_changes_nothing(a: Election, b: Election) {
     if count(b) returns second { first == second }
   }
 
-  if every ballot in a.ballots + b.ballots { read_ballot(ballot, a.candidates) returns _ } {
+  if has_no_repeats(a.candidates)
+      and every ballot in a.ballots + b.ballots { read_ballot(ballot, a.candidates) returns _ } {
     order_of_readings_is_ignored(
       a.ballots.map(ballot => read_ballot(ballot, a.candidates)),
       b.ballots.map(ballot => read_ballot(ballot, a.candidates)),

@@ -1,5 +1,11 @@
 // Reads what a member marked, and decides how a mismarked ballot counts.
 
+import ./marks {
+  choices_above, choices_on, is_blank, is_named_above, is_what_is_left, left_at, names_a_stranger,
+  repeats_a_name, skips_a_rank, stop_of,
+}
+import ./setup { has_no_repeats }
+
 // One member's anonymous ballot, just as it was marked.
 pub data Ballot {
   // The names marked at each rank, first choice first. A well-marked rank has exactly one.
@@ -37,40 +43,44 @@ pub data Reading {
   has_shared_rank: Bool = false,
 }
 
-// Each rank has one candidate, and nobody is ranked twice.
-spec fn is_well_marked(ranks: [List<Text>], candidates: [Text]) -> Bool {
-  every at, names in ranks {
-    names.size == 1 and candidates.has(names[0]) and every above in 0..at { ranks[above] != names }
-  }
-}
-
-// The choices are these ranks' candidates, in the same order.
-spec fn is_read_as_marked(choices: [Int], ranks: [List<Text>], candidates: [Text]) -> Bool {
-  choices.size == ranks.size and every at, choice in choices {
-    0 <= choice < candidates.size and ranks[at].size == 1 and ranks[at][0] == candidates[choice]
-  }
-}
-
 pub fn read_ballot(ballot: Ballot, candidates: [Text]) -> Reading {
-  // A ballot's choices are all candidates whom it names.
-  claim every choice in result.choices {
-    0 <= choice < candidates.size and any names in ballot.ranks { names.has(candidates[choice]) }
-  }
+  proved require has_no_repeats(candidates)
 
-  spec is_clean = is_well_marked(ballot.ranks, candidates)
+  spec ranks = ballot.ranks
+  spec stop = stop_of(ranks, candidates)
 
-  claim if is_clean { is_read_as_marked(result.choices, ballot.ranks, candidates) }
+  claim result.choices == choices_on(ranks, candidates)
+  claim result.is_marked == not is_blank(ranks)
+  claim result.has_skipped_rank == skips_a_rank(ranks, stop)
+  claim result.has_unknown_name == names_a_stranger(ranks, stop, candidates)
+  claim result.has_repeated_name == repeats_a_name(ranks, stop, candidates)
+  claim result.has_shared_rank == (stop < ranks.size)
 
   var reading = Reading {}, has_passed_empty_rank = false
-  for names in ballot.ranks {
+  for at, names in ballot.ranks {
+    invariant at <= stop and not reading.has_shared_rank
+    invariant reading.choices == choices_above(ranks, at, candidates)
+    invariant every candidate, name in candidates {
+      reading.choices.has(candidate) == is_named_above(ranks, at, name)
+    }
+
+    invariant reading.is_marked == any above in 0..at { not ranks[above].is_empty() }
+    invariant has_passed_empty_rank == any above in 0..at { ranks[above].is_empty() }
+    invariant reading.has_skipped_rank == skips_a_rank(ranks, at - 1)
+    invariant reading.has_unknown_name == names_a_stranger(ranks, at - 1, candidates)
+    invariant reading.has_repeated_name == repeats_a_name(ranks, at - 1, candidates)
+
     if names.is_empty() {
+      prove left_at(ranks, at, candidates).size == 0
       has_passed_empty_rank = true
       continue
     }
 
     reading.is_marked = true
     reading.has_skipped_rank = has_passed_empty_rank
-    match reading.cross_out(names, candidates) {
+    left = reading.cross_out(names, candidates)
+    proof is_what_is_left(left, ranks, at, candidates)
+    match left {
       [] => {}
       [candidate] => reading.choices.push(candidate)
       else => {
@@ -86,17 +96,45 @@ pub fn read_ballot(ballot: Ballot, candidates: [Text]) -> Reading {
 
 // Crosses out one rank's unknown and repeated names, and returns the candidates that are left.
 fn Reading.cross_out(edit self, names: [Text], candidates: [Text]) -> List<Int> {
-  claim @choices == old @choices
-  claim if names.size == 1 and candidates.find(names[0]) is some(only) and not @choices.has(only) {
-    result == [only]
+  proved require has_no_repeats(candidates)
+
+  claim identical(self, Reading {
+    ..old self,
+    has_unknown_name: @has_unknown_name,
+    has_repeated_name: @has_repeated_name,
+  })
+
+  claim has_no_repeats(result)
+  claim every candidate, name in candidates {
+    result.has(candidate) == (names.has(name) and not @choices.has(candidate))
   }
+
+  claim @has_unknown_name
+    == (old @has_unknown_name or any name in names { not candidates.has(name) })
+  claim @has_repeated_name
+    == (old @has_repeated_name or any i, name in names {
+      candidates.find(name) is some(candidate) and (names[..i].has(name) or @choices.has(candidate))
+    })
 
   claim every candidate in result {
     0 <= candidate < candidates.size and names.has(candidates[candidate])
   }
 
   var left = List<Int>()
-  for name in names {
+  for at, name in names {
+    invariant has_no_repeats(left)
+    invariant every candidate, known in candidates {
+      left.has(candidate) == (names[..at].has(known) and not @choices.has(candidate))
+    }
+
+    invariant @has_unknown_name
+      == (old @has_unknown_name or any i in 0..at { not candidates.has(names[i]) })
+    invariant @has_repeated_name
+      == (old @has_repeated_name or any i in 0..at {
+        candidates.find(names[i]) is some(candidate)
+          and (names[..i].has(names[i]) or @choices.has(candidate))
+      })
+
     match candidates.find(name) {
       none => @has_unknown_name = true
       some(candidate) if @choices.has(candidate) or left.has(candidate) => @has_repeated_name = true

@@ -1,0 +1,139 @@
+// What a ballot's marks mean, in the words of RULES.md. Only claims use these. They describe each
+// rank by the marks above it, and share no code with `read_ballot`.
+
+import ./setup { has_no_repeats }
+
+// The candidates who are left at a rank once its unknown and repeated names are crossed out.
+pub spec fn left_at(ranks: [List<Text>], at: Int, candidates: [Text]) -> [Int] {
+  range_list(0, candidates.size)
+    .filter(candidate => is_first_named(ranks, at, candidates[candidate]))
+}
+
+pub spec fn is_first_named(ranks: [List<Text>], at: Int, name: Str) -> Bool {
+  0 <= at < ranks.size and ranks[at].has(name) and not is_named_above(ranks, at, name)
+}
+
+pub spec fn is_named_above(ranks: [List<Text>], at: Int, name: Str) -> Bool {
+  any above, names in ranks { above < at and names.has(name) }
+}
+
+pub spec fn is_shared(ranks: [List<Text>], at: Int, candidates: [Text]) -> Bool {
+  left_at(ranks, at, candidates).size >= 2
+}
+
+// Reading stops at the first shared rank. This is its position, or with none the number of ranks.
+pub spec fn stop_of(ranks: [List<Text>], candidates: [Text]) -> Int {
+  claim 0 <= result <= ranks.size
+  claim every at in 0..result { not is_shared(ranks, at, candidates) }
+  claim result == ranks.size or is_shared(ranks, result, candidates)
+
+  range_list(0, ranks.size).find_where(at => is_shared(ranks, at, candidates)) else ranks.size
+}
+
+// A ballot's choices are the candidates who are left above its first shared rank, in order.
+pub spec fn choices_on(ranks: [List<Text>], candidates: [Text]) -> [Int] {
+  choices_above(ranks, stop_of(ranks, candidates), candidates)
+}
+
+pub spec fn choices_above(ranks: [List<Text>], at: Int, candidates: [Text]) -> [Int] {
+  claim every choice in result {
+    0 <= choice < candidates.size and any names in ranks { names.has(candidates[choice]) }
+  }
+
+  if at <= 0 { return [] }
+  choices_above(ranks, at - 1, candidates) + left_at(ranks, at - 1, candidates)
+}
+
+pub spec fn is_blank(ranks: [List<Text>]) -> Bool {
+  every names in ranks { names.is_empty() }
+}
+
+// An empty rank has a marked one below it. As with the next two, only the ranks down to `last`
+// count.
+pub spec fn skips_a_rank(ranks: [List<Text>], last: Int) -> Bool {
+  any at, names in ranks {
+    at <= last and not names.is_empty() and any above in 0..at { ranks[above].is_empty() }
+  }
+}
+
+pub spec fn names_a_stranger(ranks: [List<Text>], last: Int, candidates: [Text]) -> Bool {
+  any at, names in ranks {
+    at <= last and any name in names { not candidates.has(name) }
+  }
+}
+
+pub spec fn repeats_a_name(ranks: [List<Text>], last: Int, candidates: [Text]) -> Bool {
+  any at, names in ranks {
+    at <= last and any i, name in names {
+      candidates.has(name) and (names[..i].has(name) or is_named_above(ranks, at, name))
+    }
+  }
+}
+
+// Each rank has one candidate, and nobody is ranked twice.
+spec fn is_well_marked(ranks: [List<Text>], candidates: [Text]) -> Bool {
+  every at, names in ranks {
+    names.size == 1 and candidates.has(names[0]) and every above in 0..at { ranks[above] != names }
+  }
+}
+
+// The choices are these ranks' candidates, in the same order.
+spec fn is_read_as_marked(choices: [Int], ranks: [List<Text>], candidates: [Text]) -> Bool {
+  choices.size == ranks.size and every at, choice in choices {
+    0 <= choice < candidates.size and ranks[at].size == 1 and ranks[at][0] == candidates[choice]
+  }
+}
+
+// However it's marked, a ballot never chooses somebody whom it doesn't name.
+pub proof fn chooses_only_whom_it_names(ranks: [List<Text>], candidates: [Text]) {
+  claim every choice in choices_on(ranks, candidates) {
+    0 <= choice < candidates.size and any names in ranks { names.has(candidates[choice]) }
+  }
+}
+
+// The rules for mismarks never touch a ballot that has none.
+pub proof fn well_marked_is_read_as_marked(ranks: [List<Text>], candidates: [Text]) {
+  require has_no_repeats(candidates), is_well_marked(ranks, candidates)
+
+  claim is_read_as_marked(choices_on(ranks, candidates), ranks, candidates)
+
+  prove every at, names in ranks {
+    left = left_at(ranks, at, candidates)
+    left.size == 1 and 0 <= left[0] < candidates.size and candidates[left[0]] == names[0]
+  } by {
+    if candidates.find(names[0]) is some(only) {
+      prove is_first_named(ranks, at, names[0])
+      is_what_is_left([only], ranks, at, candidates)
+    }
+  }
+
+  prove stop_of(ranks, candidates) == ranks.size
+  prove every at in 0..=ranks.size {
+    is_read_as_marked(choices_above(ranks, at, candidates), ranks[..at], candidates)
+  }
+}
+
+// Any list of just the right candidates is what's left at a rank, apart from its order.
+pub proof fn is_what_is_left(left: [Int], ranks: [List<Text>], at: Int, candidates: [Text]) {
+  require has_no_repeats(left), every candidate in left { 0 <= candidate < candidates.size }
+  require every candidate, name in candidates {
+    left.has(candidate) == is_first_named(ranks, at, name)
+  }
+
+  claim is_shared(ranks, at, candidates) == (left.size >= 2)
+  claim left.size >= 2 or left == left_at(ranks, at, candidates)
+
+  wanted = left_at(ranks, at, candidates)
+  prove has_no_repeats(wanted)
+  prove every candidate in left { wanted.has(candidate) } by {
+    prove range_list(0, candidates.size)[candidate] == candidate
+    prove is_first_named(ranks, at, candidates[candidate])
+    filter_is(range_list(0, candidates.size), other => is_first_named(ranks, at, candidates[other]))
+  }
+
+  prove every candidate in wanted { left.has(candidate) }
+  if left.size >= 2 { prove wanted.has(left[0]) and wanted.has(left[1]) }
+  if wanted.size >= 2 { prove left.has(wanted[0]) and left.has(wanted[1]) }
+  if left.size >= 1 { prove wanted.has(left[0]) }
+  if wanted.size >= 1 { prove left.has(wanted[0]) }
+}
