@@ -3,9 +3,11 @@
 
 import ./src/ballot {
   Ballot, BallotSummary, order_of_readings_is_ignored, rankings_of, read_ballot, summarize,
+  summary_is_of_the_ballots,
 }
 import ./src/counting { count_rounds }
 import ./src/decide { Terms, quota_for }
+import ./src/marks { sums_up }
 import ./src/promises { accounts_for, begins, eliminates_only_the_lowest, follows, seated }
 import ./src/round { Round, Standing, Votes }
 import ./src/setup { Problem, check_setup, has_no_repeats, is_sound_setup, spells }
@@ -45,6 +47,11 @@ export fn count(election: Election) -> Record fails Problem {
     result.candidates == election.candidates
       and result.seats == election.seats
       and spells(result.tiebreak, election.candidates, election.tiebreak)
+  }
+
+  // The figures for counted, blank, spoiled and mismarked ballots are true of what was marked.
+  claim if succeeds {
+    sums_up(result.ballots, election.ballots, election.candidates)
   }
 
   // Every ballot, and then every vote in every round, is accounted for.
@@ -96,6 +103,7 @@ export fn count(election: Election) -> Record fails Problem {
   Election { candidates, seats, .. } = election
   tiebreak = check_setup(candidates, seats, election.tiebreak)
   readings = election.ballots.map(ballot => read_ballot(ballot, candidates))
+  proof summary_is_of_the_ballots(readings, election.ballots, candidates)
   rankings = rankings_of(readings)
   quota = quota_for(rankings.size, seats)
   rounds = count_rounds(rankings, candidates.size, Terms { seats, quota, tiebreak })
@@ -140,9 +148,10 @@ pub proof fn shuffling_changes_nothing(a: Election, b: Election) {
 
   if has_no_repeats(a.candidates)
       and every ballot in a.ballots + b.ballots { read_ballot(ballot, a.candidates) returns _ } {
-    order_of_readings_is_ignored(
-      a.ballots.map(ballot => read_ballot(ballot, a.candidates)),
-      b.ballots.map(ballot => read_ballot(ballot, a.candidates)),
-    )
+    read_a = a.ballots.map(ballot => read_ballot(ballot, a.candidates))
+    read_b = b.ballots.map(ballot => read_ballot(ballot, a.candidates))
+    prove if count(a) returns first { first.ballots == summarize(read_a) }
+    prove if count(b) returns second { second.ballots == summarize(read_b) }
+    order_of_readings_is_ignored(read_a, read_b)
   }
 }

@@ -1,8 +1,11 @@
 // Reads what a member marked, and decides how a mismarked ballot counts.
 
+part proofs/ballot
+
 import ./marks {
-  choices_above, choices_on, is_blank, is_named_above, is_what_is_left, left_at, names_a_stranger,
-  repeats_a_name, skips_a_rank, stop_of,
+  choices_above, chooses_only_whom_it_names, choices_on, is_blank, is_named_above, is_reading_of,
+  is_what_is_left, left_at, names_a_stranger, repeats_a_name, skips_a_rank, stop_of, sums_up,
+  is_spoiled,
 }
 import ./setup { has_no_repeats }
 
@@ -46,32 +49,15 @@ pub data Reading {
 pub fn read_ballot(ballot: Ballot, candidates: [Text]) -> Reading {
   proved require has_no_repeats(candidates)
 
-  spec ranks = ballot.ranks
-  spec stop = stop_of(ranks, candidates)
-
-  claim result.choices == choices_on(ranks, candidates)
-  claim result.is_marked == not is_blank(ranks)
-  claim result.has_skipped_rank == skips_a_rank(ranks, stop)
-  claim result.has_unknown_name == names_a_stranger(ranks, stop, candidates)
-  claim result.has_repeated_name == repeats_a_name(ranks, stop, candidates)
-  claim result.has_shared_rank == (stop < ranks.size)
+  claim is_reading_of(result, ballot.ranks, candidates)
 
   var reading = Reading {}, has_passed_empty_rank = false
   for at, names in ballot.ranks {
-    invariant at <= stop and not reading.has_shared_rank
-    invariant reading.choices == choices_above(ranks, at, candidates)
-    invariant every candidate, name in candidates {
-      reading.choices.has(candidate) == is_named_above(ranks, at, name)
-    }
-
-    invariant reading.is_marked == any above in 0..at { not ranks[above].is_empty() }
-    invariant has_passed_empty_rank == any above in 0..at { ranks[above].is_empty() }
-    invariant reading.has_skipped_rank == skips_a_rank(ranks, at - 1)
-    invariant reading.has_unknown_name == names_a_stranger(ranks, at - 1, candidates)
-    invariant reading.has_repeated_name == repeats_a_name(ranks, at - 1, candidates)
+    invariant has_read_above(reading, ballot.ranks, at, candidates)
+    invariant has_passed_empty_rank == any above in 0..at { ballot.ranks[above].is_empty() }
 
     if names.is_empty() {
-      prove left_at(ranks, at, candidates).size == 0
+      prove left_at(ballot.ranks, at, candidates).size == 0
       has_passed_empty_rank = true
       continue
     }
@@ -79,7 +65,7 @@ pub fn read_ballot(ballot: Ballot, candidates: [Text]) -> Reading {
     reading.is_marked = true
     reading.has_skipped_rank = has_passed_empty_rank
     left = reading.cross_out(names, candidates)
-    proof is_what_is_left(left, ranks, at, candidates)
+    proof is_what_is_left(left, ballot.ranks, at, candidates)
     match left {
       [] => {}
       [candidate] => reading.choices.push(candidate)
@@ -98,42 +84,11 @@ pub fn read_ballot(ballot: Ballot, candidates: [Text]) -> Reading {
 fn Reading.cross_out(edit self, names: [Text], candidates: [Text]) -> List<Int> {
   proved require has_no_repeats(candidates)
 
-  claim identical(self, Reading {
-    ..old self,
-    has_unknown_name: @has_unknown_name,
-    has_repeated_name: @has_repeated_name,
-  })
-
-  claim has_no_repeats(result)
-  claim every candidate, name in candidates {
-    result.has(candidate) == (names.has(name) and not @choices.has(candidate))
-  }
-
-  claim @has_unknown_name
-    == (old @has_unknown_name or any name in names { not candidates.has(name) })
-  claim @has_repeated_name
-    == (old @has_repeated_name or any i, name in names {
-      candidates.find(name) is some(candidate) and (names[..i].has(name) or @choices.has(candidate))
-    })
-
-  claim every candidate in result {
-    0 <= candidate < candidates.size and names.has(candidates[candidate])
-  }
+  claim crosses_out(old self, self, result, names, candidates)
 
   var left = List<Int>()
   for at, name in names {
-    invariant has_no_repeats(left)
-    invariant every candidate, known in candidates {
-      left.has(candidate) == (names[..at].has(known) and not @choices.has(candidate))
-    }
-
-    invariant @has_unknown_name
-      == (old @has_unknown_name or any i in 0..at { not candidates.has(names[i]) })
-    invariant @has_repeated_name
-      == (old @has_repeated_name or any i in 0..at {
-        candidates.find(names[i]) is some(candidate)
-          and (names[..i].has(names[i]) or @choices.has(candidate))
-      })
+    invariant crosses_out(old self, self, left, names[..at], candidates)
 
     match candidates.find(name) {
       none => @has_unknown_name = true
@@ -170,14 +125,3 @@ pub fn rankings_of(readings: [Reading]) -> List<List<Int>> {
 }
 
 fn is_counted(reading: Reading) -> Bool { not reading.choices.is_empty() }
-
-pub proof fn order_of_readings_is_ignored(a: [Reading], b: [Reading]) {
-  require is_permutation(a, b)
-
-  claim summarize(a) == summarize(b)
-  claim rankings_of(a) == rankings_of(b)
-
-  permutation_filter(a, b, is_counted)
-  permutation_map(a.filter(is_counted), b.filter(is_counted), reading => reading.choices)
-  permutation_sorted(rankings_of(a), rankings_of(b), (x, y) => x < y)
-}

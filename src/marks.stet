@@ -1,7 +1,36 @@
 // What a ballot's marks mean, in the words of RULES.md. Only claims use these. They describe each
 // rank by the marks above it, and share no code with `read_ballot`.
 
+import ./ballot { Ballot, BallotSummary, Reading }
 import ./setup { has_no_repeats }
+
+// Each figure is the number of ballots that RULES.md puts in it.
+pub spec fn sums_up(summary: BallotSummary, ballots: [Ballot], candidates: [Text]) -> Bool {
+  summary.cast == ballots.size
+    and summary.counted == ballots.count(ballot => choices_on(ballot.ranks, candidates).size > 0)
+    and summary.blank == ballots.count(ballot => is_blank(ballot.ranks))
+    and summary.spoiled == ballots.count(ballot => is_spoiled(ballot.ranks, candidates))
+    and summary.with_skipped_rank
+      == ballots.count(ballot => skips_a_rank(ballot.ranks, stop_of(ballot.ranks, candidates)))
+    and summary.with_unknown_name == ballots.count(
+      ballot => names_a_stranger(ballot.ranks, stop_of(ballot.ranks, candidates), candidates)
+    )
+    and summary.with_repeated_name == ballots.count(
+      ballot => repeats_a_name(ballot.ranks, stop_of(ballot.ranks, candidates), candidates)
+    )
+    and summary.with_shared_rank
+      == ballots.count(ballot => stop_of(ballot.ranks, candidates) < ballot.ranks.size)
+}
+
+pub spec fn is_reading_of(reading: Reading, ranks: [List<Text>], candidates: [Text]) -> Bool {
+  stop = stop_of(ranks, candidates)
+  reading.choices == choices_on(ranks, candidates)
+    and reading.is_marked == not is_blank(ranks)
+    and reading.has_skipped_rank == skips_a_rank(ranks, stop)
+    and reading.has_unknown_name == names_a_stranger(ranks, stop, candidates)
+    and reading.has_repeated_name == repeats_a_name(ranks, stop, candidates)
+    and reading.has_shared_rank == (stop < ranks.size)
+}
 
 // The candidates who are left at a rank once its unknown and repeated names are crossed out.
 pub spec fn left_at(ranks: [List<Text>], at: Int, candidates: [Text]) -> [Int] {
@@ -46,6 +75,10 @@ pub spec fn choices_above(ranks: [List<Text>], at: Int, candidates: [Text]) -> [
 
 pub spec fn is_blank(ranks: [List<Text>]) -> Bool {
   every names in ranks { names.is_empty() }
+}
+
+pub spec fn is_spoiled(ranks: [List<Text>], candidates: [Text]) -> Bool {
+  not is_blank(ranks) and choices_on(ranks, candidates).is_empty()
 }
 
 // An empty rank has a marked one below it. As with the next two, only the ranks down to `last`

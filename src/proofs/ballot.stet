@@ -1,0 +1,114 @@
+// Why reading ballots one rank at a time gives what marks.stet describes, in any order of ballots.
+
+part of ballot
+
+// The reading is right for the ranks above this one, and none of those was shared.
+spec fn has_read_above(reading: Reading, ranks: [List<Text>], at: Int, candidates: [Text]) -> Bool {
+  at <= stop_of(ranks, candidates)
+    and not reading.has_shared_rank
+    and reading.choices == choices_above(ranks, at, candidates)
+    and reading.is_marked == (any above in 0..at { not ranks[above].is_empty() })
+    and reading.has_skipped_rank == skips_a_rank(ranks, at - 1)
+    and reading.has_unknown_name == names_a_stranger(ranks, at - 1, candidates)
+    and reading.has_repeated_name == repeats_a_name(ranks, at - 1, candidates)
+    and every candidate, name in candidates {
+      reading.choices.has(candidate) == is_named_above(ranks, at, name)
+    }
+}
+
+// Of these names, just the new candidates are left, and the reading notes why the others aren't.
+spec fn crosses_out(
+  before: Reading,
+  after: Reading,
+  left: [Int],
+  names: [Text],
+  candidates: [Text],
+) -> Bool {
+  has_unknown_name = before.has_unknown_name or any name in names { not candidates.has(name) }
+  has_repeated_name = before.has_repeated_name or any i, name in names {
+    candidates.find(name) is some(candidate)
+      and (names[..i].has(name) or before.choices.has(candidate))
+  }
+
+  identical(after, Reading { ..before, has_unknown_name, has_repeated_name })
+    and has_no_repeats(left)
+    and (every candidate in left { 0 <= candidate < candidates.size })
+    and every candidate, name in candidates {
+      left.has(candidate) == (names.has(name) and not before.choices.has(candidate))
+    }
+}
+
+pub proof fn order_of_readings_is_ignored(a: [Reading], b: [Reading]) {
+  require is_permutation(a, b)
+
+  claim summarize(a) == summarize(b)
+  claim rankings_of(a) == rankings_of(b)
+
+  permutation_filter(a, b, is_counted)
+  permutation_map(a.filter(is_counted), b.filter(is_counted), reading => reading.choices)
+  permutation_sorted(rankings_of(a), rankings_of(b), (x, y) => x < y)
+}
+
+pub proof fn summary_is_of_the_ballots(readings: [Reading], ballots: [Ballot], candidates: [Text]) {
+  require readings.size == ballots.size
+  require every at, reading in readings { is_reading_of(reading, ballots[at].ranks, candidates) }
+
+  claim sums_up(summarize(readings), ballots, candidates)
+
+  counts_agree(
+    readings,
+    is_counted,
+    ballots,
+    ballot => choices_on(ballot.ranks, candidates).size > 0,
+  )
+  prove every ballot in ballots {
+    not is_blank(ballot.ranks) or choices_on(ballot.ranks, candidates).is_empty()
+  } by {
+    chooses_only_whom_it_names(ballot.ranks, candidates)
+  }
+
+  counts_agree(
+    readings,
+    reading => not is_counted(reading) and not reading.is_marked,
+    ballots,
+    ballot => is_blank(ballot.ranks),
+  )
+  counts_agree(
+    readings,
+    reading => not is_counted(reading) and reading.is_marked,
+    ballots,
+    ballot => is_spoiled(ballot.ranks, candidates),
+  )
+  counts_agree(
+    readings,
+    reading => reading.has_skipped_rank,
+    ballots,
+    ballot => skips_a_rank(ballot.ranks, stop_of(ballot.ranks, candidates)),
+  )
+  counts_agree(
+    readings,
+    reading => reading.has_unknown_name,
+    ballots,
+    ballot => names_a_stranger(ballot.ranks, stop_of(ballot.ranks, candidates), candidates),
+  )
+  counts_agree(
+    readings,
+    reading => reading.has_repeated_name,
+    ballots,
+    ballot => repeats_a_name(ballot.ranks, stop_of(ballot.ranks, candidates), candidates),
+  )
+  counts_agree(
+    readings,
+    reading => reading.has_shared_rank,
+    ballots,
+    ballot => stop_of(ballot.ranks, candidates) < ballot.ranks.size,
+  )
+}
+
+proof fn counts_agree<A: Exact, B: Exact>(a: [A], f: fn(A) -> Bool, b: [B], g: fn(B) -> Bool) {
+  require a.size == b.size, every i in 0..a.size { f(a[i]) == g(b[i]) }
+
+  claim a.count(f) == b.count(g)
+
+  if a.size > 0 { counts_agree(a[..a.size - 1], f, b[..b.size - 1], g) }
+}
