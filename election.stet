@@ -8,7 +8,9 @@ import ./src/ballot {
 import ./src/counting { count_rounds }
 import ./src/decide { Terms, quota_for }
 import ./src/marks { sums_up }
-import ./src/promises { accounts_for, begins, eliminates_only_the_lowest, follows, seated }
+import ./src/promises {
+  accounts_for, begins, eliminates_only_the_lowest, follows, is_final, seated,
+}
 import ./src/round { Round, Standing, Votes }
 import ./src/setup { Problem, check_setup, has_no_repeats, is_sound_setup, spells }
 
@@ -79,6 +81,13 @@ export fn count(election: Election) -> Record fails Problem {
       and every i in 1..result.rounds.size {
         follows(result.rounds[i - 1], result.rounds[i], result.seats, result.quota, result.tiebreak)
       }
+  }
+
+  // The count stops as soon as the seats are filled or nobody is continuing, and no sooner.
+  claim if succeeds {
+    every i, round in result.rounds {
+      is_final(round, election.seats) == (i == result.rounds.size - 1)
+    }
   }
 
   // The winners are those who stand elected at the end, and they fill as many seats as they can.

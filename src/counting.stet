@@ -5,7 +5,7 @@ part proofs/counting
 import ./decide { Decision, Terms, decide, elect, is_over }
 import ./piles { Paper, deal, has_no_negative_worth, move_pile, units_in, worth_of }
 import ./promises {
-  accounts_for, begins, delivered, eliminates_only_the_lowest, follows, remaining, seated,
+  accounts_for, begins, delivered, eliminates_only_the_lowest, follows, is_final, remaining, seated,
   votes_held, worth_after,
 }
 import ./proofs/rounding { rounding_loses_little }
@@ -19,6 +19,7 @@ pub fn count_rounds(rankings: [List<Int>], candidates: Size, terms: Terms) -> Li
   claim terminates
   claim result.size >= 1 and begins(result[0], terms.seats, terms.quota)
   claim seated(result[result.size - 1].standings) == min(terms.seats, candidates)
+  claim every i, round in result { is_final(round, terms.seats) == (i == result.size - 1) }
   claim every round in result {
     round.standings.size == candidates and accounts_for(round, rankings.size)
   }
@@ -38,6 +39,7 @@ pub fn count_rounds(rankings: [List<Int>], candidates: Size, terms: Terms) -> Li
     decreases transfers_left(rounds[rounds.size - 1].standings, terms.quota)
     invariant remaining(rounds[rounds.size - 1].standings) >= min(terms.seats, candidates)
     invariant rounds.size >= 1 and begins(rounds[0], terms.seats, terms.quota)
+    invariant every i in 0..rounds.size - 1 { not is_final(rounds[i], terms.seats) }
     invariant every past in rounds {
       past.standings.size == candidates and accounts_for(past, rankings.size)
     }

@@ -115,6 +115,12 @@ pub spec fn seated(standings: [Standing]) -> Int {
   standings.count(standing => standing.status == :elected)
 }
 
+// The count is over once the seats are filled, or nobody is continuing.
+pub spec fn is_final(round: Round, seats: Int) -> Bool {
+  seated(round.standings) >= seats
+    or every standing in round.standings { standing.status != :continuing }
+}
+
 // The largest surplus moves. Only if there's none is somebody eliminated, who has the fewest votes.
 pub spec fn is_due(reason: Reason, from: Int, before: [Standing], quota: Votes) -> Bool {
   0 <= from < before.size and match reason {
