@@ -3,7 +3,9 @@
 import ./promises {
   are_valued_rightly, can_receive, delivered, is_valued_rightly, new_worth, worth_before,
 }
+import ./proofs/piles { Handover, are_dealt }
 import ./round { Parcel, Standing, Votes }
+import ./trail { ballots_listed }
 
 // A counted ballot, and how much of its one vote it still carries.
 pub data Paper { choices: List<Int>, worth: Votes }
@@ -23,9 +25,15 @@ pub spec fn has_no_negative_worth(piles: [List<Paper>]) -> Bool {
 pub fn deal(rankings: [List<Int>], candidates: Size) -> List<List<Paper>> {
   claim result.size == candidates and has_no_negative_worth(result)
   claim result.sum(pile => units_in(pile)) == rankings.size * 100_000
+  claim are_dealt(result, rankings)
 
   var piles = List.filled(candidates, List<Paper>())
-  for choices in rankings { piles[choices[0]].push(Paper { choices, worth: 1 }) }
+  for at, choices in rankings {
+    invariant are_dealt(piles, rankings[..at])
+
+    piles[choices[0]].push(Paper { choices, worth: 1 })
+  }
+
   piles
 }
 
@@ -46,7 +54,11 @@ pub fn move_pile(
 ) -> List<Parcel> {
   proved require piles.size == standings.size, has_no_negative_worth(piles)
   proved require 0 <= from < piles.size, 0 <= moved <= held, units_in(piles[from]) == held.units
+  proved require standings[from].status != :continuing
 
+  spec handover = Handover { from, standings, held, moved }
+
+  claim handover.empties(old piles, piles, result)
   claim are_valued_rightly(result, held, moved)
   claim every parcel in result { can_receive(parcel.to, standings) }
   claim piles.size == standings.size and has_no_negative_worth(piles)
@@ -55,6 +67,7 @@ pub fn move_pile(
   }
 
   pile = replace(edit piles[from], [])
+  spec others = piles
   var moves = pile.map(paper => Move { to: next_choice(paper.choices, standings), paper })
 
   // This brings together the papers of each parcel, in the record's order.
@@ -62,7 +75,12 @@ pub fn move_pile(
 
   var parcels = List<Parcel>()
   spec all_moves = moves
+  spec papers = moves.map(move => move.paper)
+  prove every move in moves { move.to == handover.place_for(move.paper.choices) }
+  prove is_permutation(papers, pile)
   for at, move in take moves {
+    invariant handover.adds(papers[..at], others, piles)
+    invariant handover.lists(papers[..at], parcels)
     invariant every parcel in parcels {
       is_valued_rightly(parcel, held, moved) and can_receive(parcel.to, standings)
     }
@@ -80,6 +98,7 @@ pub fn move_pile(
     if move.to is some(candidate) { piles[candidate].push(Paper { ..move.paper, worth }) }
   }
 
+  proof handover.ignores_order(papers, pile, others, piles, parcels)
   parcels
 }
 
@@ -105,6 +124,14 @@ fn add_to_parcels(edit parcels: List<Parcel>, to: Int?, before: Votes, after: Vo
   claim every place: Int? {
     delivered(parcels, place)
       == delivered(old parcels, place) + if place == to { after.units } else { 0 }
+  }
+
+  claim every place: Int? {
+    every worth: Int {
+      ballots_listed(parcels, place, worth)
+        == ballots_listed(old parcels, place, worth)
+          + if place == to and worth == before.units { 1 } else { 0 }
+    }
   }
 
   if parcels.last() is some(last) and last.to == to and last.worth_before == before {
