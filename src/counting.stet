@@ -9,14 +9,20 @@ import ./promises {
   votes_held, worth_after,
 }
 import ./proofs/rounding { rounding_loses_little }
+import ./proofs/handover { Handover }
+import ./proofs/matching {
+  first_round_matches, is_carried_out, next_round_matches, piles_match_ballots,
+}
 import ./round { Parcel, Round, Standing, Transfer, Votes }
 import ./setup { is_order_of }
+import ./trail { matches_ballots }
 
 // Each ranking is a counted ballot's choices.
 pub fn count_rounds(rankings: [List<Int>], candidates: Size, terms: Terms) -> List<Round> {
   proved require are_sound_terms(terms, candidates, rankings.size)
 
   claim terminates
+  claim matches_ballots(result, rankings, terms.quota)
   claim result.size >= 1 and begins(result[0], terms.seats, terms.quota)
   claim seated(result[result.size - 1].standings) == min(terms.seats, candidates)
   claim every i, round in result { is_final(round, terms.seats) == (i == result.size - 1) }
@@ -35,6 +41,7 @@ pub fn count_rounds(rankings: [List<Int>], candidates: Size, terms: Terms) -> Li
 
   var piles = deal(rankings, candidates)
   var rounds: List<Round> = [first_round(piles, terms)]
+  proof first_round_matches(piles, rankings, rounds[0], terms.quota)
   while not is_over(rounds[rounds.size - 1].standings, terms.seats) {
     decreases transfers_left(rounds[rounds.size - 1].standings, terms.quota)
     invariant remaining(rounds[rounds.size - 1].standings) >= min(terms.seats, candidates)
@@ -55,8 +62,14 @@ pub fn count_rounds(rankings: [List<Int>], candidates: Size, terms: Terms) -> Li
         and eliminates_only_the_lowest(rounds[i - 1].standings, rounds[i].standings)
     }
 
+    invariant piles_match_ballots(piles, rankings, rounds)
+    invariant matches_ballots(rounds, rankings, terms.quota)
+
+    spec before = piles
+    spec earlier = rounds
     round = next_round(rounds[rounds.size - 1], edit piles, terms)
     rounds.push(round)
+    proof next_round_matches(before, piles, rankings, earlier, rounds, terms.quota)
   }
 
   proof fills_the_seats(rounds[rounds.size - 1], terms, rankings.size)
@@ -69,6 +82,7 @@ fn first_round(piles: [List<Paper>], terms: Terms) -> Round {
   claim begins(result, terms.seats, terms.quota) and remaining(result.standings) == piles.size
   claim votes_held(result.standings) == piles.sum(pile => units_in(pile))
   claim every standing in result.standings { standing.votes >= 0 }
+  claim every candidate, pile in piles { result.standings[candidate].votes.units == units_in(pile) }
   claim is_settled(result.standings, terms)
   claim match_piles(result.standings, piles, terms.quota)
 
@@ -85,6 +99,7 @@ fn next_round(previous: Round, edit piles: [List<Paper>], terms: Terms) -> Round
   proved require any standing in previous.standings { standing.status == :continuing }
 
   claim follows(previous, result, terms.seats, terms.quota, terms.tiebreak)
+  claim is_carried_out(previous, result, old piles, piles)
   claim eliminates_only_the_lowest(previous.standings, result.standings)
   claim remaining(result.standings) >= terms.seats
   claim transfers_left(result.standings, terms.quota)
@@ -106,6 +121,12 @@ fn next_round(previous: Round, edit piles: [List<Paper>], terms: Terms) -> Round
   held = previous.standings[from].votes
   moved = held - standings[from].votes
   parcels = move_pile(edit piles, from, standings, held, moved)
+  proof Handover { from, standings, held, moved }.ignores_own_standing(
+    previous.standings,
+    old piles,
+    piles,
+    parcels,
+  )
   proof rounding_loses_little(parcels, held, moved)
   lost = moved - parcels.sum(parcel => parcel.votes)
   credit(edit standings, edit exhausted, parcels)

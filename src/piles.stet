@@ -3,7 +3,7 @@
 import ./promises {
   are_valued_rightly, can_receive, delivered, is_valued_rightly, new_worth, worth_before,
 }
-import ./proofs/piles { Handover, are_dealt }
+import ./proofs/handover { Handover, are_dealt }
 import ./round { Parcel, Standing, Votes }
 import ./trail { ballots_listed }
 

@@ -84,3 +84,11 @@ pub spec fn ballots_listed(parcels: [Parcel], to: Int?, worth: Int) -> Int {
     0
   })
 }
+
+// Every round's totals and parcels are just what the ballots' own trails add up to.
+pub spec fn matches_ballots(rounds: [Round], rankings: [List<Int>], quota: Votes) -> Bool {
+  every so_far in 1..=rounds.size {
+    totals_match_ballots(rankings, rounds[..so_far], quota)
+      and parcels_match_ballots(rankings, rounds[..so_far])
+  }
+}

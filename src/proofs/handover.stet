@@ -21,7 +21,7 @@ pub spec fn are_dealt(piles: [List<Paper>], rankings: [List<Int>]) -> Bool {
 }
 
 // What decides where a paper goes when its pile moves, and what it's then worth.
-pub spec data Handover { from: Int, standings: List<Standing>, held: Votes, moved: Votes }
+pub data Handover { from: Int, standings: List<Standing>, held: Votes, moved: Votes }
 
 pub spec fn Handover.place_for(self, choices: [Int]) -> Int? {
   highest_continuing(choices, @standings, @from)
@@ -92,4 +92,24 @@ pub proof fn Handover.ignores_order(
 
   permutation_has_same_items(a, b)
   prove every choices: List<Int> { copies_in(a, choices) == copies_in(b, choices) }
+}
+
+// It makes no difference whether the candidate whose ballots move has been marked yet.
+pub proof fn Handover.ignores_own_standing(
+  self,
+  unmarked: [Standing],
+  before: [List<Paper>],
+  after: [List<Paper>],
+  parcels: [Parcel],
+) {
+  require @empties(before, after, parcels), unmarked.size == @standings.size
+  require every candidate, standing in unmarked {
+    candidate == @from or standing == @standings[candidate]
+  }
+
+  claim Handover { ..self, standings: unmarked }.empties(before, after, parcels)
+
+  prove every choices: List<Int> {
+    highest_continuing(choices, unmarked, @from) == @place_for(choices)
+  }
 }
