@@ -2,17 +2,19 @@
 // RULES.md gives the rules of the count in a member's words.
 
 import ./src/ballot {
-  Ballot, BallotSummary, order_of_readings_is_ignored, rankings_of, read_ballot, summarize,
-  summary_is_of_the_ballots,
+  Ballot, BallotSummary, order_of_readings_is_ignored, rankings_are_of_the_ballots, rankings_of,
+  read_ballot, summarize, summary_is_of_the_ballots,
 }
 import ./src/counting { count_rounds }
 import ./src/decide { Terms, quota_for }
-import ./src/marks { sums_up }
+import ./src/marks { rankings_on, sums_up }
 import ./src/promises {
   accounts_for, begins, eliminates_only_the_lowest, follows, is_final, seated,
 }
+import ./src/proofs/matching { matches_all_ballots }
 import ./src/round { Round, Standing, Votes }
 import ./src/setup { Problem, check_setup, has_no_repeats, is_sound_setup, spells }
+import ./src/trail { matches_ballots }
 
 pub data Election {
   // Each candidate's name or id, spelled exactly as it is on the ballots.
@@ -54,6 +56,11 @@ export fn count(election: Election) -> Record fails Problem {
   // The figures for counted, blank, spoiled and mismarked ballots are true of what was marked.
   claim if succeeds {
     sums_up(result.ballots, election.ballots, election.candidates)
+  }
+
+  // Every total and parcel is what comes of following each ballot down the choices marked on it.
+  claim if succeeds {
+    matches_ballots(result.rounds, rankings_on(election.ballots, election.candidates), result.quota)
   }
 
   // Every ballot, and then every vote in every round, is accounted for.
@@ -116,6 +123,8 @@ export fn count(election: Election) -> Record fails Problem {
   rankings = rankings_of(readings)
   quota = quota_for(rankings.size, seats)
   rounds = count_rounds(rankings, candidates.size, Terms { seats, quota, tiebreak })
+  proof rankings_are_of_the_ballots(readings, election.ballots, candidates)
+  proof matches_all_ballots(rounds, rankings, rankings_on(election.ballots, candidates), quota)
   winners = elected_names(candidates, rounds[rounds.size - 1].standings)
   vacant_seats = seats - winners.size
   Record {
@@ -155,12 +164,10 @@ pub proof fn shuffling_changes_nothing(a: Election, b: Election) {
     if count(b) returns second { first == second }
   }
 
-  if has_no_repeats(a.candidates)
-      and every ballot in a.ballots + b.ballots { read_ballot(ballot, a.candidates) returns _ } {
-    read_a = a.ballots.map(ballot => read_ballot(ballot, a.candidates))
-    read_b = b.ballots.map(ballot => read_ballot(ballot, a.candidates))
-    prove if count(a) returns first { first.ballots == summarize(read_a) }
-    prove if count(b) returns second { second.ballots == summarize(read_b) }
-    order_of_readings_is_ignored(read_a, read_b)
+  if every ballot in a.ballots + b.ballots { read_ballot(ballot, a.candidates) returns _ } {
+    order_of_readings_is_ignored(
+      a.ballots.map(ballot => read_ballot(ballot, a.candidates)),
+      b.ballots.map(ballot => read_ballot(ballot, a.candidates)),
+    )
   }
 }

@@ -4,8 +4,8 @@ part proofs/ballot
 
 import ./marks {
   choices_above, chooses_only_whom_it_names, choices_on, is_blank, is_named_above, is_reading_of,
-  is_what_is_left, left_at, names_a_stranger, repeats_a_name, skips_a_rank, stop_of, sums_up,
-  is_spoiled,
+  is_what_is_left, left_at, names_a_stranger, rankings_on, repeats_a_name, skips_a_rank, stop_of,
+  sums_up, is_spoiled,
 }
 import ./setup { has_no_repeats }
 
@@ -47,13 +47,13 @@ pub data Reading {
 }
 
 pub fn read_ballot(ballot: Ballot, candidates: [Text]) -> Reading {
-  proved require has_no_repeats(candidates)
+  spec are_distinct = has_no_repeats(candidates)
 
-  claim is_reading_of(result, ballot.ranks, candidates)
+  claim if are_distinct { is_reading_of(result, ballot.ranks, candidates) }
 
   var reading = Reading {}, has_passed_empty_rank = false
   for at, names in ballot.ranks {
-    invariant has_read_above(reading, ballot.ranks, at, candidates)
+    invariant if are_distinct { has_read_above(reading, ballot.ranks, at, candidates) }
     invariant has_passed_empty_rank == any above in 0..at { ballot.ranks[above].is_empty() }
 
     if names.is_empty() {
@@ -65,7 +65,7 @@ pub fn read_ballot(ballot: Ballot, candidates: [Text]) -> Reading {
     reading.is_marked = true
     reading.has_skipped_rank = has_passed_empty_rank
     left = reading.cross_out(names, candidates)
-    proof is_what_is_left(left, ballot.ranks, at, candidates)
+    proof if are_distinct { is_what_is_left(left, ballot.ranks, at, candidates) }
     match left {
       [] => {}
       [candidate] => reading.choices.push(candidate)
@@ -82,13 +82,13 @@ pub fn read_ballot(ballot: Ballot, candidates: [Text]) -> Reading {
 
 // Crosses out one rank's unknown and repeated names, and returns the candidates that are left.
 fn Reading.cross_out(edit self, names: [Text], candidates: [Text]) -> List<Int> {
-  proved require has_no_repeats(candidates)
+  spec are_distinct = has_no_repeats(candidates)
 
-  claim crosses_out(old self, self, result, names, candidates)
+  claim if are_distinct { crosses_out(old self, self, result, names, candidates) }
 
   var left = List<Int>()
   for at, name in names {
-    invariant crosses_out(old self, self, left, names[..at], candidates)
+    invariant if are_distinct { crosses_out(old self, self, left, names[..at], candidates) }
 
     match candidates.find(name) {
       none => @has_unknown_name = true

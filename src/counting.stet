@@ -128,6 +128,12 @@ fn next_round(previous: Round, edit piles: [List<Paper>], terms: Terms) -> Round
     parcels,
   )
   proof rounding_loses_little(parcels, held, moved)
+  prove every candidate, standing in standings {
+    delivered(parcels, candidate) >= 0
+      and (standing.status == :continuing or delivered(parcels, candidate) == 0)
+  }
+
+  prove delivered(parcels, none) >= 0
   lost = moved - parcels.sum(parcel => parcel.votes)
   credit(edit standings, edit exhausted, parcels)
   elected = elect(edit standings, terms)

@@ -6,6 +6,8 @@ import ./setup { has_no_repeats }
 
 // Each figure is the number of ballots that RULES.md puts in it.
 pub spec fn sums_up(summary: BallotSummary, ballots: [Ballot], candidates: [Text]) -> Bool {
+  opaque
+
   summary.cast == ballots.size
     and summary.counted == ballots.count(ballot => choices_on(ballot.ranks, candidates).size > 0)
     and summary.blank == ballots.count(ballot => is_blank(ballot.ranks))
@@ -23,6 +25,8 @@ pub spec fn sums_up(summary: BallotSummary, ballots: [Ballot], candidates: [Text
 }
 
 pub spec fn is_reading_of(reading: Reading, ranks: [List<Text>], candidates: [Text]) -> Bool {
+  opaque
+
   stop = stop_of(ranks, candidates)
   reading.choices == choices_on(ranks, candidates)
     and reading.is_marked == not is_blank(ranks)
@@ -62,6 +66,10 @@ pub spec fn stop_of(ranks: [List<Text>], candidates: [Text]) -> Int {
 // A ballot's choices are the candidates who are left above its first shared rank, in order.
 pub spec fn choices_on(ranks: [List<Text>], candidates: [Text]) -> [Int] {
   choices_above(ranks, stop_of(ranks, candidates), candidates)
+}
+
+pub spec fn rankings_on(ballots: [Ballot], candidates: [Text]) -> [List<Int>] {
+  ballots.map(ballot => choices_on(ballot.ranks, candidates))
 }
 
 pub spec fn choices_above(ranks: [List<Text>], at: Int, candidates: [Text]) -> [Int] {

@@ -11,6 +11,8 @@ pub spec data Spot { holder: Int?, worth: Int }
 
 // Where a ballot is at the end of these rounds, which begin with round 1.
 pub spec fn spot_after(choices: [Int], rounds: [Round]) -> Spot {
+  claim if choices.is_empty() { result.holder is none and result.worth == 0 }
+
   if rounds.size <= 1 {
     return Spot { holder: choices.first(), worth: if choices.is_empty() { 0 } else { 100_000 } }
   }
@@ -87,6 +89,8 @@ pub spec fn ballots_listed(parcels: [Parcel], to: Int?, worth: Int) -> Int {
 
 // Every round's totals and parcels are just what the ballots' own trails add up to.
 pub spec fn matches_ballots(rounds: [Round], rankings: [List<Int>], quota: Votes) -> Bool {
+  opaque
+
   every so_far in 1..=rounds.size {
     totals_match_ballots(rankings, rounds[..so_far], quota)
       and parcels_match_ballots(rankings, rounds[..so_far])

@@ -112,3 +112,24 @@ proof fn counts_agree<A: Exact, B: Exact>(a: [A], f: fn(A) -> Bool, b: [B], g: f
 
   if a.size > 0 { counts_agree(a[..a.size - 1], f, b[..b.size - 1], g) }
 }
+
+pub proof fn rankings_are_of_the_ballots(
+  readings: [Reading],
+  ballots: [Ballot],
+  candidates: [Text],
+) {
+  require readings.size == ballots.size
+  require every at, reading in readings { is_reading_of(reading, ballots[at].ranks, candidates) }
+
+  claim readings.filter(is_counted).map(reading => reading.choices)
+    == rankings_on(ballots, candidates).filter(choices => choices.size > 0)
+
+  prove rankings_on(ballots, candidates) == readings.map(reading => reading.choices)
+
+  counted_readings_have_choices(readings)
+}
+
+proof fn counted_readings_have_choices(readings: [Reading]) {
+  claim readings.filter(is_counted).map(reading => reading.choices)
+    == readings.map(reading => reading.choices).filter(choices => choices.size > 0)
+}

@@ -11,6 +11,8 @@ pub spec fn copies_in(pile: [Paper], choices: [Int]) -> Int {
 
 // Each pile has just the ballots that put its candidate first, at a whole vote each.
 pub spec fn are_dealt(piles: [List<Paper>], rankings: [List<Int>]) -> Bool {
+  opaque
+
   every candidate, pile in piles {
     (every paper in pile { paper.choices.first() == candidate and paper.worth == 1 })
       and every choices: List<Int> {
@@ -72,6 +74,8 @@ pub spec fn Handover.empties(
   after: [List<Paper>],
   parcels: [Parcel],
 ) -> Bool {
+  opaque
+
   0 <= @from < before.size
     and @adds(before[@from], before.with_item_at(@from, []), after)
     and @lists(before[@from], parcels)

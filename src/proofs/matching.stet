@@ -14,6 +14,8 @@ pub spec fn piles_match_ballots(
   rankings: [List<Int>],
   rounds: [Round],
 ) -> Bool {
+  opaque
+
   every candidate, pile in piles { is_pile_of(candidate, pile, rankings, rounds) }
 }
 
@@ -29,6 +31,30 @@ spec fn is_pile_of(candidate: Int, pile: [Paper], rankings: [List<Int>], rounds:
           0
         }
     }
+}
+
+proof fn pile_has_its_ballots(
+  candidate: Int,
+  pile: [Paper],
+  rankings: [List<Int>],
+  rounds: [Round],
+) {
+  require is_pile_of(candidate, pile, rankings, rounds)
+
+  spec on_pile = pile.map(paper => paper.choices)
+  spec held = rankings.filter(choices => spot_after(choices, rounds).holder == candidate)
+
+  claim is_permutation(on_pile, held)
+
+  prove every choices in on_pile + held { on_pile.count_of(choices) == held.count_of(choices) } by {
+    prove on_pile.count_of(choices) == copies_in(pile, choices)
+    prove held.count_of(choices)
+      == if spot_after(choices, rounds).holder == candidate {
+        rankings.count_of(choices)
+      } else {
+        0
+      }
+  }
 }
 
 // Adding something up over a candidate's pile is adding it up over the ballots that they hold.
@@ -50,10 +76,7 @@ proof fn pile_sums_to(
 
   on_pile = pile.map(paper => paper.choices)
   held = rankings.filter(choices => spot_after(choices, rounds).holder == candidate)
-  prove every choices in on_pile + held { on_pile.count_of(choices) == held.count_of(choices) } by {
-    prove on_pile.count_of(choices) == copies_in(pile, choices)
-  }
-
+  pile_has_its_ballots(candidate, pile, rankings, rounds)
   permutation_sum(on_pile, held, of_ranking)
   filter_sum(rankings, choices => spot_after(choices, rounds).holder == candidate, of_ranking)
   prove pile.sum(of_paper) == on_pile.sum(of_ranking)
@@ -285,4 +308,73 @@ proof fn pile_counts_to(
     },
     choices => if goes(choices, later, handover.from, to, worth) { 1 } else { 0 },
   )
+}
+
+// Neither the order of the ballots, nor those with no choices, make any difference.
+pub proof fn matches_all_ballots(
+  rounds: [Round],
+  counted: [List<Int>],
+  cast: [List<Int>],
+  quota: Votes,
+) {
+  require is_permutation(counted, cast.filter(choices => choices.size > 0))
+  require matches_ballots(rounds, counted, quota)
+
+  claim matches_ballots(rounds, cast, quota)
+
+  prove every so_far in 1..=rounds.size {
+    totals_match_ballots(cast, rounds[..so_far], quota)
+      and parcels_match_ballots(cast, rounds[..so_far])
+  } by {
+    round_matches_all_ballots(rounds[..so_far], counted, cast, quota)
+  }
+}
+
+proof fn round_matches_all_ballots(
+  rounds: [Round],
+  counted: [List<Int>],
+  cast: [List<Int>],
+  quota: Votes,
+) {
+  require is_permutation(counted, cast.filter(choices => choices.size > 0))
+  require totals_match_ballots(counted, rounds, quota), parcels_match_ballots(counted, rounds)
+
+  claim totals_match_ballots(cast, rounds, quota)
+  claim parcels_match_ballots(cast, rounds)
+
+  prove votes_with(none, counted, rounds) == votes_with(none, cast, rounds) by {
+    sums_agree(counted, cast, choices => worth_to(none, spot_after(choices, rounds)))
+  }
+
+  round = rounds[rounds.size - 1]
+  prove every candidate in 0..round.standings.size {
+    votes_with(candidate, counted, rounds) == votes_with(candidate, cast, rounds)
+  } by {
+    sums_agree(counted, cast, choices => worth_to(candidate, spot_after(choices, rounds)))
+  }
+
+  if round.transfer is some(transfer) {
+    prove every to: Int? {
+      every worth: Int {
+        counted.count(choices => goes(choices, rounds, transfer.from, to, worth))
+          == cast.count(choices => goes(choices, rounds, transfer.from, to, worth))
+      }
+    } by {
+      sums_agree(counted, cast, choices => if goes(choices, rounds, transfer.from, to, worth) {
+        1
+      } else {
+        0
+      })
+    }
+  }
+}
+
+proof fn sums_agree(counted: [List<Int>], cast: [List<Int>], amount: fn(List<Int>) -> Int) {
+  require is_permutation(counted, cast.filter(choices => choices.size > 0))
+  require every choices in cast { choices.size > 0 or amount(choices) == 0 }
+
+  claim counted.sum(amount) == cast.sum(amount)
+
+  permutation_sum(counted, cast.filter(choices => choices.size > 0), amount)
+  filter_sum(cast, choices => choices.size > 0, amount)
 }
