@@ -9,8 +9,10 @@ import ./src/counting { count_rounds }
 import ./src/decide { Terms, quota_for }
 import ./src/marks { rankings_on, sums_up }
 import ./src/promises {
-  accounts_for, begins, eliminates_only_the_lowest, follows, is_final, seated,
+  accounts_for, begins, eliminates_only_the_lowest, follows, has_only_own_votes,
+  has_own_first_marks, is_final, seated,
 }
+import ./src/proofs/harms { first_marks_are_counted, votes_come_from_marks }
 import ./src/proofs/matching { matches_all_ballots }
 import ./src/round { Round, Standing, Votes }
 import ./src/setup { Problem, check_setup, has_no_repeats, is_sound_setup, spells }
@@ -61,6 +63,16 @@ export fn count(election: Election) -> Record fails Problem {
   // Every total and parcel is what comes of following each ballot down the choices marked on it.
   claim if succeeds {
     matches_ballots(result.rounds, rankings_on(election.ballots, election.candidates), result.quota)
+  }
+
+  // Whatever the rules for mismarks, nobody gets a vote from a ballot that doesn't name them, or
+  // goes without one that plainly puts them first.
+  claim if succeeds {
+    result.rounds.size >= 1
+      and has_own_first_marks(result.rounds[0], election.ballots, election.candidates)
+      and every round in result.rounds {
+        has_only_own_votes(round, election.ballots, election.candidates)
+      }
   }
 
   // Every ballot, and then every vote in every round, is accounted for.
@@ -125,6 +137,8 @@ export fn count(election: Election) -> Record fails Problem {
   rounds = count_rounds(rankings, candidates.size, Terms { seats, quota, tiebreak })
   proof rankings_are_of_the_ballots(readings, election.ballots, candidates)
   proof matches_all_ballots(rounds, rankings, rankings_on(election.ballots, candidates), quota)
+  proof first_marks_are_counted(rounds, election.ballots, candidates, quota)
+  proof votes_come_from_marks(rounds, election.ballots, candidates, seats, quota, tiebreak)
   winners = elected_names(candidates, rounds[rounds.size - 1].standings)
   vacant_seats = seats - winners.size
   Record {

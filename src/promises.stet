@@ -2,6 +2,7 @@
 // share no code with the count, so that one slip can't change both.
 // Amounts are compared in `units`, which are hundred-thousandths of a vote.
 
+import ./ballot { Ballot }
 import ./round { Parcel, Reason, Round, Standing, Status, Transfer, Votes }
 
 // Every vote is with a candidate, exhausted, or lost to rounding, and no amount is negative.
@@ -23,6 +24,26 @@ pub spec fn eliminates_only_the_lowest(before: [Standing], after: [Standing]) ->
     if standing.status != :eliminated and after[candidate].status == :eliminated {
       every rival in before { rival.status == :eliminated or rival.votes >= standing.votes }
     }
+  }
+}
+
+// Nobody has more votes than there are ballots with their name on. This and the next look at the
+// bare marks, so they'd catch a mistake in the rules for reading or moving a ballot.
+pub spec fn has_only_own_votes(round: Round, ballots: [Ballot], candidates: [Text]) -> Bool {
+  round.standings.size == candidates.size and every candidate, name in candidates {
+    round.standings[candidate].votes.units <= 100_000 * ballots_naming(name, ballots)
+  }
+}
+
+pub spec fn ballots_naming(name: Str, ballots: [Ballot]) -> Int {
+  ballots.count(ballot => ballot.ranks.any(names => names.has(name)))
+}
+
+// Everyone has a whole vote for each ballot that has their name alone at its first rank.
+pub spec fn has_own_first_marks(round: Round, ballots: [Ballot], candidates: [Text]) -> Bool {
+  round.standings.size == candidates.size and every candidate, name in candidates {
+    round.standings[candidate].votes.units
+      >= 100_000 * ballots.count(ballot => ballot.ranks.first() == [name])
   }
 }
 

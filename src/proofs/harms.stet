@@ -1,0 +1,186 @@
+// Why a record that matches its ballots gives nobody votes that weren't theirs, and withholds none.
+
+import ../ballot { Ballot }
+import ../marks { choices_above, choices_on, is_what_is_left, is_first_named, rankings_on, stop_of }
+import ../promises {
+  ballots_naming, begins, follows, delivered, has_only_own_votes, has_own_first_marks,
+}
+import ../round { Round, Votes }
+import ../setup { has_no_repeats }
+import ../trail {
+  has_passed_on_surplus, matches_ballots, spot_after, totals_match_ballots, votes_with, worth_to,
+}
+
+pub proof fn first_marks_are_counted(
+  rounds: [Round],
+  ballots: [Ballot],
+  candidates: [Text],
+  quota: Votes,
+) {
+  require has_no_repeats(candidates), quota > 0
+  require rounds.size >= 1, rounds[0].standings.size == candidates.size
+  require matches_ballots(rounds, rankings_on(ballots, candidates), quota)
+
+  claim has_own_first_marks(rounds[0], ballots, candidates)
+
+  prove totals_match_ballots(rankings_on(ballots, candidates), rounds[..1], quota)
+  prove every candidate, name in candidates {
+    votes_with(candidate, rankings_on(ballots, candidates), rounds[..1])
+      >= 100_000 * ballots.count(ballot => ballot.ranks.first() == [name])
+  } by {
+    first_marks_are_held(candidate, rounds[..1], ballots, candidates)
+  }
+}
+
+proof fn first_marks_are_held(
+  candidate: Int,
+  rounds: [Round],
+  ballots: [Ballot],
+  candidates: [Text],
+) {
+  require has_no_repeats(candidates), 0 <= candidate < candidates.size, rounds.size == 1
+
+  claim votes_with(candidate, rankings_on(ballots, candidates), rounds)
+    >= 100_000 * ballots.count(ballot => ballot.ranks.first() == [candidates[candidate]])
+
+  if ballots.last() is some(last) {
+    first_marks_are_held(candidate, rounds, ballots[..ballots.size - 1], candidates)
+    if last.ranks.first() == [candidates[candidate]] {
+      first_mark_is_first_choice(candidate, last.ranks, candidates)
+    }
+  }
+}
+
+proof fn first_mark_is_first_choice(candidate: Int, ranks: [List<Text>], candidates: [Text]) {
+  require has_no_repeats(candidates), 0 <= candidate < candidates.size
+  require ranks.first() == [candidates[candidate]]
+
+  claim choices_on(ranks, candidates).first() == candidate
+
+  is_what_is_left([candidate], ranks, 0, candidates)
+  prove stop_of(ranks, candidates) >= 1
+  prove every at in 1..=ranks.size { choices_above(ranks, at, candidates).first() == candidate }
+}
+
+spec fn follow_the_rules(rounds: [Round], seats: Int, quota: Votes, tiebreak: [Int]) -> Bool {
+  rounds.size >= 1
+    and begins(rounds[0], seats, quota)
+    and every i in 1..rounds.size { follows(rounds[i - 1], rounds[i], seats, quota, tiebreak) }
+}
+
+pub proof fn votes_come_from_marks(
+  rounds: [Round],
+  ballots: [Ballot],
+  candidates: [Text],
+  seats: Int,
+  quota: Votes,
+  tiebreak: [Int],
+) {
+  require quota > 0,
+    every round in rounds {
+      round.standings.size == candidates.size
+        and every standing in round.standings { standing.votes >= 0 }
+    }
+
+  require follow_the_rules(rounds, seats, quota, tiebreak)
+  require matches_ballots(rounds, rankings_on(ballots, candidates), quota)
+
+  claim every round in rounds { has_only_own_votes(round, ballots, candidates) }
+
+  prove every i, round in rounds { has_only_own_votes(round, ballots, candidates) } by {
+    prove every candidate, name in candidates {
+      round.standings[candidate].votes.units <= 100_000 * ballots_naming(name, ballots)
+    } by {
+      candidate_has_only_own_votes(
+        candidate, i, rounds, ballots, candidates, seats, quota, tiebreak,
+      )
+    }
+  }
+}
+
+// Until their surplus moves, a candidate's votes are ballots that they hold. Then they get no more.
+proof fn candidate_has_only_own_votes(
+  candidate: Int,
+  i: Int,
+  rounds: [Round],
+  ballots: [Ballot],
+  candidates: [Text],
+  seats: Int,
+  quota: Votes,
+  tiebreak: [Int],
+) {
+  require 0 <= candidate < candidates.size, 0 <= i < rounds.size
+  require quota > 0,
+    every round in rounds {
+      round.standings.size == candidates.size
+        and every standing in round.standings { standing.votes >= 0 }
+    }
+
+  require follow_the_rules(rounds, seats, quota, tiebreak)
+  require matches_ballots(rounds, rankings_on(ballots, candidates), quota)
+
+  spec standing = rounds[i].standings[candidate]
+
+  claim standing.votes.units <= 100_000 * ballots_naming(candidates[candidate], ballots)
+  claim if standing.status == :continuing {
+    standing.votes < quota and not has_passed_on_surplus(candidate, rounds[..i + 1])
+  }
+
+  prove totals_match_ballots(rankings_on(ballots, candidates), rounds[..i + 1], quota)
+  prove every round in rounds {
+    if round.transfer is some(transfer) { transfer.moved >= 0 }
+  }
+
+  held_ballots_name_their_holder(candidate, rounds[..i + 1], ballots, candidates)
+  if i > 0 {
+    candidate_has_only_own_votes(
+      candidate,
+      i - 1,
+      rounds,
+      ballots,
+      candidates,
+      seats,
+      quota,
+      tiebreak,
+    )
+    prove follows(rounds[i - 1], rounds[i], seats, quota, tiebreak)
+    if rounds[i].transfer is some(transfer) {
+      prove has_passed_on_surplus(candidate, rounds[..i + 1])
+        == (has_passed_on_surplus(candidate, rounds[..i])
+          or (transfer.reason == :surplus and transfer.from == candidate))
+      prove rounds[i - 1].standings[candidate].status == :continuing
+        or delivered(transfer.parcels, candidate) == 0
+    }
+  }
+}
+
+proof fn held_ballots_name_their_holder(
+  candidate: Int,
+  rounds: [Round],
+  ballots: [Ballot],
+  candidates: [Text],
+) {
+  require 0 <= candidate < candidates.size
+  require every round in rounds {
+    if round.transfer is some(transfer) { transfer.moved >= 0 }
+  }
+
+  claim votes_with(candidate, rankings_on(ballots, candidates), rounds)
+    <= 100_000 * ballots_naming(candidates[candidate], ballots)
+
+  if ballots.last() is some(last) {
+    held_ballots_name_their_holder(candidate, rounds, ballots[..ballots.size - 1], candidates)
+    stays_on_its_choices(choices_on(last.ranks, candidates), rounds)
+  }
+}
+
+proof fn stays_on_its_choices(choices: [Int], rounds: [Round]) {
+  require every round in rounds {
+    if round.transfer is some(transfer) { transfer.moved >= 0 }
+  }
+
+  claim 0 <= spot_after(choices, rounds).worth <= 100_000
+  claim if spot_after(choices, rounds).holder is some(holder) { choices.has(holder) }
+
+  if rounds.size > 1 { stays_on_its_choices(choices, rounds[..rounds.size - 1]) }
+}
