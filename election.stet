@@ -3,7 +3,7 @@
 
 import ./src/ballot {
   Ballot, BallotSummary, order_of_readings_is_ignored, rankings_are_of_the_ballots, rankings_of,
-  read_ballot, summarize, summary_is_of_the_ballots,
+  read_ballots, summarize, summary_is_of_the_ballots,
 }
 import ./src/counting { count_rounds }
 import ./src/decide { Terms, quota_for }
@@ -14,7 +14,7 @@ import ./src/promises {
 }
 import ./src/proofs/harms { first_marks_are_counted, votes_come_from_marks }
 import ./src/proofs/matching { matches_all_ballots }
-import ./src/round { Round, Standing, Votes }
+import ./src/round { Round, Standing, Votes, max_ballots }
 import ./src/setup { Problem, check_setup, has_no_repeats, is_sound_setup, spells }
 import ./src/trail { matches_ballots }
 
@@ -45,7 +45,10 @@ pub data Record {
 
 // Counts an election by the single transferable vote.
 export fn count(election: Election) -> Record fails Problem {
+  require election.ballots.size <= max_ballots
+
   claim terminates
+  claim never panics
 
   // Only the setup can be refused, whatever is on the ballots.
   claim succeeds == is_sound_setup(election.candidates, election.seats, election.tiebreak)
@@ -130,7 +133,7 @@ export fn count(election: Election) -> Record fails Problem {
 
   Election { candidates, seats, .. } = election
   tiebreak = check_setup(candidates, seats, election.tiebreak)
-  readings = election.ballots.map(ballot => read_ballot(ballot, candidates))
+  readings = read_ballots(election.ballots, candidates)
   proof summary_is_of_the_ballots(readings, election.ballots, candidates)
   rankings = rankings_of(readings)
   quota = quota_for(rankings.size, seats)
@@ -172,16 +175,20 @@ fn elected_names(candidates: [Text], standings: [Standing]) -> List<Text> {
 // Shuffling the ballots never changes the result, or any line of the record.
 pub proof fn shuffling_changes_nothing(a: Election, b: Election) {
   require a.candidates == b.candidates, a.seats == b.seats, a.tiebreak == b.tiebreak
-  require is_permutation(a.ballots, b.ballots)
+  require is_permutation(a.ballots, b.ballots), a.ballots.size <= max_ballots
 
   claim if count(a) returns first {
     if count(b) returns second { first == second }
   }
 
-  if every ballot in a.ballots + b.ballots { read_ballot(ballot, a.candidates) returns _ } {
-    order_of_readings_is_ignored(
-      a.ballots.map(ballot => read_ballot(ballot, a.candidates)),
-      b.ballots.map(ballot => read_ballot(ballot, a.candidates)),
-    )
+  if count(a) returns first {
+    if count(b) returns second {
+      order_of_readings_is_ignored(
+        read_ballots(a.ballots, a.candidates),
+        read_ballots(b.ballots, a.candidates),
+      )
+      prove first.ballots == second.ballots and first.quota == second.quota
+      prove first.rounds == second.rounds
+    }
   }
 }

@@ -46,6 +46,10 @@ pub data Reading {
   has_shared_rank: Bool = false,
 }
 
+pub fn read_ballots(ballots: [Ballot], candidates: [Text]) -> List<Reading> {
+  ballots.map(ballot => read_ballot(ballot, candidates))
+}
+
 pub fn read_ballot(ballot: Ballot, candidates: [Text]) -> Reading {
   spec are_distinct = has_no_repeats(candidates)
 

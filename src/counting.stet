@@ -3,25 +3,29 @@
 part proofs/counting
 
 import ./decide { Decision, Terms, decide, elect, is_over }
-import ./piles { Paper, deal, has_no_negative_worth, move_pile, units_in, worth_of }
+import ./piles {
+  Paper, deal, has_no_negative_worth, have_only_rankings, is_ranking, move_pile, units_in, worth_of,
+}
 import ./promises {
-  accounts_for, begins, delivered, eliminates_only_the_lowest, follows, is_final, remaining, seated,
-  votes_held, worth_after,
+  accounts_for, begins, can_receive, delivered, eliminates_only_the_lowest, follows, is_final,
+  remaining, seated, votes_held, worth_after,
 }
 import ./proofs/rounding { rounding_loses_little }
 import ./proofs/handover { Handover }
 import ./proofs/matching {
   first_round_matches, is_carried_out, next_round_matches, piles_match_ballots,
 }
-import ./round { Parcel, Round, Standing, Transfer, Votes }
+import ./round { Parcel, Round, Standing, Transfer, Votes, max_ballots }
 import ./setup { is_order_of }
 import ./trail { matches_ballots }
 
 // Each ranking is a counted ballot's choices.
 pub fn count_rounds(rankings: [List<Int>], candidates: Size, terms: Terms) -> List<Round> {
-  proved require are_sound_terms(terms, candidates, rankings.size)
+  proved require are_sound_terms(terms, candidates, rankings.size), rankings.size <= max_ballots
+  proved require every choices in rankings { is_ranking(choices, candidates) }
 
   claim terminates
+  claim never panics
   claim matches_ballots(result, rankings, terms.quota)
   claim result.size >= 1 and begins(result[0], terms.seats, terms.quota)
   claim seated(result[result.size - 1].standings) == min(terms.seats, candidates)
@@ -77,8 +81,10 @@ pub fn count_rounds(rankings: [List<Int>], candidates: Size, terms: Terms) -> Li
 }
 
 fn first_round(piles: [List<Paper>], terms: Terms) -> Round {
-  proved require has_no_negative_worth(piles)
+  proved require has_no_negative_worth(piles), have_only_rankings(piles)
+  proved require piles.sum(pile => units_in(pile)) <= max_ballots * 100_000
 
+  claim never panics
   claim begins(result, terms.seats, terms.quota) and remaining(result.standings) == piles.size
   claim votes_held(result.standings) == piles.sum(pile => units_in(pile))
   claim every standing in result.standings { standing.votes >= 0 }
@@ -97,7 +103,13 @@ fn next_round(previous: Round, edit piles: [List<Paper>], terms: Terms) -> Round
     match_piles(previous.standings, piles, terms.quota)
   proved require every standing in previous.standings { standing.votes >= 0 }
   proved require any standing in previous.standings { standing.status == :continuing }
+  proved require previous.exhausted >= 0, previous.lost_to_rounding >= 0
+  proved require votes_held(previous.standings)
+      + previous.exhausted.units
+      + previous.lost_to_rounding.units
+    <= max_ballots * 100_000
 
+  claim never panics
   claim follows(previous, result, terms.seats, terms.quota, terms.tiebreak)
   claim is_carried_out(previous, result, old piles, piles)
   claim eliminates_only_the_lowest(previous.standings, result.standings)
@@ -134,7 +146,7 @@ fn next_round(previous: Round, edit piles: [List<Paper>], terms: Terms) -> Round
   }
 
   prove delivered(parcels, none) >= 0
-  lost = moved - parcels.sum(parcel => parcel.votes)
+  lost = moved - votes_in(parcels)
   credit(edit standings, edit exhausted, parcels)
   elected = elect(edit standings, terms)
 
@@ -147,10 +159,26 @@ fn next_round(previous: Round, edit piles: [List<Paper>], terms: Terms) -> Round
   }
 }
 
+fn votes_in(parcels: [Parcel]) -> Votes {
+  proved require every parcel in parcels { parcel.votes >= 0 }
+  proved require worth_after(parcels) <= max_ballots * 100_000
+
+  claim never panics
+  claim result.units == worth_after(parcels)
+
+  parcels.sum(parcel => parcel.votes)
+}
+
 // Adds each parcel's votes to the total of the place where it went.
 fn credit(edit standings: [Standing], edit exhausted: Votes, parcels: [Parcel]) {
+  proved require exhausted >= 0, every standing in standings { standing.votes >= 0 }
+  proved require every parcel in parcels { parcel.votes >= 0 and can_receive(parcel.to, standings) }
+  proved require votes_held(standings) + exhausted.units + worth_after(parcels)
+    <= max_ballots * 100_000
+
   spec before = old standings
 
+  claim never panics
   claim standings.size == before.size and remaining(standings) == remaining(before)
   claim every candidate, standing in before {
     standings[candidate].status == standing.status

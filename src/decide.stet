@@ -1,7 +1,7 @@
 // The count's decisions: the quota, who's elected, and whose ballots move next.
 
 import ./promises { has_won, is_due, remaining, shows_any_tie, votes_held }
-import ./round { Reason, Standing, Votes }
+import ./round { Reason, Standing, Votes, max_ballots }
 import ./setup { is_order_of }
 
 // What stays the same from round to round.
@@ -13,6 +13,7 @@ pub data Decision { reason: Reason, from: Int, tied: List<Int> }
 // The smallest whole number of votes that no more candidates can reach than there are seats.
 pub fn quota_for(ballots: Size, seats: Int) -> Votes {
   require seats >= 1
+  proved require ballots <= max_ballots
 
   claim result.units == (ballots / (seats + 1) + 1) * 100_000
   claim result.units * (seats + 1) > ballots * 100_000
@@ -57,7 +58,9 @@ pub fn is_over(standings: [Standing], seats: Int) -> Bool {
 // Surpluses move before anyone is eliminated, since one of them might save the trailing candidate.
 pub fn decide(standings: [Standing], terms: Terms) -> Decision {
   proved require is_order_of(terms.tiebreak, standings.size)
+  proved require any standing in standings { standing.status == :continuing }
 
+  claim never panics
   claim is_due(result.reason, result.from, standings, terms.quota)
   claim shows_any_tie(result.reason, result.from, result.tied, standings, terms.tiebreak)
 

@@ -4,7 +4,7 @@ import ./promises {
   are_valued_rightly, can_receive, delivered, is_valued_rightly, new_worth, worth_before,
 }
 import ./proofs/handover { Handover, are_dealt }
-import ./round { Parcel, Standing, Votes }
+import ./round { Parcel, Standing, Votes, max_ballots }
 import ./trail { ballots_listed }
 
 // A counted ballot, and how much of its one vote it still carries.
@@ -21,9 +21,23 @@ pub spec fn has_no_negative_worth(piles: [List<Paper>]) -> Bool {
   }
 }
 
+// The choices of a counted ballot.
+pub spec fn is_ranking(choices: [Int], candidates: Int) -> Bool {
+  choices.size >= 1 and every choice in choices { 0 <= choice < candidates }
+}
+
+pub spec fn have_only_rankings(piles: [List<Paper>]) -> Bool {
+  every pile in piles {
+    every paper in pile { is_ranking(paper.choices, piles.size) }
+  }
+}
+
 // Puts each ballot on the pile of its first choice.
 pub fn deal(rankings: [List<Int>], candidates: Size) -> List<List<Paper>> {
-  claim result.size == candidates and has_no_negative_worth(result)
+  proved require every choices in rankings { is_ranking(choices, candidates) }
+
+  claim never panics
+  claim result.size == candidates and has_no_negative_worth(result) and have_only_rankings(result)
   claim result.sum(pile => units_in(pile)) == rankings.size * 100_000
   claim are_dealt(result, rankings)
 
@@ -38,6 +52,10 @@ pub fn deal(rankings: [List<Int>], candidates: Size) -> List<List<Paper>> {
 }
 
 pub fn worth_of(pile: [Paper]) -> Votes {
+  proved require every paper in pile { paper.worth >= 0 }
+  proved require units_in(pile) <= max_ballots * 100_000
+
+  claim never panics
   claim result.units == units_in(pile)
 
   pile.sum(paper => paper.worth)
@@ -52,16 +70,19 @@ pub fn move_pile(
   held: Votes,
   moved: Votes,
 ) -> List<Parcel> {
-  proved require piles.size == standings.size, has_no_negative_worth(piles)
+  proved require piles.size == standings.size,
+    has_no_negative_worth(piles),
+    have_only_rankings(piles)
   proved require 0 <= from < piles.size, 0 <= moved <= held, units_in(piles[from]) == held.units
   proved require standings[from].status != :continuing
 
   spec handover = Handover { from, standings, held, moved }
 
+  claim never panics
   claim handover.empties(old piles, piles, result)
   claim are_valued_rightly(result, held, moved)
   claim every parcel in result { can_receive(parcel.to, standings) }
-  claim piles.size == standings.size and has_no_negative_worth(piles)
+  claim piles.size == standings.size and has_no_negative_worth(piles) and have_only_rankings(piles)
   claim every candidate, pile in old piles {
     candidate == from or units_in(piles[candidate]) == units_in(pile) + delivered(result, candidate)
   }
@@ -70,14 +91,17 @@ pub fn move_pile(
   spec others = piles
   var moves = pile.map(paper => Move { to: next_choice(paper.choices, standings), paper })
 
-  // This brings together the papers of each parcel, in the record's order.
-  moves.sort_by(move => (move.to else standings.size, -move.paper.worth))
+  // This brings together the papers of each parcel, in the record's order. Like a minus, `~` puts
+  // the largest worth first, but it can't overflow.
+  moves.sort_by(move => (move.to else standings.size, ~move.paper.worth.units))
 
   var parcels = List<Parcel>()
   spec all_moves = moves
   spec papers = moves.map(move => move.paper)
   prove every move in moves { move.to == handover.place_for(move.paper.choices) }
   prove is_permutation(papers, pile)
+  prove every move in moves { move.paper.worth >= 0 }
+  prove moves.sum(move => move.paper.worth.units) == held.units
   for at, move in take moves {
     invariant handover.adds(papers[..at], others, piles)
     invariant handover.lists(papers[..at], parcels)
@@ -87,6 +111,10 @@ pub fn move_pile(
 
     invariant worth_before(parcels) == all_moves[..at].sum(done => done.paper.worth.units)
 
+    invariant every parcel in parcels {
+      0 <= parcel.votes.units <= worth_before(parcels) and parcel.ballots <= at
+    }
+
     // What lands on each pile is just what the parcels say went there.
     invariant every candidate, before in old piles {
       candidate == from
@@ -94,6 +122,10 @@ pub fn move_pile(
     }
 
     worth = share_of(move.paper.worth, held, moved)
+    prove worth_before(parcels) + move.paper.worth.units <= held.units by {
+      prove all_moves[at + 1..].sum(rest => rest.paper.worth.units) >= 0
+    }
+
     add_to_parcels(edit parcels, move.to, move.paper.worth, worth)
     if move.to is some(candidate) { piles[candidate].push(Paper { ..move.paper, worth }) }
   }
@@ -103,6 +135,9 @@ pub fn move_pile(
 }
 
 fn next_choice(choices: [Int], standings: [Standing]) -> Int? {
+  proved require is_ranking(choices, standings.size)
+
+  claim never panics
   claim can_receive(result, standings)
 
   choices.first_where(candidate => standings[candidate].status == :continuing)
@@ -112,7 +147,7 @@ fn next_choice(choices: [Int], standings: [Standing]) -> Int? {
 fn share_of(worth: Votes, held: Votes, moved: Votes) -> Votes {
   proved require worth >= 0, 0 <= moved <= held
 
-  claim result >= 0 and result.units == new_worth(worth.units, held.units, moved.units)
+  claim 0 <= result <= worth and result.units == new_worth(worth.units, held.units, moved.units)
 
   // A candidate with no votes can be eliminated, so this mustn't divide.
   if moved == held { return worth }

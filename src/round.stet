@@ -4,6 +4,9 @@
 // A number of votes, exact to five decimal places.
 pub type Votes = Decimal(5)
 
+// Votes has room for a little more than this. No machine could hold so many ballots.
+pub const max_ballots = 90_000_000_000_000
+
 // A candidate who's still continuing after the last round wasn't elected.
 pub type Status = continuing | elected | eliminated
 

@@ -26,6 +26,7 @@ spec fn is_settled(standings: [Standing], terms: Terms) -> Bool {
 spec fn match_piles(standings: [Standing], piles: [List<Paper>], quota: Votes) -> Bool {
   piles.size == standings.size
     and has_no_negative_worth(piles)
+    and have_only_rankings(piles)
     and every candidate, standing in standings {
       if standing.status == :continuing or standing.votes > quota {
         units_in(piles[candidate]) == standing.votes.units
