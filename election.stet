@@ -10,7 +10,7 @@ import ./src/decide { Terms, quota_for }
 import ./src/marks { rankings_on, sums_up }
 import ./src/promises {
   accounts_for, begins, eliminates_only_the_lowest, follows, has_only_own_votes,
-  has_own_first_marks, is_final, seated,
+  has_own_first_marks, is_final, is_listed_in_order, names_elected, seated,
 }
 import ./src/proofs/harms { first_marks_are_counted, votes_come_from_marks }
 import ./src/proofs/matching { matches_all_ballots }
@@ -122,6 +122,13 @@ export fn count(election: Election) -> Record fails Problem {
       }
   }
 
+  // No winner or parcel is listed twice, and they come in the order of the list of candidates.
+  claim if succeeds {
+    result.winners
+        == names_elected(election.candidates, result.rounds[result.rounds.size - 1].standings)
+      and every round in result.rounds { is_listed_in_order(round) }
+  }
+
   // Nobody who ever has the quota goes without a seat.
   claim if succeeds {
     every round in result.rounds {
@@ -159,6 +166,7 @@ export fn count(election: Election) -> Record fails Problem {
 fn elected_names(candidates: [Text], standings: [Standing]) -> List<Text> {
   proved require has_no_repeats(candidates), candidates.size == standings.size
 
+  claim result == names_elected(candidates, standings)
   claim result.size == seated(standings)
   claim every candidate, name in candidates {
     result.has(name) == (standings[candidate].status == :elected)

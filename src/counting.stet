@@ -8,7 +8,7 @@ import ./piles {
 }
 import ./promises {
   accounts_for, begins, can_receive, delivered, eliminates_only_the_lowest, follows, is_final,
-  remaining, seated, votes_held, worth_after,
+  is_listed_in_order, remaining, seated, votes_held, worth_after,
 }
 import ./proofs/rounding { rounding_loses_little }
 import ./proofs/handover { Handover }
@@ -31,7 +31,9 @@ pub fn count_rounds(rankings: [List<Int>], candidates: Size, terms: Terms) -> Li
   claim seated(result[result.size - 1].standings) == min(terms.seats, candidates)
   claim every i, round in result { is_final(round, terms.seats) == (i == result.size - 1) }
   claim every round in result {
-    round.standings.size == candidates and accounts_for(round, rankings.size)
+    round.standings.size == candidates
+      and accounts_for(round, rankings.size)
+      and is_listed_in_order(round)
   }
 
   claim every round in result {
@@ -52,7 +54,9 @@ pub fn count_rounds(rankings: [List<Int>], candidates: Size, terms: Terms) -> Li
     invariant rounds.size >= 1 and begins(rounds[0], terms.seats, terms.quota)
     invariant every i in 0..rounds.size - 1 { not is_final(rounds[i], terms.seats) }
     invariant every past in rounds {
-      past.standings.size == candidates and accounts_for(past, rankings.size)
+      past.standings.size == candidates
+        and accounts_for(past, rankings.size)
+        and is_listed_in_order(past)
     }
 
     invariant is_settled(rounds[rounds.size - 1].standings, terms)
@@ -86,6 +90,7 @@ fn first_round(piles: [List<Paper>], terms: Terms) -> Round {
 
   claim never panics
   claim begins(result, terms.seats, terms.quota) and remaining(result.standings) == piles.size
+  claim is_listed_in_order(result)
   claim votes_held(result.standings) == piles.sum(pile => units_in(pile))
   claim every standing in result.standings { standing.votes >= 0 }
   claim every candidate, pile in piles { result.standings[candidate].votes.units == units_in(pile) }
@@ -111,6 +116,7 @@ fn next_round(previous: Round, edit piles: [List<Paper>], terms: Terms) -> Round
 
   claim never panics
   claim follows(previous, result, terms.seats, terms.quota, terms.tiebreak)
+  claim is_listed_in_order(result)
   claim is_carried_out(previous, result, old piles, piles)
   claim eliminates_only_the_lowest(previous.standings, result.standings)
   claim remaining(result.standings) >= terms.seats

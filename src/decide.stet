@@ -1,6 +1,6 @@
 // The count's decisions: the quota, who's elected, and whose ballots move next.
 
-import ./promises { has_won, is_due, remaining, shows_any_tie, votes_held }
+import ./promises { are_in_order, has_won, is_due, remaining, shows_any_tie, votes_held }
 import ./round { Reason, Standing, Votes, max_ballots }
 import ./setup { is_order_of }
 
@@ -35,11 +35,13 @@ pub fn elect(edit standings: [Standing], terms: Terms) -> List<Int> {
       and result.has(candidate) == has_seat
   }
 
-  claim every candidate in result { 0 <= candidate < standings.size }
+  claim are_in_order(result, standings.size)
 
   is_uncontested = standings.count(standing => standing.status != :eliminated) <= terms.seats
   var elected = List<Int>()
   for candidate in 0..standings.size {
+    invariant are_in_order(elected, candidate)
+
     edit standing = standings[candidate]
     if standing.status == :continuing and (standing.votes >= terms.quota or is_uncontested) {
       standing.status = :elected

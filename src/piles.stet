@@ -1,7 +1,8 @@
 // The ballots as they'd lie on a table in a hand count, with one pile for each candidate.
 
 import ./promises {
-  are_valued_rightly, can_receive, delivered, is_valued_rightly, new_worth, worth_before,
+  are_parcels_in_order, are_valued_rightly, can_receive, comes_before, delivered, is_valued_rightly,
+  new_worth, worth_before,
 }
 import ./proofs/handover { Handover, are_dealt }
 import ./round { Parcel, Standing, Votes, max_ballots }
@@ -80,6 +81,7 @@ pub fn move_pile(
 
   claim never panics
   claim handover.empties(old piles, piles, result)
+  claim are_parcels_in_order(result)
   claim are_valued_rightly(result, held, moved)
   claim every parcel in result { can_receive(parcel.to, standings) }
   claim piles.size == standings.size and has_no_negative_worth(piles) and have_only_rankings(piles)
@@ -89,31 +91,28 @@ pub fn move_pile(
 
   pile = replace(edit piles[from], [])
   spec others = piles
-  var moves = pile.map(paper => Move { to: next_choice(paper.choices, standings), paper })
-
-  // This brings together the papers of each parcel, in the record's order. Like a minus, `~` puts
-  // the largest worth first, but it can't overflow.
-  moves.sort_by(move => (move.to else standings.size, ~move.paper.worth.units))
-
-  var parcels = List<Parcel>()
+  moves = plan_moves(pile, standings)
   spec all_moves = moves
   spec papers = moves.map(move => move.paper)
   prove every move in moves { move.to == handover.place_for(move.paper.choices) }
-  prove is_permutation(papers, pile)
-  prove every move in moves { move.paper.worth >= 0 }
-  prove moves.sum(move => move.paper.worth.units) == held.units
+
+  var parcels = List<Parcel>()
   for at, move in take moves {
     invariant handover.adds(papers[..at], others, piles)
     invariant handover.lists(papers[..at], parcels)
-    invariant every parcel in parcels {
-      is_valued_rightly(parcel, held, moved) and can_receive(parcel.to, standings)
+    invariant every parcel in parcels { is_valued_rightly(parcel, held, moved) }
+    invariant every parcel in parcels { can_receive(parcel.to, standings) }
+
+    invariant are_parcels_in_order(parcels)
+    invariant if at == 0 {
+      parcels.is_empty()
+    } else {
+      ends_with(parcels, all_moves[at - 1].to, all_moves[at - 1].paper.worth)
     }
 
     invariant worth_before(parcels) == all_moves[..at].sum(done => done.paper.worth.units)
 
-    invariant every parcel in parcels {
-      0 <= parcel.votes.units <= worth_before(parcels) and parcel.ballots <= at
-    }
+    invariant are_within(parcels, at, worth_before(parcels))
 
     // What lands on each pile is just what the parcels say went there.
     invariant every candidate, before in old piles {
@@ -126,6 +125,7 @@ pub fn move_pile(
       prove all_moves[at + 1..].sum(rest => rest.paper.worth.units) >= 0
     }
 
+    prove can_receive(move.to, standings)
     add_to_parcels(edit parcels, move.to, move.paper.worth, worth)
     if move.to is some(candidate) { piles[candidate].push(Paper { ..move.paper, worth }) }
   }
@@ -134,11 +134,42 @@ pub fn move_pile(
   parcels
 }
 
+// Says where each paper goes, with the papers of each parcel together and in the record's order.
+fn plan_moves(pile: [Paper], standings: [Standing]) -> List<Move> {
+  proved require every paper in pile {
+    is_ranking(paper.choices, standings.size) and paper.worth >= 0
+  }
+
+  claim never panics
+  claim is_permutation(result.map(move => move.paper), pile)
+  claim result.sum(move => move.paper.worth.units) == units_in(pile)
+  claim every move in result {
+    is_ranking(move.paper.choices, standings.size)
+      and move.paper.worth >= 0
+      and move.to == move.paper.choices.first_where(choice => can_receive(choice, standings))
+  }
+
+  claim every i in 1..result.size {
+    not comes_before(
+      result[i].to,
+      result[i].paper.worth,
+      result[i - 1].to,
+      result[i - 1].paper.worth,
+    )
+  }
+
+  var moves = pile.map(paper => Move { to: next_choice(paper.choices, standings), paper })
+
+  // Like a minus, `~` puts the largest worth first, but it can't overflow.
+  moves.sort_by(move => (move.to else standings.size, ~move.paper.worth.units))
+  moves
+}
+
 fn next_choice(choices: [Int], standings: [Standing]) -> Int? {
   proved require is_ranking(choices, standings.size)
 
   claim never panics
-  claim can_receive(result, standings)
+  claim result == choices.first_where(choice => can_receive(choice, standings))
 
   choices.first_where(candidate => standings[candidate].status == :continuing)
 }
@@ -154,7 +185,42 @@ fn share_of(worth: Votes, held: Votes, moved: Votes) -> Votes {
   Votes.units(worth.units.mul_div(moved.units, held.units, :floor) else panic("moved exceeds held"))
 }
 
+spec fn ends_with(parcels: [Parcel], to: Int?, worth: Votes) -> Bool {
+  parcels.last() is some(last) and last.to == to and last.worth_before == worth
+}
+
+// No parcel has more than this many ballots or units, so none overflows.
+spec fn are_within(parcels: [Parcel], ballots: Int, units: Int) -> Bool {
+  ballots >= 0 and units >= 0 and every parcel in parcels {
+    parcel.ballots <= ballots and 0 <= parcel.votes.units <= units
+  }
+}
+
 fn add_to_parcels(edit parcels: List<Parcel>, to: Int?, before: Votes, after: Votes) {
+  claim ends_with(parcels, to, before)
+  claim every ballots: Size {
+    if are_within(old parcels, ballots, worth_before(old parcels)) and 0 <= after <= before {
+      are_within(parcels, ballots + 1, worth_before(parcels))
+    }
+  }
+
+  claim every held: Votes {
+    every moved: Votes {
+      if before >= 0
+          and after.units == new_worth(before.units, held.units, moved.units)
+          and every parcel in old parcels { is_valued_rightly(parcel, held, moved) } {
+        every parcel in parcels { is_valued_rightly(parcel, held, moved) }
+      }
+    }
+  }
+
+  claim if are_parcels_in_order(old parcels)
+      and (if (old parcels).last() is some(last) {
+        not comes_before(to, before, last.to, last.worth_before)
+      }) {
+    are_parcels_in_order(parcels)
+  }
+
   claim worth_before(parcels) == worth_before(old parcels) + before.units
   claim every place: Int? {
     delivered(parcels, place)

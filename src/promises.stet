@@ -136,6 +136,12 @@ pub spec fn seated(standings: [Standing]) -> Int {
   standings.count(standing => standing.status == :elected)
 }
 
+pub spec fn names_elected(candidates: [Text], standings: [Standing]) -> [Text] {
+  range_list(0, min(candidates.size, standings.size))
+    .filter(at => standings[at].status == :elected)
+    .map(at => candidates[at])
+}
+
 // The count is over once the seats are filled, or nobody is continuing.
 pub spec fn is_final(round: Round, seats: Int) -> Bool {
   seated(round.standings) >= seats
@@ -210,4 +216,37 @@ pub spec fn delivered(parcels: [Parcel], to: Int?) -> Int {
 pub spec fn can_receive(to: Int?, standings: [Standing]) -> Bool {
   candidate = to else return true
   0 <= candidate < standings.size and standings[candidate].status == :continuing
+}
+
+// Those elected, and the parcels, are each listed once, in the order that round.stet gives.
+pub spec fn is_listed_in_order(round: Round) -> Bool {
+  are_in_order(round.elected, round.standings.size)
+    and if round.transfer is some(transfer) { are_parcels_in_order(transfer.parcels) }
+}
+
+pub spec fn are_in_order(positions: [Int], candidates: Int) -> Bool {
+  every i, position in positions {
+    0 <= position < candidates and (i == 0 or positions[i - 1] < position)
+  }
+}
+
+pub spec fn are_parcels_in_order(parcels: [Parcel]) -> Bool {
+  opaque
+
+  every i in 1..parcels.size {
+    comes_before(
+      parcels[i - 1].to,
+      parcels[i - 1].worth_before,
+      parcels[i].to,
+      parcels[i].worth_before,
+    )
+  }
+}
+
+// Places go in the candidates' order, with exhausted last. For one place, more worth goes first.
+pub spec fn comes_before(to: Int?, worth: Votes, other_to: Int?, other_worth: Votes) -> Bool {
+  if to == other_to { return worth > other_worth }
+  place = to else return false
+  other_place = other_to else return true
+  place < other_place
 }
