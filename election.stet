@@ -195,7 +195,6 @@ pub proof fn shuffling_changes_nothing(a: Election, b: Election) {
         read_ballots(a.ballots, a.candidates),
         read_ballots(b.ballots, a.candidates),
       )
-      prove first.ballots == second.ballots and first.quota == second.quota
       prove first.rounds == second.rounds
     }
   }

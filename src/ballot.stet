@@ -91,9 +91,7 @@ fn Reading.cross_out(edit self, names: [Text], candidates: [Text]) -> List<Int> 
   claim if are_distinct { crosses_out(old self, self, result, names, candidates) }
 
   var left = List<Int>()
-  for at, name in names {
-    invariant if are_distinct { crosses_out(old self, self, left, names[..at], candidates) }
-
+  for name in names {
     match candidates.find(name) {
       none => @has_unknown_name = true
       some(candidate) if @choices.has(candidate) or left.has(candidate) => @has_repeated_name = true

@@ -142,13 +142,9 @@ pub proof fn well_marked_is_read_as_marked(ranks: [List<Text>], candidates: [Tex
     left = left_at(ranks, at, candidates)
     left.size == 1 and 0 <= left[0] < candidates.size and candidates[left[0]] == names[0]
   } by {
-    if candidates.find(names[0]) is some(only) {
-      prove is_first_named(ranks, at, names[0])
-      is_what_is_left([only], ranks, at, candidates)
-    }
+    if candidates.find(names[0]) is some(only) { is_what_is_left([only], ranks, at, candidates) }
   }
 
-  prove stop_of(ranks, candidates) == ranks.size
   prove every at in 0..=ranks.size {
     is_read_as_marked(choices_above(ranks, at, candidates), ranks[..at], candidates)
   }
@@ -168,13 +164,9 @@ pub proof fn is_what_is_left(left: [Int], ranks: [List<Text>], at: Int, candidat
   prove has_no_repeats(wanted)
   prove every candidate in left { wanted.has(candidate) } by {
     prove range_list(0, candidates.size)[candidate] == candidate
-    prove is_first_named(ranks, at, candidates[candidate])
-    filter_is(range_list(0, candidates.size), other => is_first_named(ranks, at, candidates[other]))
   }
 
-  prove every candidate in wanted { left.has(candidate) }
   if left.size >= 2 { prove wanted.has(left[0]) and wanted.has(left[1]) }
   if wanted.size >= 2 { prove left.has(wanted[0]) and left.has(wanted[1]) }
   if left.size >= 1 { prove wanted.has(left[0]) }
-  if wanted.size >= 1 { prove left.has(wanted[0]) }
 }

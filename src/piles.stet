@@ -103,6 +103,7 @@ pub fn move_pile(
     invariant every parcel in parcels { is_valued_rightly(parcel, held, moved) }
     invariant every parcel in parcels { can_receive(parcel.to, standings) }
 
+    // The moves are sorted, so each one joins the last parcel or starts a later one.
     invariant are_parcels_in_order(parcels)
     invariant if at == 0 {
       parcels.is_empty()
@@ -112,6 +113,7 @@ pub fn move_pile(
 
     invariant worth_before(parcels) == all_moves[..at].sum(done => done.paper.worth.units)
 
+    // No parcel outgrows the pile that it came from.
     invariant are_within(parcels, at, worth_before(parcels))
 
     // What lands on each pile is just what the parcels say went there.

@@ -73,6 +73,8 @@ pub proof fn summary_is_of_the_ballots(readings: [Reading], ballots: [Ballot], c
     ballots,
     ballot => is_blank(ballot.ranks),
   )
+
+  // The prover manages this figure alone, but it's shown in the same way as the rest.
   counts_agree(
     readings,
     reading => not is_counted(reading) and reading.is_marked,
@@ -123,13 +125,4 @@ pub proof fn rankings_are_of_the_ballots(
 
   claim readings.filter(is_counted).map(reading => reading.choices)
     == rankings_on(ballots, candidates).filter(choices => choices.size > 0)
-
-  prove rankings_on(ballots, candidates) == readings.map(reading => reading.choices)
-
-  counted_readings_have_choices(readings)
-}
-
-proof fn counted_readings_have_choices(readings: [Reading]) {
-  claim readings.filter(is_counted).map(reading => reading.choices)
-    == readings.map(reading => reading.choices).filter(choices => choices.size > 0)
 }

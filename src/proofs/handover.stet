@@ -93,9 +93,6 @@ pub proof fn Handover.ignores_order(
 
   claim @adds(b, before, after)
   claim @lists(b, parcels)
-
-  permutation_has_same_items(a, b)
-  prove every choices: List<Int> { copies_in(a, choices) == copies_in(b, choices) }
 }
 
 // It makes no difference whether the candidate whose ballots move has been marked yet.

@@ -23,7 +23,6 @@ pub proof fn first_marks_are_counted(
 
   claim has_own_first_marks(rounds[0], ballots, candidates)
 
-  prove totals_match_ballots(rankings_on(ballots, candidates), rounds[..1], quota)
   prove every candidate, name in candidates {
     votes_with(candidate, rankings_on(ballots, candidates), rounds[..1])
       >= 100_000 * ballots.count(ballot => ballot.ranks.first() == [name])
@@ -58,7 +57,6 @@ proof fn first_mark_is_first_choice(candidate: Int, ranks: [List<Text>], candida
   claim choices_on(ranks, candidates).first() == candidate
 
   is_what_is_left([candidate], ranks, 0, candidates)
-  prove stop_of(ranks, candidates) >= 1
   prove every at in 1..=ranks.size { choices_above(ranks, at, candidates).first() == candidate }
 }
 
@@ -127,9 +125,6 @@ proof fn candidate_has_only_own_votes(
   }
 
   prove totals_match_ballots(rankings_on(ballots, candidates), rounds[..i + 1], quota)
-  prove every round in rounds {
-    if round.transfer is some(transfer) { transfer.moved >= 0 }
-  }
 
   held_ballots_name_their_holder(candidate, rounds[..i + 1], ballots, candidates)
   if i > 0 {
@@ -145,9 +140,6 @@ proof fn candidate_has_only_own_votes(
     )
     prove follows(rounds[i - 1], rounds[i], seats, quota, tiebreak)
     if rounds[i].transfer is some(transfer) {
-      prove has_passed_on_surplus(candidate, rounds[..i + 1])
-        == (has_passed_on_surplus(candidate, rounds[..i])
-          or (transfer.reason == :surplus and transfer.from == candidate))
       prove rounds[i - 1].standings[candidate].status == :continuing
         or delivered(transfer.parcels, candidate) == 0
     }

@@ -48,12 +48,6 @@ proof fn pile_has_its_ballots(
 
   prove every choices in on_pile + held { on_pile.count_of(choices) == held.count_of(choices) } by {
     prove on_pile.count_of(choices) == copies_in(pile, choices)
-    prove held.count_of(choices)
-      == if spot_after(choices, rounds).holder == candidate {
-        rankings.count_of(choices)
-      } else {
-        0
-      }
   }
 }
 
@@ -78,8 +72,6 @@ proof fn pile_sums_to(
   held = rankings.filter(choices => spot_after(choices, rounds).holder == candidate)
   pile_has_its_ballots(candidate, pile, rankings, rounds)
   permutation_sum(on_pile, held, of_ranking)
-  filter_sum(rankings, choices => spot_after(choices, rounds).holder == candidate, of_ranking)
-  prove pile.sum(of_paper) == on_pile.sum(of_ranking)
 }
 
 proof fn pile_is_worth_its_ballots(
@@ -190,9 +182,6 @@ pub proof fn next_round_matches(
   if round.transfer is some(transfer) {
     handover = handover_in(previous, transfer)
     pile = before[transfer.from]
-    prove earlier[..earlier.size] == earlier
-    prove totals_match_ballots(rankings, earlier, quota)
-    prove moves_spots(earlier, later, handover)
     piles_move_with_ballots(before, after, rankings, earlier, later, handover)
     pile_is_worth_its_ballots(transfer.from, pile, rankings, earlier)
     prove every to: Int? {
@@ -210,11 +199,8 @@ pub proof fn next_round_matches(
       has_passed_on_surplus(candidate, later)
         == (has_passed_on_surplus(candidate, earlier)
           or (transfer.reason == :surplus and transfer.from == candidate))
-    } by {
-      prove every i, past in earlier { later[i] == past }
     }
 
-    prove delivered(transfer.parcels, transfer.from) == 0
     prove every to: Int? {
       every worth: Int {
         ballots_listed(transfer.parcels, to, worth)
@@ -223,11 +209,6 @@ pub proof fn next_round_matches(
     } by {
       pile_counts_to(to, worth, pile, rankings, earlier, later, handover)
     }
-
-    prove totals_match_ballots(rankings, later, quota)
-    prove parcels_match_ballots(rankings, later)
-    prove later[..later.size] == later
-    prove every so_far in 1..=earlier.size { later[..so_far] == earlier[..so_far] }
   }
 }
 
@@ -341,40 +322,4 @@ proof fn round_matches_all_ballots(
 
   claim totals_match_ballots(cast, rounds, quota)
   claim parcels_match_ballots(cast, rounds)
-
-  prove votes_with(none, counted, rounds) == votes_with(none, cast, rounds) by {
-    sums_agree(counted, cast, choices => worth_to(none, spot_after(choices, rounds)))
-  }
-
-  round = rounds[rounds.size - 1]
-  prove every candidate in 0..round.standings.size {
-    votes_with(candidate, counted, rounds) == votes_with(candidate, cast, rounds)
-  } by {
-    sums_agree(counted, cast, choices => worth_to(candidate, spot_after(choices, rounds)))
-  }
-
-  if round.transfer is some(transfer) {
-    prove every to: Int? {
-      every worth: Int {
-        counted.count(choices => goes(choices, rounds, transfer.from, to, worth))
-          == cast.count(choices => goes(choices, rounds, transfer.from, to, worth))
-      }
-    } by {
-      sums_agree(counted, cast, choices => if goes(choices, rounds, transfer.from, to, worth) {
-        1
-      } else {
-        0
-      })
-    }
-  }
-}
-
-proof fn sums_agree(counted: [List<Int>], cast: [List<Int>], amount: fn(List<Int>) -> Int) {
-  require is_permutation(counted, cast.filter(choices => choices.size > 0))
-  require every choices in cast { choices.size > 0 or amount(choices) == 0 }
-
-  claim counted.sum(amount) == cast.sum(amount)
-
-  permutation_sum(counted, cast.filter(choices => choices.size > 0), amount)
-  filter_sum(cast, choices => choices.size > 0, amount)
 }
