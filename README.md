@@ -59,35 +59,56 @@ that says where it is.
 
 ## What's proved
 These hold for every record that the library returns. The claims are in
-[election.stet](election.stet) and [src/ballot.stet](src/ballot.stet), and
-[src/promises.stet](src/promises.stet) defines their terms.
+[election.stet](election.stet). Their terms restate RULES.md, and share no code with the count:
+[marks.stet](src/marks.stet) says how a ballot is read, [trail.stet](src/trail.stet) where it goes,
+and [promises.stet](src/promises.stet) how one round follows from another.
 
+**The record is true to the ballots.**
+- Each ballot keeps just the choices that RULES.md gives it, however it's mismarked. One with a
+  candidate at every rank, and no repeats, is read just as it was marked.
+- The numbers of counted, blank and spoiled ballots are exact, and so is each mismark figure.
+- Each counted ballot starts with its first choice, and moves to its highest continuing one. In
+  every round, a candidate's votes are what the ballots that they hold are worth, or the quota once
+  their surplus has moved. The exhausted total, and the number of ballots in each parcel, are exact
+  in the same way.
+- Nobody ever has more votes than there are ballots with their name on. In round 1, everyone has a
+  vote for each ballot with their name alone at its first rank.
+- Shuffling the ballots changes nothing in the record.
+
+**The rounds follow the rules.**
 - In every round, the candidates' votes, the exhausted votes and what's lost to rounding add up to
   exactly the number of counted ballots. None of them is negative.
 - Nobody is eliminated while another remaining candidate has fewer votes, or while a surplus has yet
   to move.
 - When candidates are tied for elimination or for the largest surplus, the record lists all of them,
   and the tiebreak order picks one.
-- Shuffling the ballots changes nothing in the record.
 - The quota is the one in RULES.md, and everyone who reaches it wins. There are exactly as many
   winners as seats, unless there are too few candidates, who then all win.
 - Each round's totals follow from the round before and the transfer that it lists, by the arithmetic
   in RULES.md. Votes move only to continuing candidates, or are exhausted. A surplus loses at most
   0.00001 for each ballot, and an elimination loses nothing.
-- A ballot with one candidate at every rank, and no repeats, is read just as it was marked. No
-  ballot is read as choosing somebody whom it doesn't name.
+- The count stops as soon as the seats are filled or nobody is continuing, and no sooner.
+- The winners, each round's elected candidates and each transfer's parcels are listed once each, in
+  the order of the list of candidates.
 
-It's also proved that a count never runs forever, and that only a bad setup gives a `Problem`.
+**Nothing that's marked can stop the count.** It never runs forever, no index is out of range, no
+total overflows, and only a bad setup gives a `Problem`.
+
+### Where the proofs stop
+- They cover the Stet source. They assume that Stet's standard library works as it says, and that
+  memory doesn't run out.
+- They cover up to 90 trillion ballots, which is about all that a total can hold. That limit is
+  checked on every call, and beyond it `Count` returns an error.
+- Nothing proves that the claims' terms say what RULES.md does. The Go recount below is a second
+  reading of that page.
 
 ## What's only tested
-- That each ballot goes to its own first choice, and later to its highest continuing one. The Go
-  tests compare every round with a plain recount, on 5,000 invented elections and on one with
-  100,000 ballots and 30 candidates, which the library counts in about half a second.
-- Which choices any other ballot keeps, and the numbers of blank, spoiled and mismarked ballots.
-- That the count stops as soon as the seats are filled.
+- The Go that's generated from the proved source. The Go tests compare the ballot figures and every
+  round with a plain recount. They do that for 5,000 invented elections, for every ballot of up to
+  three ranks with up to three names at each in a race of two, and for an election with 100,000
+  ballots and 30 candidates, which the library counts in under a second.
+- That text which isn't UTF-8 is refused, and that several goroutines may count at once.
+- Which `Problem` a bad setup gives, and whom it names.
 - That a group with several quotas of ballots wins as many seats, and that the order of the list of
   candidates favors nobody.
-- The Go that's generated from the proved source, and the printed report.
-
-Indexes and overflow are checked at run time. If a check failed, `Count` would return an error and
-no record.
+- The printed report.
