@@ -1,6 +1,7 @@
 package main
 
 import (
+	"fmt"
 	"strings"
 	"testing"
 )
@@ -9,6 +10,43 @@ func TestBallotsInLatin1DontCostJoseHisSeat(t *testing.T) {
 	expectUnreadable(t, `{"candidates": ["José", "Ben"], "seats": 1, "tiebreak": ["José", "Ben"], "ballots": [`+
 		"{\"ranks\": [[\"Jos\xe9\"]]}, {\"ranks\": [[\"Jos\xe9\"]]}, {\"ranks\": [[\"Ben\"]]}]}",
 		"the text at byte 103 isn't UTF-8")
+}
+
+// Every pair of these pieces makes a name, which is tried in each place where a name can stand.
+func TestANameIsReadExactlyOrRefused(t *testing.T) {
+	const damaged = "damaged"
+	pieces := []struct{ written, means string }{
+		{"", ""}, {"a", "a"}, {"é", "é"}, {"𠮷", "𠮷"}, {`\u00e9`, "é"}, {`\ud842\uDFB7`, "𠮷"},
+		// A member could write these in, so they mustn't stop the count.
+		{"\ufffd", "\ufffd"}, {`\ufffd`, "\ufffd"}, {`\\`, `\`}, {"ud842", "ud842"},
+		// Latin-1, a character that's cut short, an overlong one, and halves of a surrogate pair.
+		{"\xe9", damaged}, {"\xf0\xa0", damaged}, {"\xc0\x80", damaged}, {"\xed\xa1\x82", damaged},
+		{`\ud842-`, damaged}, {`\uDBFF\u0041`, damaged}, {`\udce9`, damaged}, {`\uDFB7`, damaged},
+	}
+	const layout = `{"candidates": ["N%s"], "seats": 1, "tiebreak": ["N%s"], "ballots": [{"ranks": [["N%s"]]}]}`
+
+	for _, a := range pieces {
+		for _, b := range pieces {
+			name := a.written + b.written
+			if a.means != damaged && b.means != damaged {
+				var got strings.Builder
+				err := run(strings.NewReader(fmt.Sprintf(layout, name, name, name)), &got)
+				if want := "1.00000  N" + a.means + b.means + " (elected)"; err != nil || !strings.Contains(got.String(), want) {
+					t.Fatalf("%q: got %v and:\n%s\nwant it to have %q", name, err, &got, want)
+				}
+				continue
+			}
+
+			for _, names := range [][]any{{name, "", ""}, {"", name, ""}, {"", "", name}} {
+				input := fmt.Sprintf(layout, names...)
+				at := strings.Index(input, name)
+				if a.means != damaged {
+					at += len(a.written)
+				}
+				expectUnreadable(t, input, fmt.Sprintf("the text at byte %d isn't UTF-8", at))
+			}
+		}
+	}
 }
 
 func expectUnreadable(t *testing.T, input, why string) {
