@@ -3,8 +3,6 @@
 package main
 
 import (
-	"encoding/json"
-	"errors"
 	"fmt"
 	"io"
 	"os"
@@ -20,16 +18,9 @@ func main() {
 }
 
 func run(in io.Reader, out io.Writer) error {
-	decoder := json.NewDecoder(in)
-	// Otherwise a misspelled "ranks" would pass for a blank ballot.
-	decoder.DisallowUnknownFields()
-
-	var e election.Election
-	if err := decoder.Decode(&e); err != nil {
+	e, err := readElection(in)
+	if err != nil {
 		return fmt.Errorf("can't read the election: %w", err)
-	}
-	if _, err := decoder.Token(); err != io.EOF {
-		return errors.New("can't read the election: there's more input after it")
 	}
 
 	record, err := election.Count(e)
