@@ -49,6 +49,13 @@ func TestANameIsReadExactlyOrRefused(t *testing.T) {
 	}
 }
 
+func TestASecondListOfBallotsDoesntReplaceTheFirst(t *testing.T) {
+	expectUnreadable(t, `{"candidates": ["Ana", "Ben"], "seats": 1, "tiebreak": ["Ana", "Ben"],
+		"ballots": [{"ranks": [["Ana"]]}, {"ranks": [["Ana"]]}],
+		"ballots": [{"ranks": [["Ben"]]}]}`,
+		`the field "ballots" is given twice`)
+}
+
 func expectUnreadable(t *testing.T, input, why string) {
 	t.Helper()
 	var got strings.Builder
