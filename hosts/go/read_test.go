@@ -56,6 +56,34 @@ func TestASecondListOfBallotsDoesntReplaceTheFirst(t *testing.T) {
 		`the field "ballots" is given twice`)
 }
 
+func TestEachFieldIsReadOnceHoweverItIsSpelled(t *testing.T) {
+	const input = `{"candidates": ["seats"], "seats": 1, "tiebreak": ["seats"],
+		"ballots": [{"ranks": null}, {"ranks": [["ranks", "ranks"], ["seats"]]}]}`
+	var want strings.Builder
+	if err := run(strings.NewReader(input), &want); err != nil {
+		t.Fatal(err)
+	}
+
+	for _, field := range []string{"candidates", "seats", "tiebreak", "ballots", "ranks"} {
+		// encoding/json ignores case, and even takes a long s for an s.
+		for _, spelling := range []string{field, strings.ToUpper(field), strings.ReplaceAll(field, "s", "ſ")} {
+			var got strings.Builder
+			once := strings.ReplaceAll(input, field+`":`, spelling+`":`)
+			if err := run(strings.NewReader(once), &got); err != nil || got.String() != want.String() {
+				t.Errorf("%s: got %v and:\n%s\nwant:\n%s", once, err, &got, &want)
+			}
+
+			end := "}"
+			if field == "ranks" {
+				end = "}]}"
+			}
+			// %+q writes the long s as an escape.
+			twice := fmt.Sprintf("%s, %+q: null%s", strings.TrimSuffix(input, end), spelling, end)
+			expectUnreadable(t, twice, fmt.Sprintf("the field %q is given twice", spelling))
+		}
+	}
+}
+
 func expectUnreadable(t *testing.T, input, why string) {
 	t.Helper()
 	var got strings.Builder
