@@ -7,6 +7,8 @@ import (
 	"fmt"
 	"io"
 	"regexp"
+	"slices"
+	"strings"
 	"unicode/utf8"
 
 	"stet/election"
@@ -32,7 +34,36 @@ func readElection(in io.Reader) (election.Election, error) {
 	if _, err := decoder.Token(); err != io.EOF {
 		return e, errors.New("there's more input after it")
 	}
-	return e, nil
+	return e, checkFields(json.NewDecoder(bytes.NewReader(data)))
+}
+
+// checkFields reads one value, and refuses it if any object in it has a field twice. encoding/json
+// would let the second overwrite the first, even if their case differs.
+func checkFields(decoder *json.Decoder) error {
+	opener, err := decoder.Token()
+	if opener != json.Delim('{') && opener != json.Delim('[') {
+		return err
+	}
+
+	var seen []string
+	for decoder.More() {
+		if opener == json.Delim('{') {
+			key, err := decoder.Token()
+			if err != nil {
+				return err
+			}
+			field := key.(string)
+			if slices.ContainsFunc(seen, func(other string) bool { return strings.EqualFold(other, field) }) {
+				return fmt.Errorf("the field %q is given twice", field)
+			}
+			seen = append(seen, field)
+		}
+		if err := checkFields(decoder); err != nil {
+			return err
+		}
+	}
+	_, err = decoder.Token() // This is the closing bracket.
+	return err
 }
 
 // JSON may write a character as a pair of escapes, and neither half means anything alone.
