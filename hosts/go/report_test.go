@@ -5,6 +5,8 @@ import (
 	"os"
 	"strings"
 	"testing"
+
+	"stet/election"
 )
 
 // The figures in board.txt were checked by hand. RULES.md works through them.
@@ -41,6 +43,16 @@ func TestReportExplainsRarerEvents(t *testing.T) {
 		var got strings.Builder
 		if err := run(strings.NewReader(c.input), &got); err != nil || !strings.Contains(got.String(), c.want) {
 			t.Errorf("got %v and:\n%s\nwant it to have %q", err, &got, c.want)
+		}
+	}
+}
+
+func TestATieOfTwoDoesntReadAsATieOfFour(t *testing.T) {
+	candidates := []string{"Lee, Kim", "Ray, Ana"}
+	got := report(mustCount(t, election.Election{Candidates: candidates, Seats: 1, Tiebreak: candidates}))
+	for _, want := range []string{`Tied at 0.00000: "Lee, Kim", "Ray, Ana".`, `Winners: "Lee, Kim"`} {
+		if !strings.Contains(got, want) {
+			t.Fatalf("got:\n%s\nwant it to have %s", got, want)
 		}
 	}
 }
