@@ -3,6 +3,9 @@ package main
 import (
 	"bytes"
 	"os"
+	"regexp"
+	"slices"
+	"strconv"
 	"strings"
 	"testing"
 
@@ -53,6 +56,36 @@ func TestATieOfTwoDoesntReadAsATieOfFour(t *testing.T) {
 	for _, want := range []string{`Tied at 0.00000: "Lee, Kim", "Ray, Ana".`, `Winners: "Lee, Kim"`} {
 		if !strings.Contains(got, want) {
 			t.Fatalf("got:\n%s\nwant it to have %s", got, want)
+		}
+	}
+}
+
+// This tries every name of up to four of these pieces, as a winner with a surplus and in a tie.
+func TestAnyNameCanBeReadBackFromTheReport(t *testing.T) {
+	reportFor := func(name string, votes int) string {
+		candidates := []string{"X", name, "Y", "Z"}
+		ballots := slices.Repeat([]election.Ballot{{Ranks: [][]string{{"X"}, {name}}}}, votes)
+		return report(mustCount(t, election.Election{Candidates: candidates, Seats: 3, Tiebreak: candidates, Ballots: ballots}))
+	}
+	// A name in a list is either in quotes, or runs to the next comma and has no space at its ends.
+	listed := regexp.MustCompile(`Tiebreak order: X, (".*"|[^",\s](?:[^",\r\n]*[^",\s])?), Y, Z\n`)
+
+	for _, pieces := range listsOf([]string{"é", " ", ",", `"`, `\`, "\n", "\r"}, 4) {
+		name := strings.Join(pieces, "")
+		match := listed.FindStringSubmatch(reportFor(name, 0))
+		if match == nil {
+			t.Fatalf("%q can't be picked out of the tiebreak order", name)
+		}
+		shown := match[1]
+		if unquoted, err := strconv.Unquote(shown); err == nil && unquoted != name || err != nil && shown != name {
+			t.Fatalf("%q is shown as %s", name, shown)
+		}
+
+		// It's shown that way everywhere, and changes nothing else.
+		for _, votes := range []int{0, 12} {
+			if got, want := reportFor(name, votes), strings.ReplaceAll(reportFor("NAME", votes), "NAME", shown); got != want {
+				t.Fatalf("got:\n%s\nwant:\n%s", got, want)
+			}
 		}
 	}
 }
