@@ -3,13 +3,17 @@ package main
 import (
 	"fmt"
 	"io"
+	"strconv"
 	"strings"
+	"unicode"
 
 	"stet/election"
 )
 
 // report sets a record out for members to read.
 func report(record election.Record) string {
+	record.Candidates, record.Winners = quoteUnclear(record.Candidates), quoteUnclear(record.Winners)
+
 	var out strings.Builder
 	ballots := record.Ballots
 	fmt.Fprintf(&out, "Seats: %d\n", record.Seats)
@@ -91,4 +95,17 @@ func names(record election.Record, candidates []int) string {
 		list = append(list, record.Candidates[candidate])
 	}
 	return strings.Join(list, ", ")
+}
+
+// quoteUnclear puts quotes around each name that could otherwise run into the text around it.
+func quoteUnclear(names []string) []string {
+	var shown []string
+	for _, name := range names {
+		if name == "" || name != strings.TrimSpace(name) ||
+			strings.ContainsAny(name, `,"`) || strings.ContainsFunc(name, unicode.IsControl) {
+			name = strconv.Quote(name)
+		}
+		shown = append(shown, name)
+	}
+	return shown
 }
