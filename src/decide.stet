@@ -61,6 +61,9 @@ pub fn is_over(standings: [Standing], seats: Int) -> Bool {
 pub fn decide(standings: [Standing], terms: Terms) -> Decision {
   proved require is_order_of(terms.tiebreak, standings.size)
   proved require any standing in standings { standing.status == :continuing }
+  proved require every standing in standings {
+    (standing.status == :elected) == (standing.votes >= terms.quota)
+  }
 
   claim never panics
   claim is_due(result.reason, result.from, standings, terms.quota)

@@ -168,9 +168,18 @@ pub spec fn shows_any_tie(
   before: [Standing],
   tiebreak: [Int],
 ) -> Bool {
-  level = tiebreak.filter(other => before.get(other) == before.get(from))
+  level = tiebreak.filter(other => is_level_with(other, from, before))
   pick = if reason == :surplus { level.first() } else { level.last() }
   pick == from and if level.size > 1 { tied == level } else { tied.size == 0 }
+}
+
+// A tie is a matter of votes alone, among those who remain. Nothing else in a standing may hide
+// one.
+spec fn is_level_with(other: Int, candidate: Int, standings: [Standing]) -> Bool {
+  standings.get(other) is some(rival)
+    and standings.get(candidate) is some(own)
+    and rival.status != :eliminated
+    and rival.votes == own.votes
 }
 
 pub spec fn remaining(standings: [Standing]) -> Int {
