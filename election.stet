@@ -15,7 +15,7 @@ import ./src/promises {
 import ./src/proofs/harms { first_marks_are_counted, votes_come_from_marks }
 import ./src/proofs/matching { matches_all_ballots }
 import ./src/round { Round, Standing, Votes, max_ballots }
-import ./src/setup { Problem, check_setup, has_no_repeats, is_sound_setup, spells }
+import ./src/setup { Problem, check_setup, has_no_repeats, has_twice, is_sound_setup, spells }
 import ./src/trail { matches_ballots }
 
 pub data Election {
@@ -56,6 +56,18 @@ export fn count(election: Election) -> Record fails Problem {
     result.candidates == election.candidates
       and result.seats == election.seats
       and spells(result.tiebreak, election.candidates, election.tiebreak)
+  }
+
+  // A refusal names something that really is wrong with the setup.
+  claim if fails :no_seats { election.seats < 1 }
+  claim if fails :duplicate_candidate(name) { has_twice(election.candidates, name) }
+  claim if fails :duplicate_in_tiebreak(name) { has_twice(election.tiebreak, name) }
+  claim if fails :unknown_in_tiebreak(name) {
+    election.tiebreak.has(name) and not election.candidates.has(name)
+  }
+
+  claim if fails :missing_from_tiebreak(name) {
+    election.candidates.has(name) and not election.tiebreak.has(name)
   }
 
   // The figures for counted, blank, spoiled and mismarked ballots are true of what was marked.

@@ -48,6 +48,10 @@ pub spec fn has_no_repeats<T: Exact>(items: [T]) -> Bool {
   }
 }
 
+pub spec fn has_twice(names: [Text], name: Str) -> Bool {
+  any at, other in names { other == name and names[..at].has(name) }
+}
+
 // Returns the tiebreak order as positions in the list of candidates. An order that's incomplete is
 // refused even if no tie would come up, so that nobody gets to finish it after seeing the votes.
 pub fn check_setup(candidates: [Text], seats: Int, tiebreak: [Text]) -> List<Int> fails Problem {
