@@ -43,6 +43,9 @@ pub data Record {
   vacant_seats: Int,
 }
 
+// Every claim on `count` stops at this limit, so a lower one would quietly weaken them all.
+claim max_ballots == 90_000_000_000_000
+
 // Counts an election by the single transferable vote.
 export fn count(election: Election) -> Record fails Problem {
   require election.ballots.size <= max_ballots
