@@ -1,6 +1,13 @@
 # Notes
 
 ## Open questions
+- **Should rounding alone be able to decide a seat?** It can, even in a tiny election. With 2 seats,
+  6 ballots for Ana then Ben, 1 for Ben and 3 for Cy, Ben loses to Cy by 2.99998 to 3. With exact
+  fractions they'd be tied, and the drawn order would decide. More decimal places wouldn't change
+  that. Exact fractions would, but they soon outgrow a calculator.
+- **Are five decimal places enough?** Once rounding has lost a whole vote, a group with several
+  quotas of ballots can miss one of its seats. With 9 seats that takes over 12,000 ballots, and
+  election.tests has a case with 15,629. Each further place would allow ten times as many.
 - **Should a count with no usable ballots go ahead?** It does: every candidate has 0 votes, and the
   drawn order fills the seats, with each tie in the record. A quorum is taken to be the voting
   service's business, like eligibility.

@@ -109,6 +109,8 @@ total overflows, and only a bad setup gives a `Problem`.
   ballots and 30 candidates, which the library counts in under a second.
 - That text which isn't UTF-8 is refused, and that several goroutines may count at once.
 - Which `Problem` a bad setup gives, and whom it names.
-- That a group with several quotas of ballots wins as many seats, and that the order of the list of
-  candidates favors nobody.
+- That a group with several quotas of ballots wins as many seats, in 2,000 elections of under 120
+  ballots. It isn't always so in one that's large enough for rounding to lose a whole vote (see
+  [NOTES.md](NOTES.md)).
+- That the order of the list of candidates favors nobody.
 - The printed report.

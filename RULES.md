@@ -58,6 +58,9 @@ Before the count, all the candidates are drawn into a **tiebreak order**, where 
 
 Either way, the record lists everyone who was tied, in that order. Nothing else is left to chance.
 
+Candidates are tied only if their votes are equal to all five decimal places. Someone with 2.99998
+votes is behind someone with 3, even if rounding made the whole difference.
+
 ## An example
 Ana, Ben, Cy and Dee stand for 2 seats. The tiebreak order is Dee, Ana, Cy, Ben. Of 22 ballots, one
 is blank and one is spoiled, so 20 are counted and the quota is 7.

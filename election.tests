@@ -88,6 +88,23 @@ test "a ballot that's in a second surplus is reduced again, in a parcel of its o
   expect record.rounds[..3].map(round => round.lost_to_rounding) == [0, 0.00003, 0.00008]
 }
 
+test "a gap that's only rounding isn't a tie" {
+  // With exact fractions B would have 3 votes, and win the tie with C.
+  record = count(election_of("A B C", 2, "A B C", [(6, "A B"), (1, "B"), (3, "C")]))
+  expect votes_in(record.rounds[1]) == [4, 2.99998, 3]
+  expect transfer_in(record.rounds[2]).tied == []
+  expect record.winners == ["A", "C"]
+}
+
+test "a group with nine quotas can miss its ninth seat once rounding has lost a whole vote" {
+  (quota, is_a_vote_lost) = each((1562, false), (1563, true))
+  slate = "A B C D E F G H I"
+  record = count(election_of("{slate} X", 9, "{slate} X", [(9 * quota, slate), (quota - 1, "X")]))
+  expect record.quota == Votes(quota)
+  expect record.rounds.any(round => round.lost_to_rounding >= 1) == is_a_vote_lost
+  expect record.winners.has("X") == is_a_vote_lost
+}
+
 test "the largest surplus moves first, and passes over those already elected" {
   piles = [(6, "A C"), (8, "B A D"), (2, "C"), (1, "D")]
   record = count(election_of("A B C D", 3, "A B C D", piles))
