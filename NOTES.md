@@ -8,6 +8,11 @@
 - **Are five decimal places enough?** Once rounding has lost a whole vote, a group with several
   quotas of ballots can miss one of its seats. With 9 seats that takes over 12,000 ballots, and
   election.tests has a case with 15,629. Each further place would allow ten times as many.
+- **Should one ballot with damaged text stop the whole count?** It does, so a member whose write-in
+  reaches the library as raw bytes could hold the count up. The voting service is taken to refuse
+  such text when the ballot is cast. The alternative is to cross it out, at the risk given below.
+- **Should a candidate with an empty name be refused?** They aren't. If a stray blank line became a
+  candidate, and unused ranks were passed as "", that candidate would get votes and could win.
 - **Should a count with no usable ballots go ahead?** It does: every candidate has 0 votes, and the
   drawn order fills the seats, with each tie in the record. A quorum is taken to be the voting
   service's business, like eligibility.
@@ -40,3 +45,7 @@ The rules of the count itself are in RULES.md, which has to change whenever they
   That order is no ranking, so no tie is recorded for it.
 - Mismarks below a shared rank aren't read, so they aren't reported. Empty ranks at the bottom of a
   ballot aren't a mismark.
+- The Go caller refuses JSON that has damaged text, an unknown field, a field given twice, or
+  anything after the election. It takes a null or a missing field as empty.
+- Its report puts a name in quotes if it's empty, begins or ends with a space, or has a comma, a
+  double quote or a control character.

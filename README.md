@@ -48,14 +48,19 @@ fmt.Println(record.Candidates[transfer.From], "passes on", transfer.Moved, "of",
 // Ana passes on 1.00000 of 3.00000
 ```
 
-Pass ballots just as they were marked, and the library deals with the mismarks. In the rounds, a
-candidate is a position in `record.Candidates`. `go doc -all stet/election` explains every field,
-and [report.go](hosts/go/report.go) shows how to print a record. Several goroutines may count at
-once.
+Pass ballots just as they were marked, and the library deals with the mismarks. A rank with no mark
+is `{}`, since `{""}` has a name in it. In the rounds, a candidate is a position in
+`record.Candidates`. `go doc -all stet/election` explains every field, and
+[report.go](hosts/go/report.go) shows how to print a record. Several goroutines may count at once.
+
+If you keep elections as JSON, read them as [read.go](hosts/go/read.go) does. By itself,
+`encoding/json` alters damaged names and lets a repeated field overwrite the first, so votes can be
+lost before the library sees them.
 
 An error is an `election.Problem` if there are no seats, two candidates have the same name, or the
 tiebreak order doesn't name each candidate once. Text that isn't UTF-8 gives an `election.CallError`
-that says where it is.
+that says where it is. One such ballot stops the count, so check any write-in with
+`utf8.ValidString` when it's cast.
 
 ## What's proved
 These hold for every record that the library returns. The claims are in
@@ -91,8 +96,9 @@ and [promises.stet](src/promises.stet) how one round follows from another.
 - The winners, each round's elected candidates and each transfer's parcels are listed once each, in
   the order of the list of candidates.
 
-**Nothing that's marked can stop the count.** It never runs forever, no index is out of range, no
-total overflows, and only a bad setup gives a `Problem`.
+**Nothing that's marked can stop the count,** as long as its text is UTF-8. It never runs forever,
+no index is out of range, and no total overflows. Only a bad setup gives a `Problem`, which names
+something that really is wrong with it.
 
 ### Where the proofs stop
 - They cover the Stet source. They assume that Stet's standard library works as it says, and that
@@ -108,9 +114,8 @@ total overflows, and only a bad setup gives a `Problem`.
   three ranks with up to three names at each in a race of two, and for an election with 100,000
   ballots and 30 candidates, which the library counts in under a second.
 - That text which isn't UTF-8 is refused, and that several goroutines may count at once.
-- Which `Problem` a bad setup gives, and whom it names.
 - That a group with several quotas of ballots wins as many seats, in 2,000 elections of under 120
   ballots. It isn't always so in one that's large enough for rounding to lose a whole vote (see
   [NOTES.md](NOTES.md)).
 - That the order of the list of candidates favors nobody.
-- The printed report.
+- The Go caller's reading of JSON, and its printed report.
