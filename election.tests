@@ -145,3 +145,14 @@ test "seats stay vacant only for lack of candidates" {
 }
 
 expect count(election_of("A B", 1, "A", [(1, "A")])) fails :missing_from_tiebreak("B")
+
+// Ana, Ben and Cy have 6, 2 and 1 first choices, and each ballot's unused rank is passed as "".
+fn with_unused_ranks(candidates: [Text]) -> Election {
+  var election = election_of("", 2, "", [(6, "Ana"), (2, "Ben"), (1, "Cy")])
+  for edit ballot in election.ballots { ballot.ranks.push([""]) }
+  Election { ..election, candidates, tiebreak: candidates }
+}
+
+test "a blank line in the list of candidates doesn't take Ben's seat" {
+  expect count(with_unused_ranks(["Ana", "Ben", "Cy", ""])) fails _
+}
