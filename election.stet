@@ -15,7 +15,9 @@ import ./src/promises {
 import ./src/proofs/harms { first_marks_are_counted, votes_come_from_marks }
 import ./src/proofs/matching { matches_all_ballots }
 import ./src/round { Round, Standing, Votes, max_ballots }
-import ./src/setup { Problem, check_setup, has_no_repeats, has_twice, is_sound_setup, spells }
+import ./src/setup {
+  Problem, check_setup, has_no_blanks, has_no_repeats, has_twice, is_sound_setup, spells,
+}
 import ./src/trail { matches_ballots }
 
 pub data Election {
@@ -59,6 +61,11 @@ export fn count(election: Election) -> Record fails Problem {
     result.candidates == election.candidates
       and result.seats == election.seats
       and spells(result.tiebreak, election.candidates, election.tiebreak)
+  }
+
+  // No record has a candidate or a winner with a blank name.
+  claim if succeeds {
+    has_no_blanks(result.candidates) and has_no_blanks(result.winners)
   }
 
   // A refusal names something that really is wrong with the setup.

@@ -22,6 +22,7 @@ pub Problem is Shown {
 
 pub spec fn is_sound_setup(candidates: [Text], seats: Int, tiebreak: [Text]) -> Bool {
   seats >= 1
+    and has_no_blanks(candidates)
     and has_no_repeats(candidates)
     and has_no_repeats(tiebreak)
     and (every name in tiebreak { candidates.has(name) })
@@ -40,6 +41,14 @@ pub spec fn is_order_of(order: [Int], candidates: Int) -> Bool {
   has_no_repeats(order)
     and (every candidate in order { 0 <= candidate < candidates })
     and (every candidate in 0..candidates { order.has(candidate) })
+}
+
+pub spec fn is_blank_name(name: Str) -> Bool {
+  every byte in name.bytes { byte == ' ' or byte == '\t' or byte == '\r' or byte == '\n' }
+}
+
+pub spec fn has_no_blanks(names: [Text]) -> Bool {
+  every name in names { not is_blank_name(name) }
 }
 
 pub spec fn has_no_repeats<T: Exact>(items: [T]) -> Bool {
