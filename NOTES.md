@@ -11,8 +11,6 @@
 - **Should one ballot with damaged text stop the whole count?** It does, so a member whose write-in
   reaches the library as raw bytes could hold the count up. The voting service is taken to refuse
   such text when the ballot is cast. The alternative is to cross it out, at the risk given below.
-- **Should a candidate with an empty name be refused?** They aren't. If a stray blank line became a
-  candidate, and unused ranks were passed as "", that candidate would get votes and could win.
 - **Should a count with no usable ballots go ahead?** It does: every candidate has 0 votes, and the
   drawn order fills the seats, with each tie in the record. A quorum is taken to be the voting
   service's business, like eligibility.
@@ -31,12 +29,19 @@
    the quota gets one.
 6. I can get from each round to the next with a calculator and the record.
 7. A mismarked ballot never counts for somebody whom it doesn't name, and never stops the count.
+8. No record ever has a candidate or a winner with a blank name.
+9. A refusal names something that really is wrong with the setup.
 
 ## Other rules
 The rules of the count itself are in RULES.md, which has to change whenever they do.
 
 - A name on a ballot has to match a candidate's exactly, including its case and spaces. Any other
   name is crossed out, and its ballot is reported as having an unknown name.
+- A candidate's name is never trimmed. Any character but a space, a tab, a carriage return or a line
+  feed makes it a name, even one that can't be seen, such as a no-break space.
+- A blank name on a ballot is an unknown name. One that's only in the tiebreak order is refused as
+  somebody who isn't a candidate.
+- Having no seats is reported ahead of a blank name, and a blank name ahead of every other Problem.
 - Text that isn't UTF-8 is damaged data and not a mismark, so the call is refused. Crossing it out
   could quietly take votes from a candidate whose name has an accent.
 - An incomplete tiebreak order is refused even if no tie would have come up.
@@ -47,5 +52,5 @@ The rules of the count itself are in RULES.md, which has to change whenever they
   ballot aren't a mismark.
 - The Go caller refuses JSON that has damaged text, an unknown field, a field given twice, or
   anything after the election. It takes a null or a missing field as empty.
-- Its report puts a name in quotes if it's empty, begins or ends with a space, or has a comma, a
-  double quote or a control character.
+- Its report puts a name in quotes if it begins or ends with a space, or has a comma, a double quote
+  or a control character.

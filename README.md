@@ -57,10 +57,13 @@ If you keep elections as JSON, read them as [read.go](hosts/go/read.go) does. By
 `encoding/json` alters damaged names and lets a repeated field overwrite the first, so votes can be
 lost before the library sees them.
 
-An error is an `election.Problem` if there are no seats, two candidates have the same name, or the
-tiebreak order doesn't name each candidate once. Text that isn't UTF-8 gives an `election.CallError`
-that says where it is. One such ballot stops the count, so check any write-in with
-`utf8.ValidString` when it's cast.
+An error is an `election.Problem` if there are no seats, a candidate's name is blank, two candidates
+have the same name, or the tiebreak order doesn't name each candidate once. A name is blank if it's
+empty, or has nothing but spaces, tabs, carriage returns and line feeds. `ProblemBlankCandidate`
+gives the position of the first one, from 0.
+
+Text that isn't UTF-8 gives an `election.CallError` that says where it is. One such ballot stops the
+count, so check any write-in with `utf8.ValidString` when it's cast.
 
 ## What's proved
 These hold for every record that the library returns. The claims are in

@@ -16,7 +16,8 @@ import ./src/proofs/harms { first_marks_are_counted, votes_come_from_marks }
 import ./src/proofs/matching { matches_all_ballots }
 import ./src/round { Round, Standing, Votes, max_ballots }
 import ./src/setup {
-  Problem, check_setup, has_no_blanks, has_no_repeats, has_twice, is_sound_setup, spells,
+  Problem, check_setup, has_no_blanks, has_no_repeats, has_twice, is_blank_name, is_sound_setup,
+  spells,
 }
 import ./src/trail { matches_ballots }
 
@@ -70,6 +71,12 @@ export fn count(election: Election) -> Record fails Problem {
 
   // A refusal names something that really is wrong with the setup.
   claim if fails :no_seats { election.seats < 1 }
+  claim if fails :blank_candidate(at) {
+    0 <= at < election.candidates.size
+      and is_blank_name(election.candidates[at])
+      and has_no_blanks(election.candidates[..at])
+  }
+
   claim if fails :duplicate_candidate(name) { has_twice(election.candidates, name) }
   claim if fails :duplicate_in_tiebreak(name) { has_twice(election.tiebreak, name) }
   claim if fails :unknown_in_tiebreak(name) {
@@ -78,6 +85,12 @@ export fn count(election: Election) -> Record fails Problem {
 
   claim if fails :missing_from_tiebreak(name) {
     election.candidates.has(name) and not election.tiebreak.has(name)
+  }
+
+  // Having no seats is reported ahead of a blank name, and a blank name ahead of anything else.
+  claim if election.seats < 1 { fails :no_seats }
+  claim if election.seats >= 1 and not has_no_blanks(election.candidates) {
+    fails :blank_candidate(_)
   }
 
   // The figures for counted, blank, spoiled and mismarked ballots are true of what was marked.

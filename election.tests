@@ -154,5 +154,33 @@ fn with_unused_ranks(candidates: [Text]) -> Election {
 }
 
 test "a blank line in the list of candidates doesn't take Ben's seat" {
-  expect count(with_unused_ranks(["Ana", "Ben", "Cy", ""])) fails _
+  expect count(with_unused_ranks(["Ana", "Ben", "Cy", ""])) fails :blank_candidate(3)
+}
+
+test "a blank name on a ballot is crossed out" {
+  record = count(with_unused_ranks(["Ana", "Ben", "Cy"]))
+  expect record.ballots.counted == 9 and record.ballots.with_unknown_name == 9
+  expect record.quota == 4
+  expect record.rounds[1].exhausted == 1.99998 and record.rounds[1].lost_to_rounding == 0.00002
+  third = transfer_in(record.rounds[2])
+  expect third.reason == :elimination and third.from == 2
+  expect record.winners == ["Ana", "Ben"]
+}
+
+test "a blank name is refused even if there's a seat for everyone" {
+  candidates: List<Text> = ["Ana", "Ben", "\r"]
+  ballots: List<Ballot> = [Ballot { ranks: [["Ana"]] }]
+  expect count(Election {
+    candidates,
+    seats: 3,
+    ballots,
+    tiebreak: candidates,
+  }) fails :blank_candidate(2)
+}
+
+test "no name is trimmed" {
+  candidates: List<Text> = ["Ana", " Ana"]
+  ballots = [" Ana", " Ana", "Ana"].map(name => Ballot { ranks: [[name]] })
+  record = count(Election { candidates, seats: 1, ballots, tiebreak: candidates })
+  expect record.quota == 2 and record.rounds.size == 1 and record.winners == [" Ana"]
 }

@@ -3,6 +3,9 @@
 // Why an election can't be counted.
 pub type Problem =
   | no_seats
+  // The position, from 0, of the first blank name in the list of candidates. A name is blank if
+  // it's empty, or has nothing but spaces, tabs, carriage returns and line feeds.
+  | blank_candidate(Int)
   | duplicate_candidate(Text)
   | unknown_in_tiebreak(Text)
   | duplicate_in_tiebreak(Text)
@@ -12,6 +15,7 @@ pub Problem is Shown {
   fn text(self) -> Text {
     match self {
       :no_seats => "an election needs at least one seat"
+      :blank_candidate(at) => "the candidate at position {at}, counting from 0, has a blank name"
       :duplicate_candidate(name) => "two candidates are named \"{name}\""
       :unknown_in_tiebreak(name) => "the tiebreak order has \"{name}\", who isn't a candidate"
       :duplicate_in_tiebreak(name) => "the tiebreak order has \"{name}\" more than once"
@@ -61,6 +65,9 @@ pub spec fn has_twice(names: [Text], name: Str) -> Bool {
   any at, other in names { other == name and names[..at].has(name) }
 }
 
+// `Str.is_blank` and `trim` take more characters than these for spacing, such as a form feed.
+const spacing = ascii_set(" \t\r\n")
+
 // Returns the tiebreak order as positions in the list of candidates. An order that's incomplete is
 // refused even if no tie would come up, so that nobody gets to finish it after seeing the votes.
 pub fn check_setup(candidates: [Text], seats: Int, tiebreak: [Text]) -> List<Int> fails Problem {
@@ -70,6 +77,10 @@ pub fn check_setup(candidates: [Text], seats: Int, tiebreak: [Text]) -> List<Int
   }
 
   if seats < 1 { fail :no_seats }
+  if candidates.find_where(name => name.bytes.all(byte => spacing.has(byte))) is some(at) {
+    fail :blank_candidate(at)
+  }
+
   for at, name in candidates {
     invariant has_no_repeats(candidates[..at])
 

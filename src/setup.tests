@@ -8,6 +8,27 @@ test "an election needs a seat" {
   expect check_setup(trio, each(0, -1, Int.min_value()), trio) fails :no_seats
 }
 
+test "a candidate needs a name" {
+  candidates: List<Text> = ["Ana", each("", " ", "\t", "\r", "\n", " \t\r\n "), "Cy"]
+  expect check_setup(candidates, 1, candidates) fails :blank_candidate(1)
+}
+
+test "any other character makes a name, even one that can't be seen" {
+  other = each("A", "\u{0}", "\u{b}", "\u{c}", "\u{85}", "\u{a0}", "\u{200b}", "\u{feff}")
+  candidates: List<Text> = [other, " {other}", "{other}\r\n"]
+  expect check_setup(candidates, 1, candidates) == [0, 1, 2]
+}
+
+test "the first blank name is reported ahead of everything but having no seats" {
+  candidates: List<Text> = ["Ana", "Ana", " ", ""]
+  expect check_setup(candidates, 1, []) fails :blank_candidate(2)
+  expect check_setup(candidates, 0, []) fails :no_seats
+}
+
+test "a blank name that's only in the tiebreak order isn't a candidate" {
+  expect check_setup(["Ana", "Ben"], 1, ["Ana", "Ben", ""]) fails :unknown_in_tiebreak("")
+}
+
 test "candidates need different names" {
   expect check_setup(["Ana", "Ben", "Ana"], 1, ["Ana", "Ben"]) fails :duplicate_candidate("Ana")
 }

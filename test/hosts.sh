@@ -6,3 +6,14 @@ stet build --lib go election.stet -o dist/go
 cd hosts/go
 go vet .
 go test -count=1 .
+
+scratch=$(mktemp -d)
+trap 'rm -rf "$scratch"' EXIT
+
+# A refused election prints the reason and no report, and exits with 1.
+go build -o "$scratch/report" .
+status=0
+"$scratch/report" < testdata/blank_line.json > "$scratch/out" 2> "$scratch/err" || status=$?
+diff /dev/null "$scratch/out"
+echo 'report: the candidate at position 3, counting from 0, has a blank name' | diff - "$scratch/err"
+[ "$status" = 1 ] || { echo "a refusal exited with $status" >&2; exit 1; }

@@ -101,7 +101,7 @@ func names(record election.Record, candidates []int) string {
 func quoteUnclear(names []string) []string {
 	var shown []string
 	for _, name := range names {
-		if name == "" || name != strings.TrimSpace(name) ||
+		if name != strings.TrimSpace(name) ||
 			strings.ContainsAny(name, `,"`) || strings.ContainsFunc(name, unicode.IsControl) {
 			name = strconv.Quote(name)
 		}

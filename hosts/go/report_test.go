@@ -2,6 +2,7 @@ package main
 
 import (
 	"bytes"
+	"errors"
 	"os"
 	"regexp"
 	"slices"
@@ -61,6 +62,7 @@ func TestATieOfTwoDoesntReadAsATieOfFour(t *testing.T) {
 }
 
 // This tries every name of up to four of these pieces, as a winner with a surplus and in a tie.
+// A blank one has to be refused, so it never reaches a report.
 func TestAnyNameCanBeReadBackFromTheReport(t *testing.T) {
 	reportFor := func(name string, votes int) string {
 		candidates := []string{"X", name, "Y", "Z"}
@@ -72,6 +74,16 @@ func TestAnyNameCanBeReadBackFromTheReport(t *testing.T) {
 
 	for _, pieces := range listsOf([]string{"é", " ", ",", `"`, `\`, "\n", "\r"}, 4) {
 		name := strings.Join(pieces, "")
+		if strings.Trim(name, " \t\r\n") == "" {
+			candidates := []string{"X", name}
+			_, err := election.Count(election.Election{Candidates: candidates, Seats: 1, Tiebreak: candidates})
+			var blank election.ProblemBlankCandidate
+			if !errors.As(err, &blank) || blank.Value != 1 {
+				t.Fatalf("%q: got %v, want a blank name at position 1", name, err)
+			}
+			continue
+		}
+
 		match := listed.FindStringSubmatch(reportFor(name, 0))
 		if match == nil {
 			t.Fatalf("%q can't be picked out of the tiebreak order", name)
