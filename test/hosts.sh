@@ -17,3 +17,8 @@ status=0
 diff /dev/null "$scratch/out"
 echo 'report: the candidate at position 3, counting from 0, has a blank name' | diff - "$scratch/err"
 [ "$status" = 1 ] || { echo "a refusal exited with $status" >&2; exit 1; }
+
+# election.Int is int on a 64-bit machine, so only a 32-bit build shows where the two are mixed up.
+for arch in arm 386; do
+  GOOS=linux GOARCH=$arch go build -o "$scratch/report-$arch" .
+done
