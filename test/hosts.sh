@@ -20,5 +20,15 @@ echo 'report: the candidate at position 3, counting from 0, has a blank name' | 
 
 # election.Int is int on a 64-bit machine, so only a 32-bit build shows where the two are mixed up.
 for arch in arm 386; do
+  GOOS=linux GOARCH=$arch go test -c -o "$scratch/tests-$arch" .
   GOOS=linux GOARCH=$arch go build -o "$scratch/report-$arch" .
 done
+
+# Linux on x86-64 can run what was built for 386.
+if [ "$(go env GOHOSTOS)/$(go env GOHOSTARCH)" = linux/amd64 ]; then
+  "$scratch/report-386" < testdata/board.json > "$scratch/out"
+  diff testdata/board.txt "$scratch/out"
+  "$scratch/tests-386"
+else
+  echo "The 386 builds weren't run, since this isn't Linux on x86-64." >&2
+fi
