@@ -53,6 +53,11 @@ is `{}`, since `{""}` has a name in it. In the rounds, a candidate is a position
 `record.Candidates`. `go doc -all stet/election` explains every field, and
 [report.go](hosts/go/report.go) shows how to print a record. Several goroutines may count at once.
 
+Positions and numbers of seats and ballots are `election.Int`, which is `int` on a 64-bit machine and
+`int64` on a 32-bit one. Use that name, and your code will build for both. On a 32-bit machine, a
+count that needs over 256 MiB gives an error, unless you raise that with `election.SetMemoryLimit`.
+In a trial with 30 candidates, a million ballots fitted and two million didn't.
+
 If you keep elections as JSON, read them as [read.go](hosts/go/read.go) does. By itself,
 `encoding/json` alters damaged names and lets a repeated field overwrite the first, so votes can be
 lost before the library sees them.
@@ -122,3 +127,5 @@ something that really is wrong with it.
   [NOTES.md](NOTES.md)).
 - That the order of the list of candidates favors nobody.
 - The Go caller's reading of JSON, and its printed report.
+- That the caller and its tests compile for 32-bit arm and 386. On x86-64 Linux, the 386 builds are
+  run too. The arm builds are never run.

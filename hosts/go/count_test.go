@@ -13,7 +13,7 @@ import (
 
 func TestEveryVoteIsAccountedFor(t *testing.T) {
 	forManyElections(t, func(t *testing.T, e election.Election, record election.Record) {
-		usable := len(e.Ballots) - record.Ballots.Blank - record.Ballots.Spoiled
+		usable := election.Int(len(e.Ballots)) - record.Ballots.Blank - record.Ballots.Spoiled
 		for i, round := range record.Rounds {
 			total := round.Exhausted.Units() + round.LostToRounding.Units()
 			for _, standing := range round.Standings {

@@ -27,7 +27,7 @@ func forManyElections(t *testing.T, check func(t *testing.T, e election.Election
 
 // invent makes an election with some popular candidates, and with short and mismarked ballots.
 func invent(random *rand.Rand, candidates, seats, ballots int) election.Election {
-	e := election.Election{Seats: seats}
+	e := election.Election{Seats: election.Int(seats)}
 	for i := range candidates {
 		e.Candidates = append(e.Candidates, fmt.Sprint("Member ", i))
 	}

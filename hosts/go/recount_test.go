@@ -70,8 +70,8 @@ var votes = election.VotesFromUnits
 
 // A counted ballot. Its place is a candidate, or one past the last of them if it's exhausted.
 type paper struct {
-	choices []int
-	place   int
+	choices []election.Int
+	place   election.Int
 	worth   int64
 }
 
@@ -80,10 +80,10 @@ func recount(e election.Election) (quota int64, rounds []election.Round, winners
 	exhausted := len(e.Candidates)
 	totals := make([]int64, exhausted+1)
 	status := slices.Repeat([]election.Status{election.StatusContinuing}, len(e.Candidates))
-	those := func(wanted election.Status) (inDrawnOrder []int) {
+	those := func(wanted election.Status) (inDrawnOrder []election.Int) {
 		for _, name := range e.Tiebreak {
 			if candidate := slices.Index(e.Candidates, name); status[candidate] == wanted {
-				inDrawnOrder = append(inDrawnOrder, candidate)
+				inDrawnOrder = append(inDrawnOrder, election.Int(candidate))
 			}
 		}
 		return
@@ -96,7 +96,7 @@ func recount(e election.Election) (quota int64, rounds []election.Round, winners
 			totals[choices[0]] += oneVote
 		}
 	}
-	quota = int64(len(papers)/(e.Seats+1)+1) * oneVote
+	quota = int64(election.Int(len(papers))/(e.Seats+1)+1) * oneVote
 
 	var transfer *election.Transfer
 	var lost int64
@@ -106,7 +106,7 @@ func recount(e election.Election) (quota int64, rounds []election.Round, winners
 			Standings:      []election.Standing{},
 			Exhausted:      votes(totals[exhausted]),
 			LostToRounding: votes(lost),
-			Elected:        []int{},
+			Elected:        []election.Int{},
 		}
 		for _, candidate := range those(election.StatusContinuing) {
 			if totals[candidate] >= quota {
@@ -114,7 +114,7 @@ func recount(e election.Election) (quota int64, rounds []election.Round, winners
 				round.Elected = append(round.Elected, candidate)
 			}
 		}
-		if left := those(election.StatusContinuing); len(left) <= e.Seats-len(those(election.StatusElected)) {
+		if left := those(election.StatusContinuing); election.Int(len(left)+len(those(election.StatusElected))) <= e.Seats {
 			for _, candidate := range left {
 				status[candidate] = election.StatusElected
 				round.Elected = append(round.Elected, candidate)
@@ -127,7 +127,7 @@ func recount(e election.Election) (quota int64, rounds []election.Round, winners
 		rounds = append(rounds, round)
 
 		elected, continuing := those(election.StatusElected), those(election.StatusContinuing)
-		if len(elected) == e.Seats || len(continuing) == 0 {
+		if election.Int(len(elected)) == e.Seats || len(continuing) == 0 {
 			for _, candidate := range slices.Sorted(slices.Values(elected)) {
 				winners = append(winners, e.Candidates[candidate])
 			}
@@ -144,7 +144,7 @@ func recount(e election.Election) (quota int64, rounds []election.Round, winners
 			status[transfer.From] = election.StatusEliminated
 		}
 		if len(transfer.Tied) == 1 {
-			transfer.Tied = []int{}
+			transfer.Tied = []election.Int{}
 		}
 		moveByHand(transfer, kept, papers, totals, status)
 		lost += transfer.LostToRounding.Units()
@@ -152,12 +152,12 @@ func recount(e election.Election) (quota int64, rounds []election.Round, winners
 }
 
 // readByHand returns a ballot's choices, and the position of its first shared rank, or else -1.
-func readByHand(ballot election.Ballot, candidates []string) (choices []int, shared int) {
+func readByHand(ballot election.Ballot, candidates []string) (choices []election.Int, shared int) {
 	for at, rank := range ballot.Ranks {
-		var left []int
+		var left []election.Int
 		for candidate, name := range candidates {
-			if slices.Contains(rank, name) && !slices.Contains(choices, candidate) {
-				left = append(left, candidate)
+			if slices.Contains(rank, name) && !slices.Contains(choices, election.Int(candidate)) {
+				left = append(left, election.Int(candidate))
 			}
 		}
 		if len(left) > 1 {
@@ -170,7 +170,7 @@ func readByHand(ballot election.Ballot, candidates []string) (choices []int, sha
 
 // summarizeByHand looks for each kind of mismark by itself, in the ranks that are read.
 func summarizeByHand(e election.Election) election.BallotSummary {
-	summary := election.BallotSummary{Cast: len(e.Ballots)}
+	summary := election.BallotSummary{Cast: election.Int(len(e.Ballots))}
 	for _, ballot := range e.Ballots {
 		choices, shared := readByHand(ballot, e.Candidates)
 		switch {
@@ -204,9 +204,9 @@ func summarizeByHand(e election.Election) election.BallotSummary {
 }
 
 // extreme returns the candidates with the most votes if sign is +1, or the fewest if it's -1.
-func extreme(candidates []int, totals []int64, sign int64) (level []int) {
+func extreme(candidates []election.Int, totals []int64, sign int64) (level []election.Int) {
 	for _, candidate := range candidates {
-		if !slices.ContainsFunc(candidates, func(other int) bool { return sign*totals[other] > sign*totals[candidate] }) {
+		if !slices.ContainsFunc(candidates, func(other election.Int) bool { return sign*totals[other] > sign*totals[candidate] }) {
 			level = append(level, candidate)
 		}
 	}
@@ -215,13 +215,13 @@ func extreme(candidates []int, totals []int64, sign int64) (level []int) {
 
 // moveByHand moves the papers of transfer.From, and fills in the rest of the transfer.
 func moveByHand(transfer *election.Transfer, kept int64, papers []paper, totals []int64, status []election.Status) {
-	exhausted := len(status)
+	exhausted := election.Int(len(status))
 	held := totals[transfer.From]
 	moved, lost := held-kept, held-kept
 	totals[transfer.From] = kept
 
 	type kind struct{ place, before, after int64 }
-	sizes := map[kind]int{}
+	sizes := map[kind]election.Int{}
 	for i := range papers {
 		p := &papers[i]
 		if p.place != transfer.From {

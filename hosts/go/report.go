@@ -89,7 +89,7 @@ func writeStandings(out io.Writer, record election.Record, round election.Round)
 	}
 }
 
-func names(record election.Record, candidates []int) string {
+func names(record election.Record, candidates []election.Int) string {
 	var list []string
 	for _, candidate := range candidates {
 		list = append(list, record.Candidates[candidate])
