@@ -1,24 +1,5 @@
 # Notes
 
-## Open questions
-- **Should rounding alone be able to decide a seat?** It can, even in a tiny election. With 2 seats,
-  6 ballots for Ana then Ben, 1 for Ben and 3 for Cy, Ben loses to Cy by 2.99998 to 3. With exact
-  fractions they'd be tied, and the drawn order would decide. More decimal places wouldn't change
-  that. Exact fractions would, but they soon outgrow a calculator.
-- **Are five decimal places enough?** Once rounding has lost a whole vote, a group with several
-  quotas of ballots can miss one of its seats. With 9 seats that takes over 12,000 ballots, and
-  election.tests has a case with 15,629. Each further place would allow ten times as many.
-- **Should one ballot with damaged text stop the whole count?** It does, so a member whose write-in
-  reaches the library as raw bytes could hold the count up. The voting service is taken to refuse
-  such text when the ballot is cast. The alternative is to cross it out, at the risk given below.
-- **Should a count with no usable ballots go ahead?** It does: every candidate has 0 votes, and the
-  drawn order fills the seats, with each tie in the record. A quorum is taken to be the voting
-  service's business, like eligibility.
-- **Should a tie look at earlier rounds before the drawn order?** Some public elections do. The spec
-  names only the drawn order, so that alone settles a tie.
-- **Is it an error to have fewer candidates than seats?** It isn't. All of them are elected, and the
-  record says how many seats stay vacant.
-
 ## Rules that must always hold
 1. Every vote is accounted for in every round: it's with a candidate, exhausted, or lost to
    rounding.
@@ -35,6 +16,8 @@
 ## Other rules
 The rules of the count itself are in RULES.md, which has to change whenever they do.
 
+- Rounding to five decimal places may decide a seat, even in a tiny election. Checking by calculator
+  matters more than exact fractions.
 - A name on a ballot has to match a candidate's exactly, including its case and spaces. Any other
   name is crossed out, and its ballot is reported as having an unknown name.
 - A candidate's name is never trimmed. Any character but a space, a tab, a carriage return or a line

@@ -39,6 +39,9 @@ record, err := election.Count(election.Election{
 if err != nil {
 	log.Fatal(err)
 }
+if record.Ballots.Counted == 0 { // Check your own quorum here.
+	log.Fatal("no ballots were counted")
+}
 fmt.Println(record.Winners)
 
 transfer := record.Rounds[1].Transfer
@@ -47,6 +50,9 @@ fmt.Println(record.Candidates[transfer.From], "passes on", transfer.Moved, "of",
 // [Ana Ben]
 // Ana passes on 1.00000 of 3.00000
 ```
+
+**Check `record.Ballots.Counted` before you announce the winners.** A quorum is the voting service's
+business. With no counted ballots, the count still goes ahead, and the drawn order fills the seats.
 
 Pass ballots just as they were marked, and the library deals with the mismarks. A rank with no mark
 is `{}`, since `{""}` has a name in it. In the rounds, a candidate is a position in
@@ -123,8 +129,9 @@ something that really is wrong with it.
   ballots and 30 candidates, which the library counts in under a second.
 - That text which isn't UTF-8 is refused, and that several goroutines may count at once.
 - That a group with several quotas of ballots wins as many seats, in 2,000 elections of under 120
-  ballots. It isn't always so in one that's large enough for rounding to lose a whole vote (see
-  [NOTES.md](NOTES.md)).
+  ballots. It isn't always so in one that's large enough for rounding to lose a whole vote. With 9
+  seats that takes over 12,000 ballots, and [election.tests](election.tests) has a case with 15,629
+  in which a group misses a seat.
 - That the order of the list of candidates favors nobody.
 - The Go caller's reading of JSON, and its printed report.
 - That the caller and its tests compile for 32-bit arm and 386. On x86-64 Linux, the 386 builds are

@@ -56,10 +56,18 @@ Before the count, all the candidates are drawn into a **tiebreak order**, where 
 - If several are tied for the fewest votes, the one who comes last in that order is eliminated.
 - If several are tied for the largest surplus, the surplus of the one who comes first moves first.
 
-Either way, the record lists everyone who was tied, in that order. Nothing else is left to chance.
+That order alone settles a tie, and earlier rounds play no part. The record lists everyone who was
+tied, in that order. Nothing else is left to chance.
 
 Candidates are tied only if their votes are equal to all five decimal places. Someone with 2.99998
 votes is behind someone with 3, even if rounding made the whole difference.
+
+## Too few ballots or candidates
+The count goes ahead even if no ballots are counted. Every candidate then has 0 votes, and the seats
+go to those who come first in the tiebreak order. Whether enough members voted to make a quorum is
+for the voting service to check.
+
+With fewer candidates than seats, all of them are elected, and the other seats stay vacant.
 
 ## An example
 Ana, Ben, Cy and Dee stand for 2 seats. The tiebreak order is Dee, Ana, Cy, Ben. Of 22 ballots, one

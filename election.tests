@@ -136,6 +136,25 @@ test "with no ballots, the tiebreak order fills the seats in the open" {
   expect record.winners == ["A", "C"]
 }
 
+test "the count goes ahead when every ballot is blank or spoiled" {
+  ballots: List<Ballot> = [Ballot { ranks: [] }, Ballot { ranks: [[""]] }]
+  record = count(Election { ..election_of("Ana Ben", 1, "Ben Ana", []), ballots })
+  expect (record.ballots.blank, record.ballots.spoiled, record.ballots.counted) == (1, 1, 0)
+  expect record.quota == 1
+  second = transfer_in(record.rounds[1])
+  expect second.tied == [1, 0] and second.held == 0
+  expect second.reason == :elimination and second.from == 0
+  expect record.winners == ["Ben"]
+}
+
+test "earlier rounds play no part in a tie" {
+  // B led C in round 1, but comes later in the tiebreak order.
+  record = count(election_of("A B C D", 1, "A C B D", [(4, "A"), (3, "B"), (2, "C"), (1, "D C")]))
+  expect record.rounds[..2].map(votes_in) == [[4, 3, 2, 1], [4, 3, 3, 0]]
+  third = transfer_in(record.rounds[2])
+  expect third.tied == [2, 1] and third.from == 1
+}
+
 test "seats stay vacant only for lack of candidates" {
   seats = each(2, 3, Int.max_value())
   record = count(election_of("A B", seats, "A B", [(1, "B")]))

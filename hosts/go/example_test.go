@@ -24,6 +24,9 @@ func Example() {
 	if err != nil {
 		log.Fatal(err)
 	}
+	if record.Ballots.Counted == 0 { // Check your own quorum here.
+		log.Fatal("no ballots were counted")
+	}
 	fmt.Println(record.Winners)
 
 	transfer := record.Rounds[1].Transfer
