@@ -114,6 +114,9 @@ and [promises.stet](src/promises.stet) how one round follows from another.
 no index is out of range, and no total overflows. Only a bad setup gives a `Problem`, which names
 something that really is wrong with it.
 
+**No record has a candidate or a winner with a blank name.** An election with no seats is refused
+for that. Any other that has a blank candidate is refused with the position of the first one.
+
 ### Where the proofs stop
 - They cover the Stet source. They assume that Stet's standard library works as it says, and that
   memory doesn't run out.
@@ -132,6 +135,7 @@ something that really is wrong with it.
   ballots. It isn't always so in one that's large enough for rounding to lose a whole vote. With 9
   seats that takes over 12,000 ballots, and [election.tests](election.tests) has a case with 15,629
   in which a group misses a seat.
+- The wording of the message for a blank name.
 - That the order of the list of candidates favors nobody.
 - The Go caller's reading of JSON, and its printed report.
 - That the caller and its tests compile for 32-bit arm and 386. On x86-64 Linux, the 386 builds are
