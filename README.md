@@ -59,10 +59,11 @@ is `{}`, since `{""}` has a name in it. In the rounds, a candidate is a position
 `record.Candidates`. `go doc -all stet/election` explains every field, and
 [report.go](hosts/go/report.go) shows how to print a record. Several goroutines may count at once.
 
-Positions and numbers of seats and ballots are `election.Int`, which is `int` on a 64-bit machine and
-`int64` on a 32-bit one. Use that name, and your code will build for both. On a 32-bit machine, a
-count that needs over 256 MiB gives an error, unless you raise that with `election.SetMemoryLimit`.
-In a trial with 30 candidates, a million ballots fitted and two million didn't.
+Positions and numbers of seats and ballots are `election.Int`, which is `int` on a 64-bit machine
+and `int64` on a 32-bit one. Use that name, and your code will build for both. On a 32-bit machine,
+a count that needs over 256 MiB gives an error, unless you raise that with
+`election.SetMemoryLimit`. In a trial with 30 candidates, a million ballots fitted and two million
+didn't.
 
 If you keep elections as JSON, read them as [read.go](hosts/go/read.go) does. By itself,
 `encoding/json` alters damaged names and lets a repeated field overwrite the first, so votes can be

@@ -15,7 +15,8 @@ go build -o "$scratch/report" .
 status=0
 "$scratch/report" < testdata/blank_line.json > "$scratch/out" 2> "$scratch/err" || status=$?
 diff /dev/null "$scratch/out"
-echo 'report: the candidate at position 3, counting from 0, has a blank name' | diff - "$scratch/err"
+echo 'report: the candidate at position 3, counting from 0, has a blank name' |
+  diff - "$scratch/err"
 [ "$status" = 1 ] || { echo "a refusal exited with $status" >&2; exit 1; }
 
 # election.Int is int on a 64-bit machine, so only a 32-bit build shows where the two are mixed up.
