@@ -6,7 +6,7 @@ import ./src/ballot {
   read_ballots, summarize, summary_is_of_the_ballots,
 }
 import ./src/counting { count_rounds }
-import ./src/decide { Terms, quota_for }
+import ./src/decide { Contest, quota_for }
 import ./src/marks { rankings_on, sums_up }
 import ./src/promises {
   accounts_for, begins, eliminates_only_the_lowest, follows, has_only_own_votes,
@@ -179,7 +179,7 @@ export fn count(election: Election) -> Record fails Problem {
   proof summary_is_of_the_ballots(readings, election.ballots, candidates)
   rankings = rankings_of(readings)
   quota = quota_for(rankings.size, seats)
-  rounds = count_rounds(rankings, candidates.size, Terms { seats, quota, tiebreak })
+  rounds = count_rounds(rankings, candidates.size, Contest { seats, quota, tiebreak })
   proof rankings_are_of_the_ballots(readings, election.ballots, candidates)
   proof matches_all_ballots(rounds, rankings, rankings_on(election.ballots, candidates), quota)
   proof first_marks_are_counted(rounds, election.ballots, candidates, quota)

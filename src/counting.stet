@@ -2,7 +2,7 @@
 
 part proofs/counting
 
-import ./decide { Decision, Terms, decide, elect, is_over }
+import ./decide { Contest, Decision, decide, elect, is_over }
 import ./piles {
   Paper, deal, has_no_negative_worth, have_only_rankings, is_ranking, move_pile, units_in, worth_of,
 }
@@ -20,16 +20,16 @@ import ./setup { is_order_of }
 import ./trail { matches_ballots }
 
 // Each ranking is a counted ballot's choices.
-pub fn count_rounds(rankings: [List<Int>], candidates: Size, terms: Terms) -> List<Round> {
-  proved require are_sound_terms(terms, candidates, rankings.size), rankings.size <= max_ballots
+pub fn count_rounds(rankings: [List<Int>], candidates: Size, contest: Contest) -> List<Round> {
+  proved require is_sound_contest(contest, candidates, rankings.size), rankings.size <= max_ballots
   proved require every choices in rankings { is_ranking(choices, candidates) }
 
   claim terminates
   claim never panics
-  claim matches_ballots(result, rankings, terms.quota)
-  claim result.size >= 1 and begins(result[0], terms.seats, terms.quota)
-  claim seated(result[result.size - 1].standings) == min(terms.seats, candidates)
-  claim every i, round in result { is_final(round, terms.seats) == (i == result.size - 1) }
+  claim matches_ballots(result, rankings, contest.quota)
+  claim result.size >= 1 and begins(result[0], contest.seats, contest.quota)
+  claim seated(result[result.size - 1].standings) == min(contest.seats, candidates)
+  claim every i, round in result { is_final(round, contest.seats) == (i == result.size - 1) }
   claim every round in result {
     round.standings.size == candidates
       and accounts_for(round, rankings.size)
@@ -37,75 +37,75 @@ pub fn count_rounds(rankings: [List<Int>], candidates: Size, terms: Terms) -> Li
   }
 
   claim every round in result {
-    keeps_its_winners(round.standings, result[result.size - 1].standings, terms.quota)
+    keeps_its_winners(round.standings, result[result.size - 1].standings, contest.quota)
   }
 
   claim every i in 1..result.size {
-    follows(result[i - 1], result[i], terms.seats, terms.quota, terms.tiebreak)
+    follows(result[i - 1], result[i], contest.seats, contest.quota, contest.tiebreak)
       and eliminates_only_the_lowest(result[i - 1].standings, result[i].standings)
   }
 
   var piles = deal(rankings, candidates)
-  var rounds: List<Round> = [first_round(piles, terms)]
-  proof first_round_matches(piles, rankings, rounds[0], terms.quota)
-  while not is_over(rounds[rounds.size - 1].standings, terms.seats) {
-    decreases transfers_left(rounds[rounds.size - 1].standings, terms.quota)
-    invariant remaining(rounds[rounds.size - 1].standings) >= min(terms.seats, candidates)
-    invariant rounds.size >= 1 and begins(rounds[0], terms.seats, terms.quota)
-    invariant every i in 0..rounds.size - 1 { not is_final(rounds[i], terms.seats) }
+  var rounds: List<Round> = [first_round(piles, contest)]
+  proof first_round_matches(piles, rankings, rounds[0], contest.quota)
+  while not is_over(rounds[rounds.size - 1].standings, contest.seats) {
+    decreases transfers_left(rounds[rounds.size - 1].standings, contest.quota)
+    invariant remaining(rounds[rounds.size - 1].standings) >= min(contest.seats, candidates)
+    invariant rounds.size >= 1 and begins(rounds[0], contest.seats, contest.quota)
+    invariant every i in 0..rounds.size - 1 { not is_final(rounds[i], contest.seats) }
     invariant every past in rounds {
       past.standings.size == candidates
         and accounts_for(past, rankings.size)
         and is_listed_in_order(past)
     }
 
-    invariant is_settled(rounds[rounds.size - 1].standings, terms)
-    invariant match_piles(rounds[rounds.size - 1].standings, piles, terms.quota)
+    invariant is_settled(rounds[rounds.size - 1].standings, contest)
+    invariant match_piles(rounds[rounds.size - 1].standings, piles, contest.quota)
     invariant every past in rounds {
-      keeps_its_winners(past.standings, rounds[rounds.size - 1].standings, terms.quota)
+      keeps_its_winners(past.standings, rounds[rounds.size - 1].standings, contest.quota)
     }
 
     invariant every i in 1..rounds.size {
-      follows(rounds[i - 1], rounds[i], terms.seats, terms.quota, terms.tiebreak)
+      follows(rounds[i - 1], rounds[i], contest.seats, contest.quota, contest.tiebreak)
         and eliminates_only_the_lowest(rounds[i - 1].standings, rounds[i].standings)
     }
 
     invariant piles_match_ballots(piles, rankings, rounds)
-    invariant matches_ballots(rounds, rankings, terms.quota)
+    invariant matches_ballots(rounds, rankings, contest.quota)
 
     spec before = piles
     spec earlier = rounds
-    round = next_round(rounds[rounds.size - 1], edit piles, terms)
+    round = next_round(rounds[rounds.size - 1], edit piles, contest)
     rounds.push(round)
-    proof next_round_matches(before, piles, rankings, earlier, rounds, terms.quota)
+    proof next_round_matches(before, piles, rankings, earlier, rounds, contest.quota)
   }
 
-  proof fills_the_seats(rounds[rounds.size - 1], terms, rankings.size)
+  proof fills_the_seats(rounds[rounds.size - 1], contest, rankings.size)
   rounds
 }
 
-fn first_round(piles: [List<Paper>], terms: Terms) -> Round {
+fn first_round(piles: [List<Paper>], contest: Contest) -> Round {
   proved require has_no_negative_worth(piles), have_only_rankings(piles)
   proved require piles.sum(pile => units_in(pile)) <= max_ballots * 100_000
 
   claim never panics
-  claim begins(result, terms.seats, terms.quota) and remaining(result.standings) == piles.size
+  claim begins(result, contest.seats, contest.quota) and remaining(result.standings) == piles.size
   claim is_listed_in_order(result)
   claim votes_held(result.standings) == piles.sum(pile => units_in(pile))
   claim every standing in result.standings { standing.votes >= 0 }
   claim every candidate, pile in piles { result.standings[candidate].votes.units == units_in(pile) }
-  claim is_settled(result.standings, terms)
-  claim match_piles(result.standings, piles, terms.quota)
+  claim is_settled(result.standings, contest)
+  claim match_piles(result.standings, piles, contest.quota)
 
   var standings = piles.map(pile => Standing { votes: worth_of(pile), status: :continuing })
-  elected = elect(edit standings, terms)
+  elected = elect(edit standings, contest)
   Round { transfer: none, standings, exhausted: 0, lost_to_rounding: 0, elected }
 }
 
-fn next_round(previous: Round, edit piles: [List<Paper>], terms: Terms) -> Round {
-  proved require is_order_of(terms.tiebreak, previous.standings.size), terms.quota > 0
-  proved require is_settled(previous.standings, terms),
-    match_piles(previous.standings, piles, terms.quota)
+fn next_round(previous: Round, edit piles: [List<Paper>], contest: Contest) -> Round {
+  proved require is_order_of(contest.tiebreak, previous.standings.size), contest.quota > 0
+  proved require is_settled(previous.standings, contest),
+    match_piles(previous.standings, piles, contest.quota)
   proved require every standing in previous.standings { standing.votes >= 0 }
   proved require any standing in previous.standings { standing.status == :continuing }
   proved require previous.exhausted >= 0, previous.lost_to_rounding >= 0
@@ -115,24 +115,24 @@ fn next_round(previous: Round, edit piles: [List<Paper>], terms: Terms) -> Round
     <= max_ballots * 100_000
 
   claim never panics
-  claim follows(previous, result, terms.seats, terms.quota, terms.tiebreak)
+  claim follows(previous, result, contest.seats, contest.quota, contest.tiebreak)
   claim is_listed_in_order(result)
   claim is_carried_out(previous, result, old piles, piles)
   claim eliminates_only_the_lowest(previous.standings, result.standings)
-  claim remaining(result.standings) >= terms.seats
-  claim transfers_left(result.standings, terms.quota)
-    < transfers_left(previous.standings, terms.quota)
+  claim remaining(result.standings) >= contest.seats
+  claim transfers_left(result.standings, contest.quota)
+    < transfers_left(previous.standings, contest.quota)
   claim every ballots: Size {
     if accounts_for(previous, ballots) { accounts_for(result, ballots) }
   }
 
-  claim is_settled(result.standings, terms)
-  claim match_piles(result.standings, piles, terms.quota)
+  claim is_settled(result.standings, contest)
+  claim match_piles(result.standings, piles, contest.quota)
 
-  Decision { reason, from, tied } = decide(previous.standings, terms)
+  Decision { reason, from, tied } = decide(previous.standings, contest)
   var standings = previous.standings, exhausted = previous.exhausted
   standings[from] = match reason {
-    :surplus => Standing { votes: terms.quota, status: :elected }
+    :surplus => Standing { votes: contest.quota, status: :elected }
     :elimination => Standing { votes: 0, status: :eliminated }
   }
 
@@ -154,7 +154,7 @@ fn next_round(previous: Round, edit piles: [List<Paper>], terms: Terms) -> Round
   prove delivered(parcels, none) >= 0
   lost = moved - votes_in(parcels)
   credit(edit standings, edit exhausted, parcels)
-  elected = elect(edit standings, terms)
+  elected = elect(edit standings, contest)
 
   Round {
     transfer: Transfer { reason, from, tied, held, moved, parcels, lost_to_rounding: lost },

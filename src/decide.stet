@@ -5,7 +5,7 @@ import ./round { Reason, Standing, Votes, max_ballots }
 import ./setup { is_order_of }
 
 // What stays the same from round to round.
-pub data Terms { seats: Int, quota: Votes, tiebreak: List<Int> }
+pub data Contest { seats: Int, quota: Votes, tiebreak: List<Int> }
 
 // Whose ballots move next, and why. The fields mean what they do in a Transfer.
 pub data Decision { reason: Reason, from: Int, tied: List<Int> }
@@ -23,13 +23,13 @@ pub fn quota_for(ballots: Size, seats: Int) -> Votes {
 }
 
 // Marks those who win a seat as things stand, and returns them.
-pub fn elect(edit standings: [Standing], terms: Terms) -> List<Int> {
+pub fn elect(edit standings: [Standing], contest: Contest) -> List<Int> {
   spec before = old standings
 
   claim standings.size == before.size
   claim remaining(standings) == remaining(before) and votes_held(standings) == votes_held(before)
   claim every candidate, standing in before {
-    has_seat = has_won(standing, remaining(before), terms.seats, terms.quota)
+    has_seat = has_won(standing, remaining(before), contest.seats, contest.quota)
     standings[candidate].votes == standing.votes
       and standings[candidate].status == (if has_seat { :elected } else { standing.status })
       and result.has(candidate) == has_seat
@@ -37,13 +37,13 @@ pub fn elect(edit standings: [Standing], terms: Terms) -> List<Int> {
 
   claim are_in_order(result, standings.size)
 
-  is_uncontested = standings.count(standing => standing.status != :eliminated) <= terms.seats
+  is_uncontested = standings.count(standing => standing.status != :eliminated) <= contest.seats
   var elected = List<Int>()
   for candidate in 0..standings.size {
     invariant are_in_order(elected, candidate)
 
     edit standing = standings[candidate]
-    if standing.status == :continuing and (standing.votes >= terms.quota or is_uncontested) {
+    if standing.status == :continuing and (standing.votes >= contest.quota or is_uncontested) {
       standing.status = :elected
       elected.push(candidate)
     }
@@ -58,27 +58,27 @@ pub fn is_over(standings: [Standing], seats: Int) -> Bool {
 }
 
 // Surpluses move before anyone is eliminated, since one of them might save the trailing candidate.
-pub fn decide(standings: [Standing], terms: Terms) -> Decision {
-  proved require is_order_of(terms.tiebreak, standings.size)
+pub fn decide(standings: [Standing], contest: Contest) -> Decision {
+  proved require is_order_of(contest.tiebreak, standings.size)
   proved require any standing in standings { standing.status == :continuing }
   proved require every standing in standings {
-    (standing.status == :elected) == (standing.votes >= terms.quota)
+    (standing.status == :elected) == (standing.votes >= contest.quota)
   }
 
   claim never panics
-  claim is_due(result.reason, result.from, standings, terms.quota)
-  claim shows_any_tie(result.reason, result.from, result.tied, standings, terms.tiebreak)
+  claim is_due(result.reason, result.from, standings, contest.quota)
+  claim shows_any_tie(result.reason, result.from, result.tied, standings, contest.tiebreak)
 
-  with_surplus = terms.tiebreak.filter(candidate => standings[candidate].votes > terms.quota)
+  with_surplus = contest.tiebreak.filter(candidate => standings[candidate].votes > contest.quota)
   if with_surplus.max_by(candidate => standings[candidate].votes) is some(leader) {
-    level = level_with(leader, standings, terms.tiebreak)
+    level = level_with(leader, standings, contest.tiebreak)
     return Decision { reason: :surplus, from: level[0], tied: as_tie(level) }
   }
 
-  continuing = terms.tiebreak.filter(candidate => standings[candidate].status == :continuing)
+  continuing = contest.tiebreak.filter(candidate => standings[candidate].status == :continuing)
   trailer =
     continuing.min_by(candidate => standings[candidate].votes) else panic("the count is over")
-  level = level_with(trailer, standings, terms.tiebreak)
+  level = level_with(trailer, standings, contest.tiebreak)
   Decision { reason: :elimination, from: level[level.size - 1], tied: as_tie(level) }
 }
 

@@ -3,20 +3,20 @@
 part of counting
 
 // The quota is high enough that no more candidates can reach it than there are seats.
-spec fn are_sound_terms(terms: Terms, candidates: Int, ballots: Int) -> Bool {
-  terms.seats >= 1
-    and terms.quota > 0
-    and terms.quota.units * (terms.seats + 1) > ballots * 100_000
-    and is_order_of(terms.tiebreak, candidates)
+spec fn is_sound_contest(contest: Contest, candidates: Int, ballots: Int) -> Bool {
+  contest.seats >= 1
+    and contest.quota > 0
+    and contest.quota.units * (contest.seats + 1) > ballots * 100_000
+    and is_order_of(contest.tiebreak, candidates)
 }
 
 // Everyone who has won is elected, and nobody else.
-spec fn is_settled(standings: [Standing], terms: Terms) -> Bool {
-  is_contested = remaining(standings) > terms.seats
+spec fn is_settled(standings: [Standing], contest: Contest) -> Bool {
+  is_contested = remaining(standings) > contest.seats
   every standing in standings {
     match standing.status {
-      :continuing => is_contested and standing.votes < terms.quota
-      :elected => not is_contested or standing.votes >= terms.quota
+      :continuing => is_contested and standing.votes < contest.quota
+      :elected => not is_contested or standing.votes >= contest.quota
       :eliminated => standing.votes == 0
     }
   }
@@ -47,13 +47,15 @@ spec fn transfers_left(standings: [Standing], quota: Votes) -> Int {
 }
 
 // No more are elected than there are seats, since that would take more votes than were cast.
-proof fn fills_the_seats(round: Round, terms: Terms, ballots: Int) {
-  require are_sound_terms(terms, round.standings.size, ballots)
-  require accounts_for(round, ballots), is_settled(round.standings, terms)
+proof fn fills_the_seats(round: Round, contest: Contest, ballots: Int) {
+  require is_sound_contest(contest, round.standings.size, ballots)
+  require accounts_for(round, ballots), is_settled(round.standings, contest)
 
-  claim seated(round.standings) <= terms.seats
+  claim seated(round.standings) <= contest.seats
 
-  if remaining(round.standings) > terms.seats { quotas_take_votes(round.standings, terms.quota) }
+  if remaining(round.standings) > contest.seats {
+    quotas_take_votes(round.standings, contest.quota)
+  }
 }
 
 proof fn quotas_take_votes(standings: [Standing], quota: Votes) {
