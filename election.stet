@@ -16,8 +16,8 @@ import ./src/proofs/harms { first_marks_are_counted, votes_come_from_marks }
 import ./src/proofs/matching { matches_all_ballots }
 import ./src/round { Round, Standing, Votes, max_ballots }
 import ./src/setup {
-  Problem, check_setup, has_no_blanks, has_no_repeats, has_twice, is_blank_name, is_sound_setup,
-  spells,
+  Problem, are_sound_terms, check_setup, check_terms, has_no_blanks, has_no_repeats, has_twice,
+  is_blank_name, is_sound_setup, spells,
 }
 import ./src/trail { matches_ballots }
 
@@ -29,6 +29,9 @@ pub data Election {
   ballots: List<Ballot>,
   // Every candidate once, as drawn before the count. An earlier name wins a tie.
   tiebreak: List<Text>,
+  // The term of office for each seat, in months and in any order. If it's empty, no terms are given
+  // out.
+  terms: List<Int> = [],
 }
 
 // The whole count. Everywhere in it, a candidate is a position in its list of candidates, from 0.
@@ -57,7 +60,9 @@ export fn count(election: Election) -> Record fails Problem {
   claim never panics
 
   // Only the setup can be refused, whatever is on the ballots.
-  claim succeeds == is_sound_setup(election.candidates, election.seats, election.tiebreak)
+  claim succeeds
+    == (is_sound_setup(election.candidates, election.seats, election.tiebreak)
+      and are_sound_terms(election.terms, election.seats))
   claim if succeeds {
     result.candidates == election.candidates
       and result.seats == election.seats
@@ -85,6 +90,23 @@ export fn count(election: Election) -> Record fails Problem {
 
   claim if fails :missing_from_tiebreak(name) {
     election.candidates.has(name) and not election.tiebreak.has(name)
+  }
+
+  // The terms are refused only if nothing else is wrong, and for their number ahead of a length.
+  claim if fails :wrong_number_of_terms(listed, wanted) {
+    is_sound_setup(election.candidates, election.seats, election.tiebreak)
+      and listed == election.terms.size
+      and wanted == election.seats
+      and listed != 0
+      and listed != wanted
+  }
+
+  claim if fails :term_too_short(at) {
+    is_sound_setup(election.candidates, election.seats, election.tiebreak)
+      and election.terms.size == election.seats
+      and 0 <= at < election.terms.size
+      and election.terms[at] < 1
+      and every months in election.terms[..at] { months >= 1 }
   }
 
   // Having no seats is reported ahead of a blank name, and a blank name ahead of anything else.
@@ -175,6 +197,7 @@ export fn count(election: Election) -> Record fails Problem {
 
   Election { candidates, seats, .. } = election
   tiebreak = check_setup(candidates, seats, election.tiebreak)
+  check_terms(election.terms, seats)
   readings = read_ballots(election.ballots, candidates)
   proof summary_is_of_the_ballots(readings, election.ballots, candidates)
   rankings = rankings_of(readings)

@@ -203,3 +203,15 @@ test "no name is trimmed" {
   record = count(Election { candidates, seats: 1, ballots, tiebreak: candidates })
   expect record.quota == 2 and record.rounds.size == 1 and record.winners == [" Ana"]
 }
+
+fn with_terms(election: Election, terms: [Int]) -> Election { Election { ..election, terms } }
+
+test "a bad list of terms is refused, after anything else that's wrong" {
+  election = election_of("Ana Ben", 2, "Ana Ben", [])
+  expect count(with_terms(election, [36])) fails :wrong_number_of_terms(1, 2)
+  expect count(with_terms(election, [36, 0])) fails :term_too_short(1)
+  expect count(with_terms(election, [0, -1, 12])) fails :wrong_number_of_terms(3, 2)
+
+  without_ben = election_of("Ana Ben", 2, "Ana", [])
+  expect count(with_terms(without_ben, [36])) fails :missing_from_tiebreak("Ben")
+}

@@ -10,6 +10,10 @@ pub type Problem =
   | unknown_in_tiebreak(Text)
   | duplicate_in_tiebreak(Text)
   | missing_from_tiebreak(Text)
+  // Terms of office were listed, but not one for each seat.
+  | wrong_number_of_terms(terms: Int, seats: Int)
+  // The position, from 0, of the first term that's under 1 month.
+  | term_too_short(Int)
 
 pub Problem is Shown {
   fn text(self) -> Text {
@@ -20,6 +24,11 @@ pub Problem is Shown {
       :unknown_in_tiebreak(name) => "the tiebreak order has \"{name}\", who isn't a candidate"
       :duplicate_in_tiebreak(name) => "the tiebreak order has \"{name}\" more than once"
       :missing_from_tiebreak(name) => "the tiebreak order leaves out \"{name}\""
+      :wrong_number_of_terms(terms, seats) => {
+        listed = terms.with_noun("term", "terms")
+        "the list of terms has {listed} for {seats.with_noun("seat", "seats")}"
+      }
+      :term_too_short(at) => "the term at position {at}, counting from 0, is under 1 month"
     }
   }
 }
@@ -31,6 +40,11 @@ pub spec fn is_sound_setup(candidates: [Text], seats: Int, tiebreak: [Text]) -> 
     and has_no_repeats(tiebreak)
     and (every name in tiebreak { candidates.has(name) })
     and (every name in candidates { tiebreak.has(name) })
+}
+
+// Either no terms of office are listed, or each seat has one of a month or more.
+pub spec fn are_sound_terms(terms: [Int], seats: Int) -> Bool {
+  terms.is_empty() or (terms.size == seats and every months in terms { months >= 1 })
 }
 
 // The positions are those of these names, in the same order.
@@ -105,4 +119,12 @@ pub fn check_setup(candidates: [Text], seats: Int, tiebreak: [Text]) -> List<Int
   }
 
   order
+}
+
+pub fn check_terms(terms: [Int], seats: Int) fails Problem {
+  claim succeeds == are_sound_terms(terms, seats)
+
+  if terms.is_empty() { return }
+  if terms.size != seats { fail :wrong_number_of_terms(terms.size, seats) }
+  if terms.find_where(months => months < 1) is some(at) { fail :term_too_short(at) }
 }

@@ -40,3 +40,20 @@ test "the tiebreak order names each candidate once" {
 }
 
 expect Problem.missing_from_tiebreak("Ben").text() == "the tiebreak order leaves out \"Ben\""
+
+test "terms are optional, and may be any length from 1 month" {
+  check_terms([], 3)
+  check_terms([1, Int.max_value(), 1], 3)
+}
+
+test "a list of terms has one for each seat" {
+  expect check_terms([36], 2) fails :wrong_number_of_terms(1, 2)
+  expect check_terms([0, -1, 12], 2) fails :wrong_number_of_terms(3, 2)
+}
+
+test "the first term that's under 1 month is reported" {
+  expect check_terms([36, each(0, -1, Int.min_value()), -5], 3) fails :term_too_short(1)
+}
+
+expect Problem.wrong_number_of_terms(1, 2).text() == "the list of terms has 1 term for 2 seats"
+expect Problem.wrong_number_of_terms(3, 1).text() == "the list of terms has 3 terms for 1 seat"

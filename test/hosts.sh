@@ -12,12 +12,27 @@ trap 'rm -rf "$scratch"' EXIT
 
 # A refused election prints the reason and no report, and exits with 1.
 go build -o "$scratch/report" .
-status=0
-"$scratch/report" < testdata/blank_line.json > "$scratch/out" 2> "$scratch/err" || status=$?
-diff /dev/null "$scratch/out"
-echo 'report: the candidate at position 3, counting from 0, has a blank name' |
-  diff - "$scratch/err"
-[ "$status" = 1 ] || { echo "a refusal exited with $status" >&2; exit 1; }
+expect_refusal() {
+  status=0
+  "$scratch/report" > "$scratch/out" 2> "$scratch/err" || status=$?
+  diff /dev/null "$scratch/out"
+  echo "report: $1" | diff - "$scratch/err"
+  [ "$status" = 1 ] || { echo "a refusal exited with $status" >&2; exit 1; }
+}
+
+expect_refusal 'the candidate at position 3, counting from 0, has a blank name' \
+  < testdata/blank_line.json
+
+# Ana and Ben stand for 2 seats, with these terms and this tiebreak order.
+pair() {
+  printf '{"candidates": ["Ana", "Ben"], "seats": 2, "terms": [%s], "tiebreak": [%s]}' "$1" "$2"
+}
+
+pair '36' '"Ana", "Ben"' | expect_refusal 'the list of terms has 1 term for 2 seats'
+pair '36, 0' '"Ana", "Ben"' |
+  expect_refusal 'the term at position 1, counting from 0, is under 1 month'
+pair '0, -1, 12' '"Ana", "Ben"' | expect_refusal 'the list of terms has 3 terms for 2 seats'
+pair '36' '"Ana"' | expect_refusal 'the tiebreak order leaves out "Ben"'
 
 # election.Int is int on a 64-bit machine, so only a 32-bit build shows where the two are mixed up.
 for arch in arm 386; do
