@@ -5,16 +5,16 @@ import ./src/ballot {
   Ballot, BallotSummary, order_of_readings_is_ignored, rankings_are_of_the_ballots, rankings_of,
   read_ballots, summarize, summary_is_of_the_ballots,
 }
-import ./src/counting { count_rounds }
+import ./src/counting { count_rounds, elected_names }
 import ./src/decide { Contest, quota_for }
 import ./src/marks { rankings_on, sums_up }
 import ./src/promises {
   accounts_for, begins, eliminates_only_the_lowest, follows, has_only_own_votes,
-  has_own_first_marks, is_final, is_listed_in_order, names_elected, seated,
+  has_own_first_marks, is_final, is_listed_in_order, names_elected,
 }
 import ./src/proofs/harms { first_marks_are_counted, votes_come_from_marks }
 import ./src/proofs/matching { matches_all_ballots }
-import ./src/round { Round, Standing, Votes, max_ballots }
+import ./src/round { Round, Votes, max_ballots }
 import ./src/setup {
   Problem, are_sound_terms, check_setup, check_terms, has_no_blanks, has_no_repeats, has_twice,
   is_blank_name, is_sound_setup, spells,
@@ -219,23 +219,6 @@ export fn count(election: Election) -> Record fails Problem {
     winners,
     vacant_seats,
   }
-}
-
-fn elected_names(candidates: [Text], standings: [Standing]) -> List<Text> {
-  proved require has_no_repeats(candidates), candidates.size == standings.size
-
-  claim result == names_elected(candidates, standings)
-  claim result.size == seated(standings)
-  claim every candidate, name in candidates {
-    result.has(name) == (standings[candidate].status == :elected)
-  }
-
-  var names = List<Text>()
-  for candidate, standing in standings {
-    if standing.status == :elected { names.push(candidates[candidate]) }
-  }
-
-  names
 }
 
 // Shuffling the ballots never changes the result, or any line of the record.

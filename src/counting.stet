@@ -8,7 +8,7 @@ import ./piles {
 }
 import ./promises {
   accounts_for, begins, can_receive, delivered, eliminates_only_the_lowest, follows, is_final,
-  is_listed_in_order, remaining, seated, votes_held, worth_after,
+  is_listed_in_order, names_elected, remaining, seated, votes_held, worth_after,
 }
 import ./proofs/rounding { rounding_loses_little }
 import ./proofs/handover { Handover }
@@ -16,7 +16,7 @@ import ./proofs/matching {
   first_round_matches, is_carried_out, next_round_matches, piles_match_ballots,
 }
 import ./round { Parcel, Round, Standing, Transfer, Votes, max_ballots }
-import ./setup { is_order_of }
+import ./setup { has_no_repeats, is_order_of }
 import ./trail { matches_ballots }
 
 // Each ranking is a counted ballot's choices.
@@ -201,4 +201,21 @@ fn credit(edit standings: [Standing], edit exhausted: Votes, parcels: [Parcel]) 
       none => exhausted += parcel.votes
     }
   }
+}
+
+pub fn elected_names(candidates: [Text], standings: [Standing]) -> List<Text> {
+  proved require has_no_repeats(candidates), candidates.size == standings.size
+
+  claim result == names_elected(candidates, standings)
+  claim result.size == seated(standings)
+  claim every candidate, name in candidates {
+    result.has(name) == (standings[candidate].status == :elected)
+  }
+
+  var names = List<Text>()
+  for candidate, standing in standings {
+    if standing.status == :elected { names.push(candidates[candidate]) }
+  }
+
+  names
 }

@@ -1,0 +1,61 @@
+// Counts the ballots again among some of the winners, to see which of them serve longer.
+
+import ./counting { count_rounds, elected_names }
+import ./decide { Contest, quota_for }
+import ./round { Round, Votes }
+
+// A count among winners. Everyone in it keeps their seat on the board, even if it eliminates them.
+// In its tiebreak order and its rounds, a candidate is a position in its own list of candidates.
+pub data TermCount {
+  // The names of those who took part, in the order of the election's list of candidates.
+  candidates: List<Text>,
+  // The number of terms that were longer than the shortest one left.
+  seats: Int,
+  // The order that was drawn for the election, less anyone who didn't take part.
+  tiebreak: List<Int>,
+  // The counted ballots with a choice among those who took part. Each begins with one vote.
+  ballots_used: Int,
+  // The other counted ballots.
+  ballots_set_aside: Int,
+  quota: Votes,
+  rounds: List<Round>,
+  // The names of those who get one of the longer terms, in the order of the list of candidates.
+  elected: List<Text>,
+  // The term that the others got.
+  months_for_others: Int,
+}
+
+// What the main count read, which every term count starts from. The tiebreak order and each counted
+// ballot's ranking are positions in this list of candidates.
+pub data Poll { candidates: [Text], tiebreak: [Int], rankings: [List<Int>] }
+
+pub fn hold_term_count(
+  poll: Poll,
+  taking_part: [Text],
+  seats: Int,
+  months_for_others: Int,
+) -> TermCount {
+  places = poll.candidates.map(name => taking_part.find(name))
+  var rankings = poll.rankings.map(choices => narrow(choices, places))
+  rankings.retain(choices => not choices.is_empty())
+  quota = quota_for(rankings.size, seats)
+  tiebreak = narrow(poll.tiebreak, places)
+  rounds = count_rounds(rankings, taking_part.size, Contest { seats, quota, tiebreak })
+  elected = elected_names(taking_part, rounds[rounds.size - 1].standings)
+  TermCount {
+    candidates: taking_part,
+    seats,
+    tiebreak,
+    ballots_used: rankings.size,
+    ballots_set_aside: poll.rankings.size - rankings.size,
+    quota,
+    rounds,
+    elected,
+    months_for_others,
+  }
+}
+
+// Replaces each candidate with their place among those taking part, and leaves out the rest.
+fn narrow(order: [Int], places: [Int?]) -> List<Int> {
+  order.filter_map(candidate => places[candidate])
+}
