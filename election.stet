@@ -19,6 +19,8 @@ import ./src/setup {
   Problem, are_sound_terms, check_setup, check_terms, has_no_blanks, has_no_repeats, has_twice,
   is_blank_name, is_sound_setup, spells,
 }
+import ./src/term_count { Poll, TermCount }
+import ./src/terms { Allotment, Term, give_out_terms }
 import ./src/trail { matches_ballots }
 
 pub data Election {
@@ -34,7 +36,8 @@ pub data Election {
   terms: List<Int> = [],
 }
 
-// The whole count. Everywhere in it, a candidate is a position in its list of candidates, from 0.
+// The whole count. In its tiebreak order and its rounds, a candidate is a position in its list of
+// candidates, from 0. Each term count has a list of its own.
 pub data Record {
   candidates: List<Text>,
   seats: Int,
@@ -43,10 +46,16 @@ pub data Record {
   // A candidate who has this many votes is elected.
   quota: Votes,
   rounds: List<Round>,
-  // The winners' names, in the order of the list of candidates. Their seats are all equal.
+  // The winners' names, in the order of the list of candidates.
   winners: List<Text>,
   // This is 0 unless there were fewer candidates than seats.
   vacant_seats: Int,
+  // Each winner's term, in the order of the winners. It's empty if the election listed no terms.
+  terms: List<Term>,
+  // The terms of the vacant seats, longest first. They're the shortest of those listed.
+  vacant_terms: List<Int>,
+  // The counts that decided who serves longer, in the order that they were held.
+  term_counts: List<TermCount>,
 }
 
 // Every claim on `count` stops at this limit, so a lower one would quietly weaken them all.
@@ -209,6 +218,8 @@ export fn count(election: Election) -> Record fails Problem {
   proof votes_come_from_marks(rounds, election.ballots, candidates, seats, quota, tiebreak)
   winners = elected_names(candidates, rounds[rounds.size - 1].standings)
   vacant_seats = seats - winners.size
+  Allotment { terms, vacant_terms, term_counts } =
+    give_out_terms(election.terms, winners, Poll { candidates, tiebreak, rankings })
   Record {
     candidates,
     seats,
@@ -218,6 +229,9 @@ export fn count(election: Election) -> Record fails Problem {
     rounds,
     winners,
     vacant_seats,
+    terms,
+    vacant_terms,
+    term_counts,
   }
 }
 

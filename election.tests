@@ -215,3 +215,103 @@ test "a bad list of terms is refused, after anything else that's wrong" {
   without_ben = election_of("Ana Ben", 2, "Ana", [])
   expect count(with_terms(without_ben, [36])) fails :missing_from_tiebreak("Ben")
 }
+
+fn terms_in(record: Record) -> List<(Text, Int)> {
+  record.terms.map(term => (term.winner, term.months))
+}
+
+// A term count's seats, its ballots used and set aside, and its quota.
+fn figures_in(held: TermCount) -> (Int, Int, Int, Votes) {
+  (held.seats, held.ballots_used, held.ballots_set_aside, held.quota)
+}
+
+// This is the example in RULES.md.
+fn board() -> Election {
+  piles = [
+    (6, "Ana Ben"),
+    (3, "Ana"),
+    (3, "Ben"),
+    (4, "Cy Ben"),
+    (4, "Dee Cy"),
+    (1, ""),
+    (1, "Zed"),
+  ]
+  election_of("Ana Ben Cy Dee", 2, "Dee Ana Cy Ben", piles)
+}
+
+test "a term count follows the main count, and changes nothing in it" {
+  record = count(with_terms(board(), [36, 12]))
+  expect Record { ..record, terms: [], term_counts: [] } == count(board())
+  expect record.term_counts.map(figures_in) == [(1, 16, 4, 9)]
+  held = record.term_counts[0]
+  expect held.candidates == ["Ana", "Ben"] and held.rounds.map(votes_in) == [[9, 7]]
+  expect held.elected == ["Ana"] and held.months_for_others == 12
+  expect terms_in(record) == [("Ana", 36), ("Ben", 12)]
+}
+
+test "equal terms need no term count" {
+  record = count(with_terms(board(), [24, 24]))
+  expect terms_in(record) == [("Ana", 24), ("Ben", 24)] and record.term_counts == []
+}
+
+test "the first to be elected needn't get the longest term" {
+  election = election_of("Ana Ben Cy", 2, "Ana Ben Cy", [(5, "Ana"), (4, "Ben"), (3, "Cy Ben")])
+  record = count(with_terms(election, [12, 36]))
+  expect record.rounds.map(round => round.elected) == [[0], [1]]
+  expect record.term_counts.map(figures_in) == [(1, 12, 0, 7)]
+  expect record.term_counts[0].rounds.map(votes_in) == [[5, 7]]
+  expect terms_in(record) == [("Ana", 12), ("Ben", 36)]
+}
+
+test "three lengths take two term counts, in whatever order they're listed" {
+  election = election_of("Ana Ben Cy", 3, "Ana Ben Cy", [(7, "Ana Cy"), (3, "Ben"), (2, "Cy")])
+  record = count(with_terms(election, [12, 36, 24]))
+  expect record.rounds.map(round => round.elected) == [[0, 1, 2]]
+  expect record.term_counts.map(figures_in) == [(2, 12, 0, 5), (1, 9, 3, 5)]
+
+  first = record.term_counts[0]
+  expect first.rounds.map(votes_in) == [[7, 3, 2], [5, 3, 3.99997], [5, 0, 3.99997]]
+  expect first.rounds.map(round => round.elected) == [[0], [], [2]]
+  expect transfer_in(first.rounds[1]).parcels.map(parcel => parcel.worth_after) == [0.28571]
+  expect first.rounds[1].lost_to_rounding == 0.00003
+  expect first.rounds[2].standings[1].status == :eliminated and first.rounds[2].exhausted == 3
+
+  second = record.term_counts[1]
+  expect second.candidates == ["Ana", "Cy"] and second.rounds.map(votes_in) == [[7, 2]]
+  expect terms_in(record) == [("Ana", 36), ("Ben", 12), ("Cy", 24)]
+  expect count(with_terms(election, [36, 24, 12])) == record
+}
+
+test "the drawn order settles a tie for the longer term, and both keep their seats" {
+  (each_has, quota) = each((2, 3), (0, 1))
+  election = election_of("Ana Ben", 2, "Ben Ana", [(each_has, "Ana"), (each_has, "Ben")])
+  record = count(with_terms(election, [24, 12]))
+  expect record.term_counts.map(figures_in) == [(1, 2 * each_has, 0, Votes(quota))]
+  second = transfer_in(record.term_counts[0].rounds[1])
+  expect second.tied == [1, 0] and second.held == Votes(each_has)
+  expect second.reason == :elimination and second.from == 0
+  expect record.winners == ["Ana", "Ben"] and terms_in(record) == [("Ana", 12), ("Ben", 24)]
+}
+
+test "a shared rank still stops a ballot when only one who shares it is taking part" {
+  var election = election_of("Ana Ben Cy Dee", 2, "Ana Ben Cy Dee", [(3, "Ana"), (4, "Ben")])
+  election.ballots.grow_by(2, Ballot { ranks: [["Cy"], ["Ana", "Dee"]] })
+  record = count(with_terms(election, [36, 12]))
+  expect record.term_counts.map(figures_in) == [(1, 7, 2, 4)]
+  expect record.term_counts[0].rounds.map(votes_in) == [[3, 4]]
+  expect terms_in(record) == [("Ana", 12), ("Ben", 36)]
+}
+
+test "the shortest terms are the vacant ones" {
+  election = election_of("Ana Ben", 4, "Ana Ben", [(1, "Ana"), (2, "Ben")])
+  level = count(with_terms(election, [12, 36, 24, 36]))
+  expect terms_in(level) == [("Ana", 36), ("Ben", 36)]
+  expect level.vacant_terms == [24, 12] and level.term_counts == []
+
+  uneven = count(with_terms(election, [12, 36, 24, 12]))
+  expect terms_in(uneven) == [("Ana", 24), ("Ben", 36)]
+  expect uneven.vacant_terms == [12, 12] and uneven.term_counts.map(figures_in) == [(1, 3, 0, 2)]
+
+  empty = count(with_terms(election_of("", 2, "", []), [12, 36]))
+  expect empty.winners == [] and empty.terms == [] and empty.vacant_terms == [36, 12]
+}
