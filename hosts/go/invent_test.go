@@ -14,6 +14,7 @@ const oneVote = 100_000
 
 // forManyElections counts invented elections. Most are tiny, since that's where the ties are.
 func forManyElections(t *testing.T, check func(t *testing.T, e election.Election, record election.Record)) {
+	t.Parallel()
 	for seed := range uint64(5000) {
 		random := rand.New(rand.NewPCG(seed, 0))
 		ballots := random.IntN([]int{8, 30, 30, 300}[seed%4])

@@ -57,14 +57,14 @@ func TestASecondListOfBallotsDoesntReplaceTheFirst(t *testing.T) {
 }
 
 func TestEachFieldIsReadOnceHoweverItIsSpelled(t *testing.T) {
-	const input = `{"candidates": ["seats"], "seats": 1, "tiebreak": ["seats"],
+	const input = `{"candidates": ["seats"], "seats": 1, "tiebreak": ["seats"], "terms": [12],
 		"ballots": [{"ranks": null}, {"ranks": [["ranks", "ranks"], ["seats"]]}]}`
 	var want strings.Builder
 	if err := run(strings.NewReader(input), &want); err != nil {
 		t.Fatal(err)
 	}
 
-	for _, field := range []string{"candidates", "seats", "tiebreak", "ballots", "ranks"} {
+	for _, field := range []string{"candidates", "seats", "tiebreak", "terms", "ballots", "ranks"} {
 		// encoding/json ignores case, and even takes a long s for an s.
 		for _, spelling := range []string{field, strings.ToUpper(field), strings.ReplaceAll(field, "s", "ſ")} {
 			var got strings.Builder

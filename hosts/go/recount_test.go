@@ -15,8 +15,12 @@ func TestTheRecordMatchesARecount(t *testing.T) {
 }
 
 func TestALargeElectionMatchesARecount(t *testing.T) {
+	t.Parallel()
 	e := invent(rand.New(rand.NewPCG(6, 6)), 30, 9, 100_000)
-	expectRecount(t, e, mustCount(t, e))
+	e.Terms = []election.Int{12, 24, 36, 12, 24, 36, 7, 24, 36}
+	record := mustCount(t, e)
+	expectRecount(t, e, record)
+	expectTermsRecount(t, e, record)
 }
 
 // Invented ballots seldom have several mismarks, so this tries every ballot of up to three ranks
