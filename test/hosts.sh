@@ -42,8 +42,10 @@ done
 
 # Linux on x86-64 can run what was built for 386.
 if [ "$(go env GOHOSTOS)/$(go env GOHOSTARCH)" = linux/amd64 ]; then
-  "$scratch/report-386" < testdata/board.json > "$scratch/out"
-  diff testdata/board.txt "$scratch/out"
+  for example in board staggered; do
+    "$scratch/report-386" < "testdata/$example.json" > "$scratch/out"
+    diff "testdata/$example.txt" "$scratch/out"
+  done
   "$scratch/tests-386"
 else
   echo "The 386 builds weren't run, since this isn't Linux on x86-64." >&2

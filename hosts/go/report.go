@@ -3,6 +3,7 @@ package main
 import (
 	"fmt"
 	"io"
+	"slices"
 	"strconv"
 	"strings"
 	"unicode"
@@ -10,57 +11,113 @@ import (
 	"stet/election"
 )
 
+// A tally is the main count or a term count, with its names ready to print.
+type tally struct {
+	candidates []string
+	quota      election.Votes
+	rounds     []election.Round
+	// Everyone in a term count has a seat already, and its wording mustn't suggest otherwise.
+	isTermCount bool
+}
+
 // report sets a record out for members to read.
 func report(record election.Record) string {
-	record.Candidates, record.Winners = quoteUnclear(record.Candidates), quoteUnclear(record.Winners)
+	count := tally{candidates: quoteUnclear(record.Candidates), quota: record.Quota, rounds: record.Rounds}
 
 	var out strings.Builder
 	ballots := record.Ballots
 	fmt.Fprintf(&out, "Seats: %d\n", record.Seats)
-	fmt.Fprintf(&out, "Tiebreak order: %s\n", names(record, record.Tiebreak))
+	fmt.Fprintf(&out, "Tiebreak order: %s\n", names(count, record.Tiebreak))
 	fmt.Fprintf(&out, "Ballots: %d cast, %d counted, %d blank, %d spoiled\n",
 		ballots.Cast, ballots.Counted, ballots.Blank, ballots.Spoiled)
 	fmt.Fprintf(&out, "Mismarks: %d skipped a rank, %d shared a rank, %d repeated a name, %d had an unknown name\n",
 		ballots.WithSkippedRank, ballots.WithSharedRank, ballots.WithRepeatedName, ballots.WithUnknownName)
-	fmt.Fprintf(&out, "Quota: %v\n", record.Quota)
+	writeRounds(&out, count)
 
-	for i, round := range record.Rounds {
-		fmt.Fprintf(&out, "\nRound %d: ", i+1)
-		if round.Transfer == nil {
-			out.WriteString("first choices\n")
-		} else {
-			writeTransfer(&out, record, *round.Transfer)
-		}
-		writeStandings(&out, record, round)
-	}
-
-	fmt.Fprintf(&out, "\nWinners: %s\n", strings.Join(record.Winners, ", "))
+	fmt.Fprintf(&out, "\nWinners: %s\n", strings.Join(quoteUnclear(record.Winners), ", "))
 	if record.VacantSeats > 0 {
 		fmt.Fprintf(&out, "Vacant seats: %d\n", record.VacantSeats)
+	}
+
+	for i, held := range record.TermCounts {
+		writeTermCount(&out, i+1, held)
+	}
+	if len(record.Terms)+len(record.VacantTerms) > 0 {
+		writeTerms(&out, record)
 	}
 	return out.String()
 }
 
-func writeTransfer(out io.Writer, record election.Record, transfer election.Transfer) {
-	from := record.Candidates[transfer.From]
+func writeTermCount(out io.Writer, number int, held election.TermCount) {
+	count := tally{candidates: quoteUnclear(held.Candidates), quota: held.Quota, rounds: held.Rounds, isTermCount: true}
+	shortest := inMonths(held.MonthsForOthers)
+	fmt.Fprintf(out, "\nTerm count %d: who serves longer than %s\n", number, shortest)
+	fmt.Fprintln(out, "Everyone taking part has won a seat, and keeps it whatever happens in this count.")
+	fmt.Fprintf(out, "Taking part: %s\n", strings.Join(count.candidates, ", "))
+	fmt.Fprintf(out, "Seats with a longer term: %d\n", held.Seats)
+	fmt.Fprintf(out, "Tiebreak order: %s\n", names(count, held.Tiebreak))
+	fmt.Fprintf(out, "Ballots: %d used, %d set aside\n", held.BallotsUsed, held.BallotsSetAside)
+	writeRounds(out, count)
+
+	others := slices.DeleteFunc(slices.Clone(held.Candidates), func(name string) bool { return slices.Contains(held.Elected, name) })
+	fmt.Fprintf(out, "\nServing longer than %s: %s\n", shortest, strings.Join(quoteUnclear(held.Elected), ", "))
+	fmt.Fprintf(out, "Serving %s: %s\n", shortest, strings.Join(quoteUnclear(others), ", "))
+}
+
+func writeTerms(out io.Writer, record election.Record) {
+	fmt.Fprintln(out, "\nTerms of office")
+	for _, term := range record.Terms {
+		fmt.Fprintf(out, "  %s serves %s.\n", quoteIfUnclear(term.Winner), inMonths(term.Months))
+	}
+	for _, months := range record.VacantTerms {
+		fmt.Fprintf(out, "  A term of %s is vacant.\n", inMonths(months))
+	}
+}
+
+func inMonths(months election.Int) string {
+	if months == 1 {
+		return "1 month"
+	}
+	return fmt.Sprint(months, " months")
+}
+
+func writeRounds(out io.Writer, count tally) {
+	fmt.Fprintf(out, "Quota: %v\n", count.quota)
+	for i, round := range count.rounds {
+		fmt.Fprintf(out, "\nRound %d: ", i+1)
+		if round.Transfer == nil {
+			fmt.Fprintln(out, "first choices")
+		} else {
+			writeTransfer(out, count, *round.Transfer)
+		}
+		writeStandings(out, count, round)
+	}
+}
+
+func writeTransfer(out io.Writer, count tally, transfer election.Transfer) {
+	from := count.candidates[transfer.From]
 	var tieRule string
 	switch transfer.Reason {
 	case election.ReasonSurplus:
 		fmt.Fprintf(out, "%s's surplus moves, which is %v/%v of each ballot\n", from, transfer.Moved, transfer.Held)
 		tieRule = "first"
 	case election.ReasonElimination:
-		fmt.Fprintf(out, "%s is eliminated, with %v votes\n", from, transfer.Held)
+		if count.isTermCount {
+			fmt.Fprintf(out, "%s is eliminated from this count, with %v votes, and still has a seat\n", from, transfer.Held)
+		} else {
+			fmt.Fprintf(out, "%s is eliminated, with %v votes\n", from, transfer.Held)
+		}
 		tieRule = "last"
 	}
 	if len(transfer.Tied) > 0 {
 		fmt.Fprintf(out, "  Tied at %v: %s. Of these, %s comes %s in the tiebreak order.\n",
-			transfer.Held, names(record, transfer.Tied), from, tieRule)
+			transfer.Held, names(count, transfer.Tied), from, tieRule)
 	}
 
 	for _, parcel := range transfer.Parcels {
 		place := "exhausted"
 		if parcel.To != nil {
-			place = "to " + record.Candidates[*parcel.To]
+			place = "to " + count.candidates[*parcel.To]
 		}
 		fmt.Fprintf(out, "  %d × %v (was %v) = %v %s\n",
 			parcel.Ballots, parcel.WorthAfter, parcel.WorthBefore, parcel.Votes, place)
@@ -70,42 +127,54 @@ func writeTransfer(out io.Writer, record election.Record, transfer election.Tran
 	}
 }
 
-func writeStandings(out io.Writer, record election.Record, round election.Round) {
+func writeStandings(out io.Writer, count tally, round election.Round) {
 	total := round.Exhausted.Units() + round.LostToRounding.Units()
 	for candidate, standing := range round.Standings {
-		fmt.Fprintf(out, "%14v  %s (%s)\n", standing.Votes, record.Candidates[candidate], standing.Status)
+		status := fmt.Sprint(standing.Status)
+		if count.isTermCount && standing.Status == election.StatusEliminated {
+			status = "eliminated from this count, still has a seat"
+		}
+		fmt.Fprintf(out, "%14v  %s (%s)\n", standing.Votes, count.candidates[candidate], status)
 		total += standing.Votes.Units()
 	}
 	fmt.Fprintf(out, "%14v  exhausted\n", round.Exhausted)
 	fmt.Fprintf(out, "%14v  lost to rounding\n", round.LostToRounding)
 	fmt.Fprintf(out, "%14v  in all\n", election.VotesFromUnits(total))
 
+	outcome, prize := "elected", "a seat"
+	if count.isTermCount {
+		outcome, prize = "elected to a longer term", "one"
+	}
 	for _, candidate := range round.Elected {
 		why := "having reached the quota"
-		if round.Standings[candidate].Votes.Units() < record.Quota.Units() {
-			why = "as there's a seat for everyone who remains"
+		if round.Standings[candidate].Votes.Units() < count.quota.Units() {
+			why = "as there's " + prize + " for everyone who remains"
 		}
-		fmt.Fprintf(out, "  %s is elected, %s.\n", record.Candidates[candidate], why)
+		fmt.Fprintf(out, "  %s is %s, %s.\n", count.candidates[candidate], outcome, why)
 	}
 }
 
-func names(record election.Record, candidates []election.Int) string {
+func names(count tally, candidates []election.Int) string {
 	var list []string
 	for _, candidate := range candidates {
-		list = append(list, record.Candidates[candidate])
+		list = append(list, count.candidates[candidate])
 	}
 	return strings.Join(list, ", ")
 }
 
-// quoteUnclear puts quotes around each name that could otherwise run into the text around it.
 func quoteUnclear(names []string) []string {
 	var shown []string
 	for _, name := range names {
-		if name != strings.TrimSpace(name) ||
-			strings.ContainsAny(name, `,"`) || strings.ContainsFunc(name, unicode.IsControl) {
-			name = strconv.Quote(name)
-		}
-		shown = append(shown, name)
+		shown = append(shown, quoteIfUnclear(name))
 	}
 	return shown
+}
+
+// quoteIfUnclear puts quotes around a name that could otherwise run into the text around it.
+func quoteIfUnclear(name string) string {
+	if name != strings.TrimSpace(name) ||
+		strings.ContainsAny(name, `,"`) || strings.ContainsFunc(name, unicode.IsControl) {
+		return strconv.Quote(name)
+	}
+	return name
 }

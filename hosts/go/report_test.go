@@ -1,7 +1,6 @@
 package main
 
 import (
-	"bytes"
 	"errors"
 	"os"
 	"regexp"
@@ -13,24 +12,45 @@ import (
 	"stet/election"
 )
 
-// The figures in board.txt were checked by hand. RULES.md works through them.
-func TestReportOfTheExample(t *testing.T) {
-	input, err := os.ReadFile("testdata/board.json")
-	if err != nil {
-		t.Fatal(err)
+// The figures in board.txt and staggered.txt were checked by hand. RULES.md works through them.
+func TestReportsOfTheExamples(t *testing.T) {
+	for _, example := range []string{"board", "staggered"} {
+		if got, want := mustReport(t, testdata(t, example+".json")), testdata(t, example+".txt"); got != want {
+			t.Errorf("got:\n%s\nwant:\n%s", got, want)
+		}
 	}
-	want, err := os.ReadFile("testdata/board.txt")
-	if err != nil {
-		t.Fatal(err)
-	}
+}
 
-	var got strings.Builder
-	if err := run(bytes.NewReader(input), &got); err != nil {
+func TestTermsOnlyAddToTheEndOfTheReport(t *testing.T) {
+	for _, c := range []struct{ terms, added string }{
+		{`null`, ""},
+		{`[]`, ""},
+		{`[24, 24]`, "\nTerms of office\n  Ana serves 24 months.\n  Ben serves 24 months.\n"},
+		{`[36, 12]`, testdata(t, "board_terms.txt")},
+	} {
+		input := strings.Replace(testdata(t, "board.json"), "{", `{"terms": `+c.terms+",", 1)
+		if got, want := mustReport(t, input), testdata(t, "board.txt")+c.added; got != want {
+			t.Errorf("got:\n%s\nwant:\n%s", got, want)
+		}
+	}
+}
+
+func testdata(t *testing.T, name string) string {
+	t.Helper()
+	data, err := os.ReadFile("testdata/" + name)
+	if err != nil {
 		t.Fatal(err)
 	}
-	if got.String() != string(want) {
-		t.Errorf("got:\n%s\nwant:\n%s", &got, want)
+	return string(data)
+}
+
+func mustReport(t *testing.T, input string) string {
+	t.Helper()
+	var out strings.Builder
+	if err := run(strings.NewReader(input), &out); err != nil {
+		t.Fatal(err)
 	}
+	return out.String()
 }
 
 func TestReportExplainsRarerEvents(t *testing.T) {
@@ -38,11 +58,18 @@ func TestReportExplainsRarerEvents(t *testing.T) {
 	const equalSurpluses = `{"candidates": ["A", "B", "C", "D"], "seats": 3, "tiebreak": ["D", "C", "B", "A"],
 		"ballots": [{"ranks": [["A"]]}, {"ranks": [["A"]]}, {"ranks": [["A"]]},
 		            {"ranks": [["B"]]}, {"ranks": [["B"]]}, {"ranks": [["B"]]}]}`
+	// A loses the main count, so B and C have other positions in the term count.
+	const tiedForATerm = `{"candidates": ["A", "B", "C"], "seats": 2, "terms": [24, 12], "tiebreak": ["C", "B", "A"]}`
+	const vacantTerms = `{"candidates": ["A"], "seats": 3, "terms": [1, 36, 24], "tiebreak": ["A"]}`
 
 	for _, c := range []struct{ input, want string }{
 		{vacancy, "A is elected, as there's a seat for everyone who remains.\n"},
 		{vacancy, "Winners: A\nVacant seats: 2\n"},
 		{equalSurpluses, "Tied at 3.00000: B, A. Of these, B comes first in the tiebreak order.\n"},
+		{tiedForATerm, "Round 2: B is eliminated from this count, with 0.00000 votes, and still has a seat\n" +
+			"  Tied at 0.00000: C, B. Of these, B comes last in the tiebreak order.\n"},
+		{vacantTerms, "  A serves 36 months.\n  A term of 24 months is vacant.\n  A term of 1 month is vacant.\n"},
+		{`{"seats": 1, "terms": [12]}`, "Vacant seats: 1\n\nTerms of office\n  A term of 12 months is vacant.\n"},
 	} {
 		var got strings.Builder
 		if err := run(strings.NewReader(c.input), &got); err != nil || !strings.Contains(got.String(), c.want) {
@@ -61,13 +88,15 @@ func TestATieOfTwoDoesntReadAsATieOfFour(t *testing.T) {
 	}
 }
 
-// This tries every name of up to four of these pieces, as a winner with a surplus and in a tie.
-// A blank one has to be refused, so it never reaches a report.
+// This tries every name of up to four of these pieces, as a winner with a surplus, in a tie and in
+// term counts. A blank one has to be refused, so it never reaches a report.
 func TestAnyNameCanBeReadBackFromTheReport(t *testing.T) {
 	reportFor := func(name string, votes int) string {
 		candidates := []string{"X", name, "Y", "Z"}
 		ballots := slices.Repeat([]election.Ballot{{Ranks: [][]string{{"X"}, {name}}}}, votes)
-		return report(mustCount(t, election.Election{Candidates: candidates, Seats: 3, Tiebreak: candidates, Ballots: ballots}))
+		return report(mustCount(t, election.Election{
+			Candidates: candidates, Seats: 3, Terms: []election.Int{12, 24, 36}, Tiebreak: candidates, Ballots: ballots,
+		}))
 	}
 	// A name in a list is either in quotes, or runs to the next comma and has no space at its ends.
 	listed := regexp.MustCompile(`Tiebreak order: X, (".*"|[^",\s](?:[^",\r\n]*[^",\s])?), Y, Z\n`)
@@ -107,6 +136,7 @@ func TestBadInputPrintsNoReport(t *testing.T) {
 		{`{"seats": 1, "ballots": [{"rank": []}]}`, `can't read the election: json: unknown field "rank"`},
 		{`{"seats": 1} {"seats": 2}`, `can't read the election: there's more input after it`},
 		{`{"seats": 1, "candidates": ["A"]}`, `the tiebreak order leaves out "A"`},
+		{`{"seats": 2, "terms": [12, null]}`, `the term at position 1, counting from 0, is under 1 month`},
 	} {
 		var got strings.Builder
 		if err := run(strings.NewReader(c.input), &got); err == nil || err.Error() != c.want || got.Len() > 0 {
