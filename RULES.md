@@ -98,3 +98,68 @@ eliminated. Cy's 4 ballots go to Ben, who passes the quota and takes the second 
 | Exhausted | 0.00000 | 0.66666 | 0.66666 |
 | Lost to rounding | 0.00000 | 0.00002 | 0.00002 |
 | In all | 20.00000 | 20.00000 | 20.00000 |
+
+## Who gets which term
+An election may list a **term** for each seat, as a whole number of months. The count above is the
+**main count**. It alone decides who wins, and the terms make no difference to it. The same ballots
+then decide which winner gets which term. If no terms are listed, none are given out.
+
+If seats stay vacant, the shortest terms are the vacant ones. Then start with all the winners and
+the other terms:
+
+1. If the terms left are all the same length, everyone left gets that length, and it's over.
+2. Otherwise hold a **term count** among those left, with a seat for each term that's longer than
+   the shortest one left.
+3. Those whom it doesn't elect get that shortest length. Go back to step 1 with those whom it
+   elects, and the longer terms.
+
+**Nobody loses their seat in a term count.** Someone who's eliminated in one is still on the board,
+and serves the shorter term.
+
+In a term count:
+
+- Each counted ballot starts afresh, worth 1 vote. It keeps the choices that the main count read
+  from it, in order, less anyone who isn't taking part. It isn't read again, so a shared rank that
+  stopped the reading still does, even if only one of those who share it is taking part.
+- A ballot with no choice left is **set aside** for that count. It isn't blank, spoiled or
+  exhausted. The others are **used**, and the two numbers add up to the ballots counted.
+- The quota is worked out by the usual rule, from that count's seats and the ballots used. Each
+  round's totals add up to the ballots used.
+- Surpluses, rounding, eliminations and ties follow the usual rules, with the same drawn order. Only
+  those taking part can be elected, eliminated or tied in it.
+
+So the first to be elected in the main count needn't get the longest term. A ballot whose first
+choice lost still has a say in who serves longer.
+
+## An example with terms
+Suppose that the 2 seats in the example above have terms of 36 and 12 months. Ana and Ben take part
+in a term count for 1 seat. The 4 ballots for Dee and then Cy are set aside, so 16 are used and the
+quota is 9. Ana has 9 votes, and Ben has 7: his own 3, and the 4 that put Cy first. Ana is elected,
+and serves 36 months. Ben serves 12.
+
+Three lengths take two term counts. Ana, Ben and Cy stand for 3 seats, with terms of 12, 24 and 36
+months, so all three win.
+
+| Ballots | Choices |
+|-:|-|
+| 7 | Ana, then Cy |
+| 3 | Ben |
+| 2 | Cy |
+
+**The first term count** is for the 2 terms that are longer than 12 months. All 12 ballots are used,
+so the quota is 5. Ana is elected in round 1. In round 2, each of her ballots moves to Cy at
+1 × 2 ÷ 7 = 0.28571. In round 3 Ben has the fewest votes, and is eliminated, which leaves Cy to be
+elected. Ben keeps his seat, and serves 12 months.
+
+| | Round 1 | Round 2 | Round 3 |
+|-|-:|-:|-:|
+| Ana | 7.00000 | 5.00000 | 5.00000 |
+| Ben | 3.00000 | 3.00000 | 0.00000 |
+| Cy | 2.00000 | 3.99997 | 3.99997 |
+| Exhausted | 0.00000 | 0.00000 | 3.00000 |
+| Lost to rounding | 0.00000 | 0.00003 | 0.00003 |
+| In all | 12.00000 | 12.00000 | 12.00000 |
+
+**The second term count** is between Ana and Cy, for the 1 term that's longer than 24 months. Ben's
+3 ballots are set aside, so 9 are used and the quota is 5. Ana has 7 votes and Cy has 2. Ana serves
+36 months, and Cy serves 24.
