@@ -20,6 +20,7 @@ import ./src/setup {
   is_blank_name, is_sound_setup, spells,
 }
 import ./src/term_count { Poll, TermCount }
+import ./src/term_promises { follows_the_rules }
 import ./src/terms { Allotment, Term, give_out_terms }
 import ./src/trail { matches_ballots }
 
@@ -204,6 +205,11 @@ export fn count(election: Election) -> Record fails Problem {
     }
   }
 
+  // Each of those promises about how the rounds go holds in every term count too.
+  claim if succeeds {
+    every held in result.term_counts { follows_the_rules(held) }
+  }
+
   Election { candidates, seats, .. } = election
   tiebreak = check_setup(candidates, seats, election.tiebreak)
   check_terms(election.terms, seats)
@@ -235,10 +241,11 @@ export fn count(election: Election) -> Record fails Problem {
   }
 }
 
-// Shuffling the ballots never changes the result, or any line of the record.
+// Shuffling the ballots, or the list of terms, never changes the result, or any line of the record.
 pub proof fn shuffling_changes_nothing(a: Election, b: Election) {
   require a.candidates == b.candidates, a.seats == b.seats, a.tiebreak == b.tiebreak
   require is_permutation(a.ballots, b.ballots), a.ballots.size <= max_ballots
+  require is_permutation(a.terms, b.terms)
 
   claim if count(a) returns first {
     if count(b) returns second { first == second }
@@ -251,6 +258,19 @@ pub proof fn shuffling_changes_nothing(a: Election, b: Election) {
         read_ballots(b.ballots, a.candidates),
       )
       prove first.rounds == second.rounds
+      prove a.terms.sorted() == b.terms.sorted()
+    }
+  }
+}
+
+// Terms never change who wins, or any line of the main count.
+pub proof fn terms_change_nothing_else(a: Election, b: Election) {
+  require b == Election { ..a, terms: b.terms }, a.ballots.size <= max_ballots
+
+  claim if count(a) returns first {
+    if count(b) returns second {
+      Record { terms, vacant_terms, term_counts, .. } = second
+      second == Record { ..first, terms, vacant_terms, term_counts }
     }
   }
 }

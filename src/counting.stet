@@ -208,6 +208,7 @@ pub fn elected_names(candidates: [Text], standings: [Standing]) -> List<Text> {
 
   claim result == names_elected(candidates, standings)
   claim result.size == seated(standings)
+  claim has_no_repeats(result) and every name in result { candidates.has(name) }
   claim every candidate, name in candidates {
     result.has(name) == (standings[candidate].status == :elected)
   }

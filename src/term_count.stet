@@ -1,8 +1,14 @@
 // Counts the ballots again among some of the winners, to see which of them serve longer.
 
+part proofs/term_count
+
 import ./counting { count_rounds, elected_names }
 import ./decide { Contest, quota_for }
-import ./round { Round, Votes }
+import ./piles { is_ranking }
+import ./round { Round, Votes, max_ballots }
+import ./setup { has_no_repeats, is_order_of }
+import ./term_promises { among, follows_the_rules }
+import ./trail { matches_ballots }
 
 // A count among winners. Everyone in it keeps their seat on the board, even if it eliminates them.
 // In its tiebreak order and its rounds, a candidate is a position in its own list of candidates.
@@ -35,11 +41,31 @@ pub fn hold_term_count(
   seats: Int,
   months_for_others: Int,
 ) -> TermCount {
+  proved require is_sound_poll(poll), are_some_of(taking_part, poll.candidates)
+  proved require 1 <= seats <= taking_part.size
+
+  claim terminates
+  claim never panics
+  claim result.candidates == taking_part and result.seats == seats
+  claim result.months_for_others == months_for_others
+  claim result.elected.size == seats and are_some_of(result.elected, taking_part)
+  claim follows_the_rules(result)
+  claim is_held_on(result, poll)
+
   places = poll.candidates.map(name => taking_part.find(name))
   var rankings = poll.rankings.map(choices => narrow(choices, places))
+  prove every at, choices in poll.rankings {
+    rankings[at] == among(choices, poll.candidates, taking_part)
+  } by {
+    narrowing_keeps_those_taking_part(choices, places, poll.candidates, taking_part)
+  }
+
+  prove rankings == poll.rankings.map(choices => among(choices, poll.candidates, taking_part))
   rankings.retain(choices => not choices.is_empty())
   quota = quota_for(rankings.size, seats)
   tiebreak = narrow(poll.tiebreak, places)
+  proof narrowing_keeps_those_taking_part(poll.tiebreak, places, poll.candidates, taking_part)
+  proof narrowing_keeps_an_order(poll.tiebreak, poll.candidates, taking_part)
   rounds = count_rounds(rankings, taking_part.size, Contest { seats, quota, tiebreak })
   elected = elected_names(taking_part, rounds[rounds.size - 1].standings)
   TermCount {
@@ -57,5 +83,9 @@ pub fn hold_term_count(
 
 // Replaces each candidate with their place among those taking part, and leaves out the rest.
 fn narrow(order: [Int], places: [Int?]) -> List<Int> {
+  proved require every candidate in order { 0 <= candidate < places.size }
+
+  claim never panics
+
   order.filter_map(candidate => places[candidate])
 }

@@ -1,6 +1,9 @@
 // Gives out the terms of office, once the main count has decided who wins.
 
-import ./term_count { Poll, TermCount, hold_term_count }
+part proofs/terms
+
+import ./term_count { Poll, TermCount, are_some_of, hold_term_count, is_held_on, is_sound_poll }
+import ./term_promises { follows_the_rules }
 
 pub data Term { winner: Text, months: Int }
 
@@ -8,6 +11,17 @@ pub data Term { winner: Text, months: Int }
 pub data Allotment { terms: List<Term>, vacant_terms: List<Int>, term_counts: List<TermCount> }
 
 pub fn give_out_terms(listed: [Int], winners: [Text], poll: Poll) -> Allotment {
+  proved require is_sound_poll(poll), are_some_of(winners, poll.candidates)
+  proved require listed.is_empty() or listed.size >= winners.size
+
+  claim terminates
+  claim never panics
+  claim every held in result.term_counts {
+    follows_the_rules(held)
+      and is_held_on(held, poll)
+      and are_some_of(held.candidates, poll.candidates)
+  }
+
   if listed.is_empty() {
     return Allotment { terms: [], vacant_terms: [], term_counts: [] }
   }
@@ -26,9 +40,29 @@ pub fn give_out_terms(listed: [Int], winners: [Text], poll: Poll) -> Allotment {
 
 // Those who are left always share the longest terms, one each.
 fn hold_term_counts(longest_first: [Int], winners: [Text], poll: Poll) -> List<TermCount> {
+  proved require is_sound_poll(poll), are_some_of(winners, poll.candidates)
+  proved require longest_first.size >= winners.size, longest_first.sorted((a, b) => a > b)
+
+  claim terminates
+  claim never panics
+  claim every held in result {
+    follows_the_rules(held)
+      and is_held_on(held, poll)
+      and are_some_of(held.candidates, poll.candidates)
+  }
+
   var counts = List<TermCount>(), left = copy winners
   while not left.is_empty() and longest_first[left.size - 1] < longest_first[0] {
+    decreases left.size
+    invariant left.size <= winners.size and are_some_of(left, poll.candidates)
+    invariant every past in counts {
+      follows_the_rules(past)
+        and is_held_on(past, poll)
+        and are_some_of(past.candidates, poll.candidates)
+    }
+
     shortest = longest_first[left.size - 1]
+    proof longer_terms_come_first(longest_first, shortest)
     held = hold_term_count(poll, left, longest_first.count(months => months > shortest), shortest)
     left = held.elected
     counts.push(held)
