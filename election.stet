@@ -12,7 +12,9 @@ import ./src/promises {
   accounts_for, begins, eliminates_only_the_lowest, follows, has_only_own_votes,
   has_own_first_marks, is_final, is_listed_in_order, names_elected,
 }
-import ./src/proofs/harms { first_marks_are_counted, votes_come_from_marks }
+import ./src/proofs/harms {
+  first_marks_are_counted, reading_is_true_to_marks, votes_come_from_marks,
+}
 import ./src/proofs/matching { matches_all_ballots }
 import ./src/round { Round, Votes, max_ballots }
 import ./src/setup {
@@ -219,9 +221,11 @@ export fn count(election: Election) -> Record fails Problem {
   quota = quota_for(rankings.size, seats)
   rounds = count_rounds(rankings, candidates.size, Contest { seats, quota, tiebreak })
   proof rankings_are_of_the_ballots(readings, election.ballots, candidates)
-  proof matches_all_ballots(rounds, rankings, rankings_on(election.ballots, candidates), quota)
-  proof first_marks_are_counted(rounds, election.ballots, candidates, quota)
-  proof votes_come_from_marks(rounds, election.ballots, candidates, seats, quota, tiebreak)
+  spec marked = rankings_on(election.ballots, candidates)
+  proof matches_all_ballots(rounds, rankings, marked, quota)
+  proof reading_is_true_to_marks(election.ballots, candidates)
+  proof first_marks_are_counted(rounds, marked, election.ballots, candidates, quota)
+  proof votes_come_from_marks(rounds, marked, election.ballots, candidates, seats, quota, tiebreak)
   winners = elected_names(candidates, rounds[rounds.size - 1].standings)
   vacant_seats = seats - winners.size
   Allotment { terms, vacant_terms, term_counts } =

@@ -11,42 +11,80 @@ import ../trail {
   has_passed_on_surplus, matches_ballots, spot_after, totals_match_ballots, votes_with, worth_to,
 }
 
+// The choices are all named on the ballot, and begin with anyone who's alone at its first rank.
+pub spec fn is_true_to_marks(choices: [Int], ranks: [List<Text>], candidates: [Text]) -> Bool {
+  (every choice in choices {
+    0 <= choice < candidates.size and any names in ranks { names.has(candidates[choice]) }
+  })
+    and every candidate, name in candidates {
+      if ranks.first() == [name] { choices.first() == candidate }
+    }
+}
+
+pub spec fn are_true_to_marks(
+  rankings: [List<Int>],
+  ballots: [Ballot],
+  candidates: [Text],
+) -> Bool {
+  rankings.size == ballots.size
+    and every at, ballot in ballots { is_true_to_marks(rankings[at], ballot.ranks, candidates) }
+}
+
+pub proof fn reading_is_true_to_marks(ballots: [Ballot], candidates: [Text]) {
+  require has_no_repeats(candidates)
+
+  claim are_true_to_marks(rankings_on(ballots, candidates), ballots, candidates)
+
+  prove every ballot in ballots {
+    every candidate, name in candidates {
+      if ballot.ranks.first() == [name] {
+        choices_on(ballot.ranks, candidates).first() == candidate
+      }
+    }
+  } by {
+    if ballot.ranks.first() == [name] {
+      first_mark_is_first_choice(candidate, ballot.ranks, candidates)
+    }
+  }
+}
+
 pub proof fn first_marks_are_counted(
   rounds: [Round],
+  rankings: [List<Int>],
   ballots: [Ballot],
   candidates: [Text],
   quota: Votes,
 ) {
-  require has_no_repeats(candidates), quota > 0
+  require are_true_to_marks(rankings, ballots, candidates), quota > 0
   require rounds.size >= 1, rounds[0].standings.size == candidates.size
-  require matches_ballots(rounds, rankings_on(ballots, candidates), quota)
+  require matches_ballots(rounds, rankings, quota)
 
   claim has_own_first_marks(rounds[0], ballots, candidates)
 
   prove every candidate, name in candidates {
-    votes_with(candidate, rankings_on(ballots, candidates), rounds[..1])
+    votes_with(candidate, rankings, rounds[..1])
       >= 100_000 * ballots.count(ballot => ballot.ranks.first() == [name])
   } by {
-    first_marks_are_held(candidate, rounds[..1], ballots, candidates)
+    first_marks_are_held(candidate, rounds[..1], rankings, ballots, candidates)
   }
 }
 
 proof fn first_marks_are_held(
   candidate: Int,
   rounds: [Round],
+  rankings: [List<Int>],
   ballots: [Ballot],
   candidates: [Text],
 ) {
-  require has_no_repeats(candidates), 0 <= candidate < candidates.size, rounds.size == 1
+  require are_true_to_marks(rankings, ballots, candidates)
+  require 0 <= candidate < candidates.size, rounds.size == 1
 
-  claim votes_with(candidate, rankings_on(ballots, candidates), rounds)
+  claim votes_with(candidate, rankings, rounds)
     >= 100_000 * ballots.count(ballot => ballot.ranks.first() == [candidates[candidate]])
 
-  if ballots.last() is some(last) {
-    first_marks_are_held(candidate, rounds, ballots[..ballots.size - 1], candidates)
-    if last.ranks.first() == [candidates[candidate]] {
-      first_mark_is_first_choice(candidate, last.ranks, candidates)
-    }
+  if ballots.size > 0 {
+    last = ballots.size - 1
+    first_marks_are_held(candidate, rounds, rankings[..last], ballots[..last], candidates)
   }
 }
 
@@ -68,6 +106,7 @@ spec fn follow_the_rules(rounds: [Round], seats: Int, quota: Votes, tiebreak: [I
 
 pub proof fn votes_come_from_marks(
   rounds: [Round],
+  rankings: [List<Int>],
   ballots: [Ballot],
   candidates: [Text],
   seats: Int,
@@ -81,7 +120,8 @@ pub proof fn votes_come_from_marks(
     }
 
   require follow_the_rules(rounds, seats, quota, tiebreak)
-  require matches_ballots(rounds, rankings_on(ballots, candidates), quota)
+  require are_true_to_marks(rankings, ballots, candidates)
+  require matches_ballots(rounds, rankings, quota)
 
   claim every round in rounds { has_only_own_votes(round, ballots, candidates) }
 
@@ -90,7 +130,7 @@ pub proof fn votes_come_from_marks(
       round.standings[candidate].votes.units <= 100_000 * ballots_naming(name, ballots)
     } by {
       candidate_has_only_own_votes(
-        candidate, i, rounds, ballots, candidates, seats, quota, tiebreak,
+        candidate, i, rounds, rankings, ballots, candidates, seats, quota, tiebreak,
       )
     }
   }
@@ -101,6 +141,7 @@ proof fn candidate_has_only_own_votes(
   candidate: Int,
   i: Int,
   rounds: [Round],
+  rankings: [List<Int>],
   ballots: [Ballot],
   candidates: [Text],
   seats: Int,
@@ -115,7 +156,8 @@ proof fn candidate_has_only_own_votes(
     }
 
   require follow_the_rules(rounds, seats, quota, tiebreak)
-  require matches_ballots(rounds, rankings_on(ballots, candidates), quota)
+  require are_true_to_marks(rankings, ballots, candidates)
+  require matches_ballots(rounds, rankings, quota)
 
   spec standing = rounds[i].standings[candidate]
 
@@ -124,14 +166,15 @@ proof fn candidate_has_only_own_votes(
     standing.votes < quota and not has_passed_on_surplus(candidate, rounds[..i + 1])
   }
 
-  prove totals_match_ballots(rankings_on(ballots, candidates), rounds[..i + 1], quota)
+  prove totals_match_ballots(rankings, rounds[..i + 1], quota)
 
-  held_ballots_name_their_holder(candidate, rounds[..i + 1], ballots, candidates)
+  held_ballots_name_their_holder(candidate, rounds[..i + 1], rankings, ballots, candidates)
   if i > 0 {
     candidate_has_only_own_votes(
       candidate,
       i - 1,
       rounds,
+      rankings,
       ballots,
       candidates,
       seats,
@@ -149,20 +192,22 @@ proof fn candidate_has_only_own_votes(
 proof fn held_ballots_name_their_holder(
   candidate: Int,
   rounds: [Round],
+  rankings: [List<Int>],
   ballots: [Ballot],
   candidates: [Text],
 ) {
-  require 0 <= candidate < candidates.size
+  require are_true_to_marks(rankings, ballots, candidates), 0 <= candidate < candidates.size
   require every round in rounds {
     if round.transfer is some(transfer) { transfer.moved >= 0 }
   }
 
-  claim votes_with(candidate, rankings_on(ballots, candidates), rounds)
+  claim votes_with(candidate, rankings, rounds)
     <= 100_000 * ballots_naming(candidates[candidate], ballots)
 
-  if ballots.last() is some(last) {
-    held_ballots_name_their_holder(candidate, rounds, ballots[..ballots.size - 1], candidates)
-    stays_on_its_choices(choices_on(last.ranks, candidates), rounds)
+  if ballots.size > 0 {
+    last = ballots.size - 1
+    held_ballots_name_their_holder(candidate, rounds, rankings[..last], ballots[..last], candidates)
+    stays_on_its_choices(rankings[last], rounds)
   }
 }
 
