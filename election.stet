@@ -16,13 +16,16 @@ import ./src/proofs/harms {
   first_marks_are_counted, reading_is_true_to_marks, votes_come_from_marks,
 }
 import ./src/proofs/matching { matches_all_ballots }
+import ./src/proofs/term_ballots {
+  narrowing_keeps_the_draw, term_count_is_of_the_ballots, term_votes_come_from_marks,
+}
 import ./src/round { Round, Votes, max_ballots }
 import ./src/setup {
   Problem, are_sound_terms, check_setup, check_terms, has_no_blanks, has_no_repeats, has_twice,
   is_blank_name, is_sound_setup, spells,
 }
 import ./src/term_count { Poll, TermCount }
-import ./src/term_promises { follows_the_rules }
+import ./src/term_promises { follows_the_rules, has_only_marked_votes, is_of_the_ballots }
 import ./src/terms { Allotment, Term, give_out_terms }
 import ./src/trail { matches_ballots }
 
@@ -212,6 +215,20 @@ export fn count(election: Election) -> Record fails Problem {
     every held in result.term_counts { follows_the_rules(held) }
   }
 
+  // A term count is just as true to the ballots, and keeps to the same drawn order.
+  claim if succeeds {
+    every held in result.term_counts {
+      is_of_the_ballots(held, election.ballots, election.candidates)
+        and has_only_marked_votes(held, election.ballots)
+        and held.ballots_used + held.ballots_set_aside == result.ballots.counted
+        and spells(
+          held.tiebreak,
+          held.candidates,
+          election.tiebreak.filter(name => held.candidates.has(name)),
+        )
+    }
+  }
+
   Election { candidates, seats, .. } = election
   tiebreak = check_setup(candidates, seats, election.tiebreak)
   check_terms(election.terms, seats)
@@ -228,8 +245,22 @@ export fn count(election: Election) -> Record fails Problem {
   proof votes_come_from_marks(rounds, marked, election.ballots, candidates, seats, quota, tiebreak)
   winners = elected_names(candidates, rounds[rounds.size - 1].standings)
   vacant_seats = seats - winners.size
-  Allotment { terms, vacant_terms, term_counts } =
-    give_out_terms(election.terms, winners, Poll { candidates, tiebreak, rankings })
+  poll = Poll { candidates, tiebreak, rankings }
+  Allotment { terms, vacant_terms, term_counts } = give_out_terms(election.terms, winners, poll)
+  prove every held in term_counts {
+    is_of_the_ballots(held, election.ballots, candidates)
+      and has_only_marked_votes(held, election.ballots)
+      and spells(
+        held.tiebreak,
+        held.candidates,
+        election.tiebreak.filter(name => held.candidates.has(name)),
+      )
+  } by {
+    term_count_is_of_the_ballots(held, poll, election.ballots)
+    term_votes_come_from_marks(held, election.ballots, candidates)
+    narrowing_keeps_the_draw(tiebreak, election.tiebreak, candidates, held.candidates)
+  }
+
   Record {
     candidates,
     seats,

@@ -7,7 +7,7 @@ import ./decide { Contest, quota_for }
 import ./piles { is_ranking }
 import ./round { Round, Votes, max_ballots }
 import ./setup { has_no_repeats, is_order_of }
-import ./term_promises { among, follows_the_rules }
+import ./term_promises { among, follows_the_rules, rankings_among }
 import ./trail { matches_ballots }
 
 // A count among winners. Everyone in it keeps their seat on the board, even if it eliminates them.
@@ -60,7 +60,7 @@ pub fn hold_term_count(
     narrowing_keeps_those_taking_part(choices, places, poll.candidates, taking_part)
   }
 
-  prove rankings == poll.rankings.map(choices => among(choices, poll.candidates, taking_part))
+  prove rankings == rankings_among(poll.rankings, poll.candidates, taking_part)
   rankings.retain(choices => not choices.is_empty())
   quota = quota_for(rankings.size, seats)
   tiebreak = narrow(poll.tiebreak, places)

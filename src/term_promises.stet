@@ -1,11 +1,14 @@
 // What a member can check about the terms of office, in the words of RULES.md. Only claims use
 // these, and they share no code with the count.
 
+import ./ballot { Ballot }
+import ./marks { rankings_on }
 import ./promises {
-  accounts_for, begins, eliminates_only_the_lowest, follows, is_final, is_listed_in_order,
-  names_elected,
+  accounts_for, begins, eliminates_only_the_lowest, follows, has_only_own_votes,
+  has_own_first_marks, is_final, is_listed_in_order, names_elected,
 }
 import ./term_count { TermCount }
+import ./trail { matches_ballots }
 
 // A term count makes each promise that the main count does about how its rounds go.
 pub spec fn follows_the_rules(held: TermCount) -> Bool {
@@ -31,6 +34,35 @@ pub spec fn follows_the_rules(held: TermCount) -> Bool {
     })
     and elected == names_elected(candidates, rounds[rounds.size - 1].standings)
     and elected.size == seats
+}
+
+// Each ballot is followed afresh down its choices among those taking part, or is set aside if it
+// was counted and has none.
+pub spec fn is_of_the_ballots(held: TermCount, ballots: [Ballot], candidates: [Text]) -> Bool {
+  opaque
+
+  cast = rankings_on(ballots, candidates)
+  rankings = rankings_among(cast, candidates, held.candidates)
+  held.ballots_used == rankings.count(choices => choices.size > 0)
+    and held.ballots_used + held.ballots_set_aside == cast.count(choices => choices.size > 0)
+    and matches_ballots(held.rounds, rankings, held.quota)
+}
+
+// This looks at the bare marks, so it would catch a mistake in the rule for leaving choices out.
+pub spec fn has_only_marked_votes(held: TermCount, ballots: [Ballot]) -> Bool {
+  opaque
+
+  held.rounds.size >= 1
+    and has_own_first_marks(held.rounds[0], ballots, held.candidates)
+    and every round in held.rounds { has_only_own_votes(round, ballots, held.candidates) }
+}
+
+pub spec fn rankings_among(
+  rankings: [List<Int>],
+  candidates: [Text],
+  taking_part: [Text],
+) -> [List<Int>] {
+  rankings.map(choices => among(choices, candidates, taking_part))
 }
 
 // These choices in order, less anyone who isn't taking part, as positions among those who are.

@@ -17,8 +17,7 @@ pub spec fn are_some_of(names: [Text], candidates: [Text]) -> Bool {
 pub spec fn is_held_on(held: TermCount, poll: Poll) -> Bool {
   opaque
 
-  used = poll.rankings
-    .map(choices => among(choices, poll.candidates, held.candidates))
+  used = rankings_among(poll.rankings, poll.candidates, held.candidates)
     .filter(choices => choices.size > 0)
   held.tiebreak == among(poll.tiebreak, poll.candidates, held.candidates)
     and held.ballots_used == used.size

@@ -1,0 +1,136 @@
+// Why a term count that's held on the main count's rankings is true to the ballots as marked.
+
+import ../ballot { Ballot }
+import ../marks { choices_on, rankings_on }
+import ../setup { has_no_repeats, spells }
+import ../term_count { Poll, TermCount, are_some_of, is_held_on }
+import ../term_promises {
+  among, follows_the_rules, has_only_marked_votes, is_of_the_ballots, rankings_among,
+}
+import ./harms {
+  are_true_to_marks, first_marks_are_counted, is_true_to_marks, reading_is_true_to_marks,
+  votes_come_from_marks,
+}
+import ./matching { matches_all_ballots }
+
+pub proof fn term_count_is_of_the_ballots(held: TermCount, poll: Poll, ballots: [Ballot]) {
+  spec cast = rankings_on(ballots, poll.candidates)
+
+  require is_held_on(held, poll)
+  require is_permutation(poll.rankings, cast.filter(choices => choices.size > 0))
+
+  claim is_of_the_ballots(held, ballots, poll.candidates)
+
+  counted = cast.filter(choices => choices.size > 0)
+  narrowed = rankings_among(poll.rankings, poll.candidates, held.candidates)
+  permutation_map(
+    poll.rankings,
+    counted,
+    choices => among(choices, poll.candidates, held.candidates),
+  )
+  permutation_filter(
+    narrowed,
+    rankings_among(counted, poll.candidates, held.candidates),
+    choices => choices.size > 0,
+  )
+  uncounted_ballots_are_not_used(cast, poll.candidates, held.candidates)
+  matches_all_ballots(
+    held.rounds,
+    narrowed.filter(choices => choices.size > 0),
+    rankings_among(cast, poll.candidates, held.candidates),
+    held.quota,
+  )
+}
+
+proof fn uncounted_ballots_are_not_used(
+  cast: [List<Int>],
+  candidates: [Text],
+  taking_part: [Text],
+) {
+  spec counted = cast.filter(choices => choices.size > 0)
+
+  claim rankings_among(counted, candidates, taking_part).filter(choices => choices.size > 0)
+    == rankings_among(cast, candidates, taking_part).filter(choices => choices.size > 0)
+
+  if cast.size > 0 {
+    uncounted_ballots_are_not_used(cast[..cast.size - 1], candidates, taking_part)
+  }
+}
+
+pub proof fn term_votes_come_from_marks(held: TermCount, ballots: [Ballot], candidates: [Text]) {
+  require has_no_repeats(candidates), are_some_of(held.candidates, candidates)
+  require follows_the_rules(held), is_of_the_ballots(held, ballots, candidates)
+
+  claim has_only_marked_votes(held, ballots)
+
+  cast = rankings_on(ballots, candidates)
+  rankings = rankings_among(cast, candidates, held.candidates)
+  reading_is_true_to_marks(ballots, candidates)
+  prove every at, ballot in ballots {
+    is_true_to_marks(rankings[at], ballot.ranks, held.candidates)
+  } by {
+    narrowing_is_true_to_marks(cast[at], ballot.ranks, candidates, held.candidates)
+  }
+
+  first_marks_are_counted(held.rounds, rankings, ballots, held.candidates, held.quota)
+  votes_come_from_marks(
+    held.rounds, rankings, ballots, held.candidates, held.seats, held.quota, held.tiebreak,
+  )
+}
+
+proof fn narrowing_is_true_to_marks(
+  choices: [Int],
+  ranks: [List<Text>],
+  candidates: [Text],
+  taking_part: [Text],
+) {
+  require are_some_of(taking_part, candidates), is_true_to_marks(choices, ranks, candidates)
+
+  claim is_true_to_marks(among(choices, candidates, taking_part), ranks, taking_part)
+
+  prove every place, name in taking_part {
+    if ranks.first() == [name] { among(choices, candidates, taking_part).first() == place }
+  } by {
+    first_choice_stays_first(place, choices, candidates, taking_part)
+  }
+}
+
+proof fn first_choice_stays_first(
+  place: Int,
+  choices: [Int],
+  candidates: [Text],
+  taking_part: [Text],
+) {
+  require has_no_repeats(taking_part), 0 <= place < taking_part.size
+  require choices.size >= 1, candidates.get(choices[0]) == taking_part[place]
+
+  claim among(choices, candidates, taking_part).first() == place
+
+  if choices.size > 1 {
+    first_choice_stays_first(place, choices[..choices.size - 1], candidates, taking_part)
+  }
+}
+
+pub proof fn narrowing_keeps_the_draw(
+  order: [Int],
+  drawn: [Text],
+  candidates: [Text],
+  taking_part: [Text],
+) {
+  require spells(order, candidates, drawn)
+
+  claim spells(
+    among(order, candidates, taking_part),
+    taking_part,
+    drawn.filter(name => taking_part.has(name)),
+  )
+
+  if order.size > 0 {
+    narrowing_keeps_the_draw(
+      order[..order.size - 1],
+      drawn[..order.size - 1],
+      candidates,
+      taking_part,
+    )
+  }
+}
