@@ -25,7 +25,10 @@ import ./src/setup {
   is_blank_name, is_sound_setup, spells,
 }
 import ./src/term_count { Poll, TermCount }
-import ./src/term_promises { follows_the_rules, has_only_marked_votes, is_of_the_ballots }
+import ./src/term_promises {
+  follows_the_rules, follows_the_steps, has_only_marked_votes, is_of_the_ballots, lengths_of,
+  rewards_its_winners, shares_out,
+}
 import ./src/terms { Allotment, Term, give_out_terms }
 import ./src/trail { matches_ballots }
 
@@ -227,6 +230,23 @@ export fn count(election: Election) -> Record fails Problem {
           election.tiebreak.filter(name => held.candidates.has(name)),
         )
     }
+  }
+
+  // With no list of terms, none are given out. Otherwise each winner gets exactly one of those
+  // listed, by the three steps in RULES.md, and the shortest are left vacant.
+  claim if succeeds {
+    Record { winners, terms, vacant_terms, term_counts, .. } = result
+    if election.terms.is_empty() {
+      terms == [] and vacant_terms == [] and term_counts == []
+    } else {
+      shares_out(election.terms, winners, terms, vacant_terms)
+        and follows_the_steps(winners, lengths_of(terms), term_counts, terms)
+    }
+  }
+
+  // Whatever the steps, winning a term count always brings a longer term than losing it.
+  claim if succeeds {
+    every held in result.term_counts { rewards_its_winners(held, result.terms) }
   }
 
   Election { candidates, seats, .. } = election

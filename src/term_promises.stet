@@ -8,7 +8,63 @@ import ./promises {
   has_own_first_marks, is_final, is_listed_in_order, names_elected,
 }
 import ./term_count { TermCount }
+import ./terms { Term }
 import ./trail { matches_ballots }
+
+// Each winner has one term, in the winners' order. With the vacant ones, they're just those listed.
+pub spec fn shares_out(listed: [Int], winners: [Text], given: [Term], vacant: [Int]) -> Bool {
+  opaque
+
+  given.map(term => term.winner) == winners
+    and is_permutation(lengths_of(given) + vacant, listed)
+    and (every i in 1..vacant.size { vacant[i - 1] >= vacant[i] })
+    and every term in given {
+      every months in vacant { months <= term.months }
+    }
+}
+
+pub spec fn lengths_of(given: [Term]) -> [Int] { given.map(term => term.months) }
+
+// With these people and terms left, the three steps call for just these counts, and give these
+// terms.
+pub spec fn follows_the_steps(
+  left: [Text],
+  terms: [Int],
+  counts: [TermCount],
+  given: [Term],
+) -> Bool {
+  if counts.is_empty() {
+    return every term in given {
+      if left.has(term.winner) {
+        every months in terms { term.months == months }
+      }
+    }
+  }
+
+  held = counts[0]
+  shortest = held.months_for_others
+  longer = terms.filter(months => months > shortest)
+  terms.has(shortest)
+    and (every months in terms { months >= shortest })
+    and longer.size >= 1
+    and held.candidates == left
+    and held.seats == longer.size
+    and (every term in given {
+      if left.has(term.winner) and not held.elected.has(term.winner) { term.months == shortest }
+    })
+    and follows_the_steps(held.elected, longer, counts[1..], given)
+}
+
+// Nobody whom a term count elects ends up with as short a term as somebody whom it doesn't.
+pub spec fn rewards_its_winners(held: TermCount, given: [Term]) -> Bool {
+  every term in given {
+    every other in given {
+      if held.elected.has(term.winner) and not held.elected.has(other.winner) {
+        term.months > other.months
+      }
+    }
+  }
+}
 
 // A term count makes each promise that the main count does about how its rounds go.
 pub spec fn follows_the_rules(held: TermCount) -> Bool {

@@ -2,8 +2,11 @@
 
 part proofs/terms
 
+import ./setup { has_no_repeats }
 import ./term_count { Poll, TermCount, are_some_of, hold_term_count, is_held_on, is_sound_poll }
-import ./term_promises { follows_the_rules }
+import ./term_promises {
+  follows_the_rules, follows_the_steps, lengths_of, rewards_its_winners, shares_out,
+}
 
 pub data Term { winner: Text, months: Int }
 
@@ -22,29 +25,36 @@ pub fn give_out_terms(listed: [Int], winners: [Text], poll: Poll) -> Allotment {
       and are_some_of(held.candidates, poll.candidates)
   }
 
+  claim if listed.is_empty() {
+    result.terms == [] and result.vacant_terms == [] and result.term_counts == []
+  } else {
+    shares_out(listed, winners, result.terms, result.vacant_terms)
+      and follows_the_steps(winners, lengths_of(result.terms), result.term_counts, result.terms)
+  }
+
+  claim every held in result.term_counts { rewards_its_winners(held, result.terms) }
+
   if listed.is_empty() {
     return Allotment { terms: [], vacant_terms: [], term_counts: [] }
   }
 
   longest_first = listed.sorted().reversed()
   term_counts = hold_term_counts(longest_first, winners, poll)
-  Allotment {
-    terms: winners.map(winner => Term {
-      winner,
-      months: term_of(winner, term_counts, longest_first[0]),
-    }),
-    vacant_terms: longest_first[winners.size..],
-    term_counts,
-  }
+  longest = longest_first[0]
+  terms = winners.map(winner => Term { winner, months: term_of(winner, term_counts, longest) })
+  prove is_permutation(longest_first, listed)
+  proof all_terms_are_given_out(listed, longest_first, winners, term_counts, terms)
+  Allotment { terms, vacant_terms: longest_first[winners.size..], term_counts }
 }
 
 // Those who are left always share the longest terms, one each.
 fn hold_term_counts(longest_first: [Int], winners: [Text], poll: Poll) -> List<TermCount> {
   proved require is_sound_poll(poll), are_some_of(winners, poll.candidates)
-  proved require longest_first.size >= winners.size, longest_first.sorted((a, b) => a > b)
+  proved require longest_first.size >= max(winners.size, 1), longest_first.sorted((a, b) => a > b)
 
   claim terminates
   claim never panics
+  claim settle_all_terms(result, winners, longest_first)
   claim every held in result {
     follows_the_rules(held)
       and is_held_on(held, poll)
@@ -55,6 +65,8 @@ fn hold_term_counts(longest_first: [Int], winners: [Text], poll: Poll) -> List<T
   while not left.is_empty() and longest_first[left.size - 1] < longest_first[0] {
     decreases left.size
     invariant left.size <= winners.size and are_some_of(left, poll.candidates)
+    invariant left == left_after(counts, winners)
+      and are_held_in_turn(counts, winners, longest_first)
     invariant every past in counts {
       follows_the_rules(past)
         and is_held_on(past, poll)
@@ -73,5 +85,7 @@ fn hold_term_counts(longest_first: [Int], winners: [Text], poll: Poll) -> List<T
 
 // The first term count that doesn't elect a winner settles their term.
 fn term_of(winner: Str, counts: [TermCount], longest: Int) -> Int {
+  claim result == months_for(winner, counts, longest)
+
   counts.first_where(held => not held.elected.has(winner))?.months_for_others else longest
 }
