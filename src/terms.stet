@@ -42,7 +42,6 @@ pub fn give_out_terms(listed: [Int], winners: [Text], poll: Poll) -> Allotment {
   term_counts = hold_term_counts(longest_first, winners, poll)
   longest = longest_first[0]
   terms = winners.map(winner => Term { winner, months: term_of(winner, term_counts, longest) })
-  prove is_permutation(longest_first, listed)
   proof all_terms_are_given_out(listed, longest_first, winners, term_counts, terms)
   Allotment { terms, vacant_terms: longest_first[winners.size..], term_counts }
 }
@@ -64,14 +63,8 @@ fn hold_term_counts(longest_first: [Int], winners: [Text], poll: Poll) -> List<T
   var counts = List<TermCount>(), left = copy winners
   while not left.is_empty() and longest_first[left.size - 1] < longest_first[0] {
     decreases left.size
-    invariant left.size <= winners.size and are_some_of(left, poll.candidates)
     invariant left == left_after(counts, winners)
       and are_held_in_turn(counts, winners, longest_first)
-    invariant every past in counts {
-      follows_the_rules(past)
-        and is_held_on(past, poll)
-        and are_some_of(past.candidates, poll.candidates)
-    }
 
     shortest = longest_first[left.size - 1]
     proof longer_terms_come_first(longest_first, shortest)

@@ -64,27 +64,6 @@ pub proof fn first_marks_are_counted(
   prove every candidate, name in candidates {
     votes_with(candidate, rankings, rounds[..1])
       >= 100_000 * ballots.count(ballot => ballot.ranks.first() == [name])
-  } by {
-    first_marks_are_held(candidate, rounds[..1], rankings, ballots, candidates)
-  }
-}
-
-proof fn first_marks_are_held(
-  candidate: Int,
-  rounds: [Round],
-  rankings: [List<Int>],
-  ballots: [Ballot],
-  candidates: [Text],
-) {
-  require are_true_to_marks(rankings, ballots, candidates)
-  require 0 <= candidate < candidates.size, rounds.size == 1
-
-  claim votes_with(candidate, rankings, rounds)
-    >= 100_000 * ballots.count(ballot => ballot.ranks.first() == [candidates[candidate]])
-
-  if ballots.size > 0 {
-    last = ballots.size - 1
-    first_marks_are_held(candidate, rounds, rankings[..last], ballots[..last], candidates)
   }
 }
 

@@ -8,8 +8,7 @@ import ../term_promises {
   among, follows_the_rules, has_only_marked_votes, is_of_the_ballots, rankings_among,
 }
 import ./harms {
-  are_true_to_marks, first_marks_are_counted, is_true_to_marks, reading_is_true_to_marks,
-  votes_come_from_marks,
+  first_marks_are_counted, is_true_to_marks, reading_is_true_to_marks, votes_come_from_marks,
 }
 import ./matching { matches_all_ballots }
 
@@ -28,6 +27,8 @@ pub proof fn term_count_is_of_the_ballots(held: TermCount, poll: Poll, ballots: 
     counted,
     choices => among(choices, poll.candidates, held.candidates),
   )
+
+  // The same ballots are used, in whatever order they come.
   permutation_filter(
     narrowed,
     rankings_among(counted, poll.candidates, held.candidates),
@@ -87,28 +88,6 @@ proof fn narrowing_is_true_to_marks(
   require are_some_of(taking_part, candidates), is_true_to_marks(choices, ranks, candidates)
 
   claim is_true_to_marks(among(choices, candidates, taking_part), ranks, taking_part)
-
-  prove every place, name in taking_part {
-    if ranks.first() == [name] { among(choices, candidates, taking_part).first() == place }
-  } by {
-    first_choice_stays_first(place, choices, candidates, taking_part)
-  }
-}
-
-proof fn first_choice_stays_first(
-  place: Int,
-  choices: [Int],
-  candidates: [Text],
-  taking_part: [Text],
-) {
-  require has_no_repeats(taking_part), 0 <= place < taking_part.size
-  require choices.size >= 1, candidates.get(choices[0]) == taking_part[place]
-
-  claim among(choices, candidates, taking_part).first() == place
-
-  if choices.size > 1 {
-    first_choice_stays_first(place, choices[..choices.size - 1], candidates, taking_part)
-  }
 }
 
 pub proof fn narrowing_keeps_the_draw(

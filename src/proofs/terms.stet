@@ -59,12 +59,12 @@ proof fn those_left_share_the_longest(counts: [TermCount], left: [Text], longest
   )
 
   longest = longest_first[0]
-  if counts.is_empty() {
-    prove left.map(name => months_for(name, counts, longest)) == longest_first[..left.size]
-  } else {
+  if counts.size > 0 {
     held = counts[0]
     later_counts_settle_the_rest(counts, left, longest_first)
     those_left_share_the_longest(counts[1..], held.elected, longest_first)
+
+    // Those whom the first count doesn't elect are as many as the terms of the shortest length.
     others = left.filter(name => not held.elected.has(name))
     splits_in_two(left, held.elected)
     permutation_map(held.elected + others, left, name => months_for(name, counts, longest))
@@ -87,7 +87,6 @@ proof fn splits_in_two(left: [Text], elected: [Text]) {
     (elected + others).count_of(name) == left.count_of(name)
   } by {
     appears_at_most_once(left, name)
-    appears_at_most_once(elected, name)
   }
 }
 
@@ -114,11 +113,8 @@ proof fn counts_follow_the_steps(
 
   claim follows_the_steps(left, terms, counts, given)
 
-  permutation_has_same_items(terms, longest_first[..left.size])
   if counts.size > 0 {
     held = counts[0]
-    later_counts_settle_the_rest(counts, left, longest_first)
-    permutation_filter(terms, longest_first[..left.size], months => months > held.months_for_others)
     keeps_the_longer_terms(longest_first[..left.size], held.months_for_others, held.seats)
     longer = terms.filter(months => months > held.months_for_others)
     counts_follow_the_steps(held.elected, longer, counts[1..], given, longest_first)
@@ -140,17 +136,10 @@ proof fn count_divides_the_terms(
   claim counts[i].elected.has(name)
     == (months_for(name, counts, longest_first[0]) > counts[i].months_for_others)
 
-  later_counts_settle_the_rest(counts, left, longest_first)
   if i > 0 {
-    later_counts_settle_the_rest(counts[1..], counts[0].elected, longest_first)
     count_divides_the_terms(i - 1, name, counts[1..], counts[0].elected, longest_first)
   } else {
     those_left_share_the_longest(counts[1..], counts[0].elected, longest_first)
-    permutation_all(
-      counts[0].elected.map(other => months_for(other, counts[1..], longest_first[0])),
-      longest_first[..counts[0].seats],
-      months => months > counts[0].months_for_others,
-    )
   }
 }
 
@@ -186,9 +175,6 @@ proof fn all_terms_are_given_out(
 
   those_left_share_the_longest(counts, winners, longest_first)
   prove lengths_of(given) == winners.map(name => months_for(name, counts, longest_first[0]))
-  permutation_has_same_items(lengths_of(given), longest_first[..winners.size])
-  prove longest_first[..winners.size] + longest_first[winners.size..] == longest_first
-  prove is_permutation(lengths_of(given) + longest_first[winners.size..], longest_first)
   counts_follow_the_steps(winners, lengths_of(given), counts, given, longest_first)
   prove every i, held in counts {
     every term in given {
