@@ -111,12 +111,12 @@ export fn count(election: Election) -> Record fails Problem {
   }
 
   // The terms are refused only if nothing else is wrong, and for their number ahead of a length.
-  claim if fails :wrong_number_of_terms(listed, wanted) {
+  claim if fails :wrong_number_of_terms(size, wanted) {
     is_sound_setup(election.candidates, election.seats, election.tiebreak)
-      and listed == election.terms.size
+      and size == election.terms.size
       and wanted == election.seats
-      and listed != 0
-      and listed != wanted
+      and size != 0
+      and size != wanted
   }
 
   claim if fails :term_too_short(at) {
@@ -249,11 +249,15 @@ export fn count(election: Election) -> Record fails Problem {
     every held in result.term_counts { rewards_its_winners(held, result.terms) }
   }
 
-  Election { candidates, seats, .. } = election
+  // To read the terms from `election` later would keep all its ballots in memory until then.
+  Election { candidates, seats, terms: listed, .. } = election
   tiebreak = check_setup(candidates, seats, election.tiebreak)
-  check_terms(election.terms, seats)
+  check_terms(listed, seats)
   readings = read_ballots(election.ballots, candidates)
   proof summary_is_of_the_ballots(readings, election.ballots, candidates)
+
+  // This comes before the rounds, so that the readings needn't stay in memory beside the rankings.
+  ballots = summarize(readings)
   rankings = rankings_of(readings)
   quota = quota_for(rankings.size, seats)
   rounds = count_rounds(rankings, candidates.size, Contest { seats, quota, tiebreak })
@@ -266,7 +270,7 @@ export fn count(election: Election) -> Record fails Problem {
   winners = elected_names(candidates, rounds[rounds.size - 1].standings)
   vacant_seats = seats - winners.size
   poll = Poll { candidates, tiebreak, rankings }
-  Allotment { terms, vacant_terms, term_counts } = give_out_terms(election.terms, winners, poll)
+  Allotment { terms, vacant_terms, term_counts } = give_out_terms(listed, winners, poll)
   prove every held in term_counts {
     is_of_the_ballots(held, election.ballots, candidates)
       and has_only_marked_votes(held, election.ballots)
@@ -285,7 +289,7 @@ export fn count(election: Election) -> Record fails Problem {
     candidates,
     seats,
     tiebreak,
-    ballots: summarize(readings),
+    ballots,
     quota,
     rounds,
     winners,
