@@ -2,10 +2,11 @@
 
 A library that counts ranked ballots for several board seats, by the single transferable vote. A Go
 program passes it the candidates, the number of seats, the ballots and a tiebreak order. It returns
-the winners, and a round-by-round record that any member can check.
+the winners, and a round-by-round record that any member can check. If the seats have different
+terms of office, the same ballots decide which winner gets which.
 
 **[RULES.md](RULES.md) is the page for members.** It gives the quota, the precision, and the rules
-for ties and mismarked ballots, with a worked example.
+for ties, mismarked ballots and terms, with worked examples.
 
 ## Try it
 This builds the library as a Go package, which needs Go 1.24 and no cgo. Then a small caller counts
@@ -15,7 +16,7 @@ the example from RULES.md and prints its report.
     cd hosts/go
     go run . < testdata/board.json
 
-`go test .` in that folder runs the Go tests.
+testdata/staggered.json is an election with "terms". `go test .` in that folder runs the Go tests.
 
 ## Call it from Go
 Add these lines to your go.mod, with the path to where you built the package:
@@ -59,11 +60,17 @@ is `{}`, since `{""}` has a name in it. In the rounds, a candidate is a position
 `record.Candidates`. `go doc -all stet/election` explains every field, and
 [report.go](hosts/go/report.go) shows how to print a record. Several goroutines may count at once.
 
-Positions and numbers of seats and ballots are `election.Int`, which is `int` on a 64-bit machine
-and `int64` on a 32-bit one. Use that name, and your code will build for both. On a 32-bit machine,
-a count that needs over 256 MiB gives an error, unless you raise that with
+To give out terms of office, list the months for each seat in any order, as in
+`Terms: []election.Int{36, 12}`. Then `record.Terms` has each winner's term, `record.VacantTerms`
+has any that are vacant, and `record.TermCounts` has the counts that decided them. **In a term
+count's rounds and tiebreak order, a candidate is a position in that count's own `Candidates`,** and
+not in the record's. With no list of terms, those three fields are empty.
+
+Positions, months and numbers of seats and ballots are `election.Int`, which is `int` on a 64-bit
+machine and `int64` on a 32-bit one. Use that name, and your code will build for both. On a 32-bit
+machine, a count that needs over 256 MiB gives an error, unless you raise that with
 `election.SetMemoryLimit`. In a trial with 30 candidates, a million ballots fitted and two million
-didn't.
+didn't. In one whose ballots averaged 15 ranks, about 475,000 fitted, with or without terms.
 
 If you keep elections as JSON, read them as [read.go](hosts/go/read.go) does. By itself,
 `encoding/json` alters damaged names and lets a repeated field overwrite the first, so votes can be
@@ -72,16 +79,19 @@ lost before the library sees them.
 An error is an `election.Problem` if there are no seats, a candidate's name is blank, two candidates
 have the same name, or the tiebreak order doesn't name each candidate once. A name is blank if it's
 empty, or has nothing but spaces, tabs, carriage returns and line feeds. `ProblemBlankCandidate`
-gives the position of the first one, from 0.
+gives the position of the first one, from 0. If nothing else is wrong, a list of terms is refused
+with `ProblemWrongNumberOfTerms` unless it has one for each seat, and then with
+`ProblemTermTooShort` if one is under 1 month.
 
 Text that isn't UTF-8 gives an `election.CallError` that says where it is. One such ballot stops the
 count, so check any write-in with `utf8.ValidString` when it's cast.
 
 ## What's proved
 These hold for every record that the library returns. The claims are in
-[election.stet](election.stet). Their terms restate RULES.md, and share no code with the count:
-[marks.stet](src/marks.stet) says how a ballot is read, [trail.stet](src/trail.stet) where it goes,
-and [promises.stet](src/promises.stet) how one round follows from another.
+[election.stet](election.stet). Their definitions restate RULES.md, and share no code with the
+count: [marks.stet](src/marks.stet) says how a ballot is read, [trail.stet](src/trail.stet) where it
+goes, [promises.stet](src/promises.stet) how one round follows from another, and
+[term_promises.stet](src/term_promises.stet) how the terms of office are given out.
 
 **The record is true to the ballots.**
 - Each ballot keeps just the choices that RULES.md gives it, however it's mismarked. One with a
@@ -93,7 +103,7 @@ and [promises.stet](src/promises.stet) how one round follows from another.
   in the same way.
 - Nobody ever has more votes than there are ballots with their name on. In round 1, everyone has a
   vote for each ballot with their name alone at its first rank.
-- Shuffling the ballots changes nothing in the record.
+- Shuffling the ballots, or the list of terms, changes nothing in the record.
 
 **The rounds follow the rules.**
 - In every round, the candidates' votes, the exhausted votes and what's lost to rounding add up to
@@ -111,6 +121,19 @@ and [promises.stet](src/promises.stet) how one round follows from another.
 - The winners, each round's elected candidates and each transfer's parcels are listed once each, in
   the order of the list of candidates.
 
+**The terms are given out by the rules.**
+- Terms never change who wins, or any line of the main count. With none listed, none are given out.
+- Otherwise each winner gets exactly one term, in the winners' order. Their terms and the vacant
+  ones are exactly those that were listed. The vacant ones are the shortest, listed longest first.
+- The term counts, who takes part in each, its seats and the terms that come of it are just what the
+  three steps in RULES.md call for. Everyone whom a term count elects serves longer than everyone
+  whom it doesn't.
+- In a term count, each counted ballot starts afresh with the choices that the main count read, less
+  anyone who isn't taking part. The numbers of ballots used and set aside are exact, and add up to
+  the ballots counted. The tiebreak order is the drawn one, among those taking part.
+- All that's said above about rounds holds in each term count too, for its own candidates, seats,
+  quota and ballots used.
+
 **Nothing that's marked can stop the count,** as long as its text is UTF-8. It never runs forever,
 no index is out of range, and no total overflows. Only a bad setup gives a `Problem`, which names
 something that really is wrong with it.
@@ -118,26 +141,30 @@ something that really is wrong with it.
 **No record has a candidate or a winner with a blank name.** An election with no seats is refused
 for that. Any other that has a blank candidate is refused with the position of the first one.
 
+**A bad list of terms is always refused,** but for its terms only if nothing else is wrong. The
+wrong number of terms is reported first, with both numbers, and then the first term under 1 month.
+
 ### Where the proofs stop
 - They cover the Stet source. They assume that Stet's standard library works as it says, and that
   memory doesn't run out.
 - They cover up to 90 trillion ballots, which is about all that a total can hold. That limit is
   checked on every call, and beyond it `Count` returns an error.
-- Nothing proves that the claims' terms say what RULES.md does. The Go recount below is a second
-  reading of that page.
+- Nothing proves that the claims' definitions say what RULES.md does. The Go recount below is a
+  second reading of that page.
 
 ## What's only tested
 - The Go that's generated from the proved source. The Go tests compare the ballot figures and every
   round with a plain recount. They do that for 5,000 invented elections, for every ballot of up to
   three ranks with up to three names at each in a race of two, and for an election with 100,000
-  ballots and 30 candidates, which the library counts in under a second.
+  ballots and 30 candidates, which the library counts in about a second. The 5,000 and the large one
+  are recounted with terms too. Eight term counts add about half to the large one's time.
 - That text which isn't UTF-8 is refused, and that several goroutines may count at once.
 - That a group with several quotas of ballots wins as many seats, in 2,000 elections of under 120
   ballots. It isn't always so in one that's large enough for rounding to lose a whole vote. With 9
   seats that takes over 12,000 ballots, and [election.tests](election.tests) has a case with 15,629
   in which a group misses a seat.
-- The wording of the message for a blank name.
-- That the order of the list of candidates favors nobody.
+- The wording of the messages for a blank name and a bad list of terms.
+- That the order of the list of candidates favors nobody, for a seat or for a term.
 - The Go caller's reading of JSON, and its printed report.
 - That the caller and its tests compile for 32-bit arm and 386. On x86-64 Linux, the 386 builds are
   run too. The arm builds are never run.

@@ -25,8 +25,7 @@ pub spec fn shares_out(listed: [Int], winners: [Text], given: [Term], vacant: [I
 
 pub spec fn lengths_of(given: [Term]) -> [Int] { given.map(term => term.months) }
 
-// With these people and terms left, the three steps call for just these counts, and give these
-// terms.
+// For those left and their terms, the three steps call for just these counts and given terms.
 pub spec fn follows_the_steps(
   left: [Text],
   terms: [Int],
