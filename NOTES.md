@@ -1,5 +1,11 @@
 # Notes
 
+## Open questions
+- Who is the runner-up if several continuing candidates are tied for the most votes? The ticket
+  doesn't say. For now it's the one who comes first in the tiebreak order, as earlier is better in
+  every other tie, and the record and the report show the tie, as rule 3 requires. Do the bylaws
+  agree?
+
 ## Rules that must always hold
 1. Every vote is accounted for in every round: it's with a candidate, exhausted, or lost to
    rounding.
@@ -17,6 +23,9 @@
     are exactly those that were listed.
 12. Every promise about the rounds of the main count holds in each term count too, and its ballots
     used and set aside add up to the ballots counted.
+13. There's exactly one runner-up whenever some candidate doesn't win, and the runner-up is never a
+    winner.
+14. Naming the runner-up never changes the winners, the rounds or the terms.
 
 ## Other rules
 The rules of the count itself are in RULES.md, which has to change whenever they do.
@@ -46,6 +55,9 @@ The rules of the count itself are in RULES.md, which has to change whenever they
   anything after the election. It takes a null or a missing field as empty.
 - Its report puts a name in quotes if it begins or ends with a space, or has a comma, a double quote
   or a control character.
-- If terms are listed, the report goes on after the winners with each term count, and ends with each
-  winner's term and any vacant terms. Wherever it shows somebody as eliminated in a term count, it
-  says that they still have a seat.
+- The report gives any runner-up straight after its line of winners, as in "Runner-up: Dee, with
+  4.00000 votes". If they were tied with other continuing candidates, the next line shows the tie.
+- If the runner-up was eliminated in a tie, that round shows the tie, and it isn't shown again.
+- If terms are listed, the report then goes on with each term count, and ends with each winner's
+  term and any vacant terms. Wherever it shows somebody as eliminated in a term count, it says that
+  they still have a seat.
