@@ -20,6 +20,7 @@ import ./src/proofs/term_ballots {
   narrowing_keeps_the_draw, term_count_is_of_the_ballots, term_votes_come_from_marks,
 }
 import ./src/round { Round, Votes, max_ballots }
+import ./src/runner_up { RunnerUp, find_runner_up }
 import ./src/setup {
   Problem, are_sound_terms, check_setup, check_terms, has_no_blanks, has_no_repeats, has_twice,
   is_blank_name, is_sound_setup, spells,
@@ -57,6 +58,8 @@ pub data Record {
   rounds: List<Round>,
   // The winners' names, in the order of the list of candidates.
   winners: List<Text>,
+  // This is absent if every candidate won, or there were none. A runner-up has no seat and no term.
+  runner_up: RunnerUp?,
   // This is 0 unless there were fewer candidates than seats.
   vacant_seats: Int,
   // Each winner's term, in the order of the winners. It's empty if the election listed no terms.
@@ -268,6 +271,7 @@ export fn count(election: Election) -> Record fails Problem {
   proof first_marks_are_counted(rounds, marked, election.ballots, candidates, quota)
   proof votes_come_from_marks(rounds, marked, election.ballots, candidates, seats, quota, tiebreak)
   winners = elected_names(candidates, rounds[rounds.size - 1].standings)
+  runner_up = find_runner_up(rounds, candidates, tiebreak)
   vacant_seats = seats - winners.size
   poll = Poll { candidates, tiebreak, rankings }
   Allotment { terms, vacant_terms, term_counts } = give_out_terms(listed, winners, poll)
@@ -293,6 +297,7 @@ export fn count(election: Election) -> Record fails Problem {
     quota,
     rounds,
     winners,
+    runner_up,
     vacant_seats,
     terms,
     vacant_terms,

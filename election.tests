@@ -315,3 +315,65 @@ test "the shortest terms are the vacant ones" {
   empty = count(with_terms(election_of("", 2, "", []), [12, 36]))
   expect empty.winners == [] and empty.terms == [] and empty.vacant_terms == [36, 12]
 }
+
+test "the runner-up is the one who's still continuing, whatever the terms" {
+  terms: List<Int> = each([], [36, 12])
+  record = count(with_terms(board(), terms))
+  expect record.winners == ["Ana", "Ben"]
+  expect record.runner_up == RunnerUp { name: "Dee", votes: 4, tied: [] }
+}
+
+test "of several who are continuing, the runner-up has the most votes" {
+  piles = [(7, "Ana"), (1, "Ben"), (3, "Cy"), (2, "Dee")]
+  record = count(election_of("Ana Ben Cy Dee", 1, "Ana Ben Cy Dee", piles))
+  expect record.rounds.size == 1 and record.winners == ["Ana"]
+  expect record.runner_up == RunnerUp { name: "Cy", votes: 3, tied: [] }
+}
+
+test "with nobody continuing, the runner-up is the last eliminated, with the votes they held" {
+  record = count(election_of("Ana Ben Cy", 1, "Ana Ben Cy", [(5, "Ana"), (4, "Ben"), (2, "Cy")]))
+  expect record.rounds.map(votes_in) == [[5, 4, 2], [5, 4, 0], [5, 0, 0]]
+  expect record.winners == ["Ana"]
+  expect record.runner_up == RunnerUp { name: "Ben", votes: 4, tied: [] }
+}
+
+test "the runner-up's votes include what was transferred to them" {
+  piles = [(11, "Ana Dee"), (5, "Ben"), (3, "Cy"), (1, "Dee")]
+  record = count(election_of("Ana Ben Cy Dee", 2, "Ana Ben Cy Dee", piles))
+  expect record.quota == 7
+  expect transfer_in(record.rounds[1]).parcels.map(parcel => parcel.worth_after) == [0.36363]
+  expect record.rounds[1..].map(round => transfer_in(round).from) == [0, 2, 3]
+  expect record.winners == ["Ana", "Ben"]
+  expect record.runner_up == RunnerUp { name: "Dee", votes: 4.99993, tied: [] }
+}
+
+test "there's no runner-up if nobody loses, even if a term count eliminates someone" {
+  election = election_of("Ana Ben Cy", 3, "Ana Ben Cy", [(7, "Ana Cy"), (3, "Ben"), (2, "Cy")])
+  record = count(with_terms(election, [12, 24, 36]))
+  expect record.term_counts[0].rounds[2].standings[1].status == :eliminated
+  expect record.runner_up is none
+  expect count(election_of("", 2, "", [])).runner_up is none
+}
+
+test "a runner-up needs no votes, and the winner's surplus doesn't move to find one" {
+  record = count(election_of("Ana Ben", 1, "Ana Ben", [(3, each("Ana", "Ana Ben"))]))
+  expect record.rounds.size == 1
+  expect record.runner_up == RunnerUp { name: "Ben", votes: 0, tied: [] }
+}
+
+test "the first in the tiebreak order of those tied for the most votes is the runner-up" {
+  piles = [(9, "A"), (2, "B"), (2, "C"), (2, "D"), (1, "E")]
+  record = count(election_of("A B C D E", 1, "E C A D B", piles))
+  expect record.runner_up == RunnerUp { name: "C", votes: 2, tied: [2, 3, 1] }
+}
+
+test "a tie below the runner-up isn't recorded" {
+  record = count(election_of("A B C D", 1, "A B C D", [(9, "A"), (1, "B"), (1, "C"), (2, "D")]))
+  expect record.runner_up == RunnerUp { name: "D", votes: 2, tied: [] }
+}
+
+test "a tie that eliminated the runner-up is recorded in its round alone" {
+  record = count(election_of("A B C D", 2, "A B C D", [(1, "A")]))
+  expect record.rounds[1..].map(transfer_in).map(transfer => transfer.tied) == [[1, 2, 3], [1, 2]]
+  expect record.runner_up == RunnerUp { name: "C", votes: 0, tied: [] }
+}

@@ -83,10 +83,10 @@ pub fn decide(standings: [Standing], contest: Contest) -> Decision {
 }
 
 // Returns the candidates who stand just as this one does, this one included, in tiebreak order.
-fn level_with(candidate: Int, standings: [Standing], tiebreak: [Int]) -> List<Int> {
+pub fn level_with(candidate: Int, standings: [Standing], tiebreak: [Int]) -> List<Int> {
   tiebreak.filter(other => standings[other] == standings[candidate])
 }
 
-fn as_tie(level: [Int]) -> List<Int> {
+pub fn as_tie(level: [Int]) -> List<Int> {
   if level.size > 1 { level } else { [] }
 }
