@@ -44,10 +44,10 @@ func TestNobodyIsEliminatedAheadOfSomeoneWithFewerVotes(t *testing.T) {
 	})
 }
 
-// If another draw would have changed anything, the round where the counts part has to show a tie.
+// If another draw would have changed anything, the record has to show a tie where the counts part.
 func TestTheDrawMattersOnlyWhereTheRecordShowsATie(t *testing.T) {
 	random := rand.New(rand.NewPCG(1, 1))
-	decided := map[election.Reason]int{}
+	decided, runnersUpDecided := map[election.Reason]int{}, 0
 	forManyElections(t, func(t *testing.T, e election.Election, record election.Record) {
 		e.Tiebreak = shuffled(random, e.Tiebreak)
 		other := mustCount(t, e)
@@ -63,10 +63,24 @@ func TestTheDrawMattersOnlyWhereTheRecordShowsATie(t *testing.T) {
 		if !slices.Equal(record.Winners, other.Winners) {
 			t.Errorf("the draw changed the winners from %v to %v", record.Winners, other.Winners)
 		}
+		if name := runnerUpName(other); name != runnerUpName(record) {
+			if !slices.Contains(record.RunnerUp.Tied, election.Int(slices.Index(e.Candidates, name))) {
+				t.Errorf("another draw makes %s the runner-up, and the record shows %+v", name, record.RunnerUp)
+			}
+			runnersUpDecided++
+		}
 	})
-	if decided[election.ReasonSurplus] == 0 || decided[election.ReasonElimination] == 0 {
-		t.Errorf("a kind of tie was never tried: %v", decided)
+	if decided[election.ReasonSurplus] == 0 || decided[election.ReasonElimination] == 0 || runnersUpDecided == 0 {
+		t.Errorf("a kind of tie was never tried: %v, and %d for the runner-up", decided, runnersUpDecided)
 	}
+}
+
+// runnerUpName is empty if there's no runner-up, since no candidate's name is.
+func runnerUpName(record election.Record) string {
+	if record.RunnerUp == nil {
+		return ""
+	}
+	return record.RunnerUp.Name
 }
 
 func TestShufflingChangesNothing(t *testing.T) {
@@ -83,9 +97,13 @@ func TestTheOrderOfCandidatesFavorsNobody(t *testing.T) {
 	random := rand.New(rand.NewPCG(3, 3))
 	forManyElections(t, func(t *testing.T, e election.Election, record election.Record) {
 		e.Candidates = shuffled(random, e.Candidates)
-		winners := slices.Sorted(slices.Values(mustCount(t, e).Winners))
+		other := mustCount(t, e)
+		winners := slices.Sorted(slices.Values(other.Winners))
 		if !slices.Equal(winners, record.Winners) {
 			t.Errorf("got %v, and then %v", record.Winners, winners)
+		}
+		if runnerUpName(other) != runnerUpName(record) {
+			t.Errorf("got the runner-up %+v, and then %+v", record.RunnerUp, other.RunnerUp)
 		}
 	})
 }

@@ -68,6 +68,9 @@ func expectRecount(t *testing.T, e election.Election, record election.Record) {
 			return
 		}
 	}
+	if want := runnerUpByHand(e, rounds); !reflect.DeepEqual(record.RunnerUp, want) {
+		t.Errorf("got the runner-up %+v, want %+v", record.RunnerUp, want)
+	}
 }
 
 var votes = election.VotesFromUnits
@@ -153,6 +156,31 @@ func recount(e election.Election) (quota int64, rounds []election.Round, winners
 		moveByHand(transfer, kept, papers, totals, status)
 		lost += transfer.LostToRounding.Units()
 	}
+}
+
+// runnerUpByHand picks the runner-up out of the standings, as a member would.
+func runnerUpByHand(e election.Election, rounds []election.Round) *election.RunnerUp {
+	// Going back from the last round, this is the first in which someone who lost was continuing.
+	last := rounds[len(rounds)-1].Standings
+	for _, round := range slices.Backward(rounds) {
+		var losers []election.Int
+		totals := make([]int64, len(e.Candidates))
+		for _, name := range e.Tiebreak {
+			at := slices.Index(e.Candidates, name)
+			totals[at] = round.Standings[at].Votes.Units()
+			if round.Standings[at].Status == election.StatusContinuing && last[at].Status != election.StatusElected {
+				losers = append(losers, election.Int(at))
+			}
+		}
+		if most := extreme(losers, totals, +1); len(most) > 0 {
+			runnerUp := election.RunnerUp{Name: e.Candidates[most[0]], Votes: votes(totals[most[0]]), Tied: most}
+			if len(most) == 1 {
+				runnerUp.Tied = []election.Int{}
+			}
+			return &runnerUp
+		}
+	}
+	return nil
 }
 
 // readByHand returns a ballot's choices, and the position of its first shared rank, or else -1.
