@@ -35,6 +35,9 @@ func report(record election.Record) string {
 	writeRounds(&out, count)
 
 	fmt.Fprintf(&out, "\nWinners: %s\n", strings.Join(quoteUnclear(record.Winners), ", "))
+	if record.RunnerUp != nil {
+		writeRunnerUp(&out, count, *record.RunnerUp)
+	}
 	if record.VacantSeats > 0 {
 		fmt.Fprintf(&out, "Vacant seats: %d\n", record.VacantSeats)
 	}
@@ -46,6 +49,12 @@ func report(record election.Record) string {
 		writeTerms(&out, record)
 	}
 	return out.String()
+}
+
+func writeRunnerUp(out io.Writer, count tally, runnerUp election.RunnerUp) {
+	name := quoteIfUnclear(runnerUp.Name)
+	fmt.Fprintf(out, "Runner-up: %s, with %v votes\n", name, runnerUp.Votes)
+	writeAnyTie(out, count, runnerUp.Tied, runnerUp.Votes, name, "first")
 }
 
 func writeTermCount(out io.Writer, number int, held election.TermCount) {
@@ -109,10 +118,7 @@ func writeTransfer(out io.Writer, count tally, transfer election.Transfer) {
 		}
 		tieRule = "last"
 	}
-	if len(transfer.Tied) > 0 {
-		fmt.Fprintf(out, "  Tied at %v: %s. Of these, %s comes %s in the tiebreak order.\n",
-			transfer.Held, names(count, transfer.Tied), from, tieRule)
-	}
+	writeAnyTie(out, count, transfer.Tied, transfer.Held, from, tieRule)
 
 	for _, parcel := range transfer.Parcels {
 		place := "exhausted"
@@ -124,6 +130,13 @@ func writeTransfer(out io.Writer, count tally, transfer election.Transfer) {
 	}
 	if transfer.LostToRounding.Units() > 0 {
 		fmt.Fprintf(out, "  %v lost to rounding\n", transfer.LostToRounding)
+	}
+}
+
+func writeAnyTie(out io.Writer, count tally, tied []election.Int, held election.Votes, picked, tieRule string) {
+	if len(tied) > 0 {
+		fmt.Fprintf(out, "  Tied at %v: %s. Of these, %s comes %s in the tiebreak order.\n",
+			held, names(count, tied), picked, tieRule)
 	}
 }
 

@@ -78,6 +78,32 @@ func TestReportExplainsRarerEvents(t *testing.T) {
 	}
 }
 
+func TestReportEndsWithAnyRunnerUp(t *testing.T) {
+	const threeForAna = `"ballots": [{"ranks": [["Ana"]]}, {"ranks": [["Ana"]]}, {"ranks": [["Ana"]]}]`
+	for _, c := range []struct{ input, want string }{
+		{
+			`{"candidates": ["Ana", "Ben, Jr."], "seats": 1, "tiebreak": ["Ana", "Ben, Jr."], ` + threeForAna + `}`,
+			"Winners: Ana\nRunner-up: \"Ben, Jr.\", with 0.00000 votes\n",
+		},
+		{
+			`{"candidates": ["Ana", "Cy", "Ben, Jr."], "seats": 1, "tiebreak": ["Ben, Jr.", "Ana", "Cy"], ` + threeForAna + `}`,
+			"Winners: Ana\nRunner-up: \"Ben, Jr.\", with 0.00000 votes\n" +
+				"  Tied at 0.00000: \"Ben, Jr.\", Cy. Of these, \"Ben, Jr.\" comes first in the tiebreak order.\n",
+		},
+		{
+			// Round 2 eliminates Ben, and shows the tie.
+			`{"candidates": ["Ana", "Ben"], "seats": 1, "tiebreak": ["Ana", "Ben"],
+				"ballots": [{"ranks": [["Ana"]]}, {"ranks": [["Ben"]]}]}`,
+			"Winners: Ana\nRunner-up: Ben, with 1.00000 votes\n",
+		},
+		{`{"seats": 2}`, "Winners: \nVacant seats: 2\n"},
+	} {
+		if got := mustReport(t, c.input); !strings.HasSuffix(got, c.want) {
+			t.Errorf("got:\n%s\nwant it to end with %q", got, c.want)
+		}
+	}
+}
+
 func TestATieOfTwoDoesntReadAsATieOfFour(t *testing.T) {
 	candidates := []string{"Lee, Kim", "Ray, Ana"}
 	got := report(mustCount(t, election.Election{Candidates: candidates, Seats: 1, Tiebreak: candidates}))

@@ -39,3 +39,4 @@ Round 3: Cy is eliminated, with 4.00000 votes
   Ben is elected, having reached the quota.
 
 Winners: Ana, Ben
+Runner-up: Dee, with 4.00000 votes
