@@ -50,11 +50,25 @@ Whatever part of the surplus that leaves behind is **lost to rounding**. It's ne
 In every round, the candidates' votes, the exhausted total and the total lost to rounding add up to
 exactly the number of counted ballots.
 
+## The runner-up
+The **runner-up** is the alternate director, who steps in if a winner leaves the board. They're
+named once the count is over. No ballots move for this, and there are no more rounds.
+
+- If anyone is still continuing, the runner-up is the one of them with the most votes in the last
+  round. Those are their votes.
+- Otherwise it's the last candidate who was eliminated, with the votes that they held when they were
+  eliminated, though the last round shows them with 0.
+- If every candidate wins, or there are no candidates, there's no runner-up.
+
+A runner-up needs no minimum number of votes. They get no seat and no term, and the term counts (see
+below) play no part in naming them.
+
 ## Ties
 Before the count, all the candidates are drawn into a **tiebreak order**, where earlier is better.
 
 - If several are tied for the fewest votes, the one who comes last in that order is eliminated.
 - If several are tied for the largest surplus, the surplus of the one who comes first moves first.
+- If several continuing candidates are tied for runner-up, it's the one who comes first.
 
 That order alone settles a tie, and earlier rounds play no part. The record lists everyone who was
 tied, in that order. Nothing else is left to chance.
@@ -98,6 +112,8 @@ eliminated. Cy's 4 ballots go to Ben, who passes the quota and takes the second 
 | Exhausted | 0.00000 | 0.66666 | 0.66666 |
 | Lost to rounding | 0.00000 | 0.00002 | 0.00002 |
 | In all | 20.00000 | 20.00000 | 20.00000 |
+
+Ana and Ben win. Only Dee is still continuing, so Dee is the runner-up, with 4.00000 votes.
 
 ## Who gets which term
 An election may list a **term** for each seat, as a whole number of months. The count above is the
