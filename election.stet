@@ -20,7 +20,8 @@ import ./src/proofs/term_ballots {
   narrowing_keeps_the_draw, term_count_is_of_the_ballots, term_votes_come_from_marks,
 }
 import ./src/round { Round, Votes, max_ballots }
-import ./src/runner_up { RunnerUp, find_runner_up }
+import ./src/runner_up { RunnerUp, find_runner_up, the_rules_thin_the_field }
+import ./src/runner_up_promises { is_found_by_the_rules, passes_over_nobody }
 import ./src/setup {
   Problem, are_sound_terms, check_setup, check_terms, has_no_blanks, has_no_repeats, has_twice,
   is_blank_name, is_sound_setup, spells,
@@ -216,6 +217,25 @@ export fn count(election: Election) -> Record fails Problem {
     }
   }
 
+  // There's a runner-up just if some candidate doesn't win, and it's one of those who don't.
+  claim if succeeds {
+    match result.runner_up {
+      some(runner_up) =>
+        election.candidates.has(runner_up.name) and not result.winners.has(runner_up.name)
+      none => every name in election.candidates { result.winners.has(name) }
+    }
+  }
+
+  // The runner-up and their votes come from the main count by the rules, with any tie shown.
+  claim if succeeds and result.runner_up is some(runner_up) {
+    is_found_by_the_rules(runner_up, result.rounds, result.candidates, result.tiebreak)
+  }
+
+  // Whatever those rules, nobody else who lost ever had more votes than the runner-up.
+  claim if succeeds and result.runner_up is some(runner_up) {
+    passes_over_nobody(runner_up, result.rounds)
+  }
+
   // Each of those promises about how the rounds go holds in every term count too.
   claim if succeeds {
     every held in result.term_counts { follows_the_rules(held) }
@@ -271,6 +291,7 @@ export fn count(election: Election) -> Record fails Problem {
   proof first_marks_are_counted(rounds, marked, election.ballots, candidates, quota)
   proof votes_come_from_marks(rounds, marked, election.ballots, candidates, seats, quota, tiebreak)
   winners = elected_names(candidates, rounds[rounds.size - 1].standings)
+  proof the_rules_thin_the_field(rounds, candidates.size, seats, quota, tiebreak)
   runner_up = find_runner_up(rounds, candidates, tiebreak)
   vacant_seats = seats - winners.size
   poll = Poll { candidates, tiebreak, rankings }

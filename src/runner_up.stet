@@ -1,7 +1,14 @@
 // Names the runner-up, from the finished rounds of the main count.
 
+part proofs/runner_up
+
 import ./decide { as_tie, level_with }
-import ./round { Round, Votes }
+import ./promises { begins, delivered, follows }
+import ./round { Round, Standing, Transfer, Votes }
+import ./runner_up_promises {
+  has_standing, is_found_by_the_rules, is_last_out, leads_the_continuing, passes_over_nobody,
+}
+import ./setup { has_no_repeats, is_order_of }
 
 // The candidate who came closest to a seat without winning one.
 pub data RunnerUp {
@@ -15,19 +22,42 @@ pub data RunnerUp {
 }
 
 pub fn find_runner_up(rounds: [Round], candidates: [Text], tiebreak: [Int]) -> RunnerUp? {
+  proved require thin_the_field(rounds, candidates.size)
+  proved require has_no_repeats(candidates), is_order_of(tiebreak, candidates.size)
+
+  spec last = rounds[rounds.size - 1].standings
+
+  claim terminates
+  claim never panics
+  claim (result is none) == every standing in last { standing.status == :elected }
+  claim if result is some(runner_up) {
+    candidates.find(runner_up.name) is some(candidate)
+      and last[candidate].status != :elected
+      and is_found_by_the_rules(runner_up, rounds, candidates, tiebreak)
+      and passes_over_nobody(runner_up, rounds)
+  }
+
   standings = rounds[rounds.size - 1].standings
   continuing = tiebreak.filter(candidate => standings[candidate].status == :continuing)
   if continuing.max_by(candidate => standings[candidate].votes) is some(leader) {
     level = level_with(leader, standings, tiebreak)
     votes = standings[leader].votes
-    return RunnerUp { name: candidates[level[0]], votes, tied: as_tie(level) }
+    runner_up = RunnerUp { name: candidates[level[0]], votes, tied: as_tie(level) }
+    prove leads_the_continuing(runner_up, level[0], last, tiebreak)
+    proof the_leader_passes_over_nobody(runner_up, leader, rounds, candidates.size)
+    return runner_up
   }
 
-  for round in reverse rounds {
+  for at, round in reverse rounds {
+    invariant every i in at..rounds.size { not eliminates(rounds[i]) }
+
     if round.transfer is some(transfer) and transfer.reason == :elimination {
-      return RunnerUp { name: candidates[transfer.from], votes: transfer.held, tied: [] }
+      runner_up = RunnerUp { name: candidates[transfer.from], votes: transfer.held, tied: [] }
+      proof the_last_out_passes_over_nobody(runner_up, at, transfer, rounds, candidates.size)
+      return runner_up
     }
   }
 
+  proof stays_out(0, rounds.size - 1, rounds, candidates.size)
   none
 }
