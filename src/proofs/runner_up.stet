@@ -45,10 +45,6 @@ pub proof fn the_rules_thin_the_field(
   claim thin_the_field(rounds, candidates)
 
   prove every i in 1..rounds.size { thins_the_field(rounds[i - 1].standings, rounds[i]) } by {
-    prove every standing in rounds[i - 1].standings {
-      standing.status != :continuing or standing.votes < quota
-    }
-
     a_round_thins_the_field(rounds[i - 1], rounds[i], seats, quota, tiebreak)
   }
 }
@@ -90,7 +86,6 @@ proof fn was_never_ahead(candidate: Int, rival: Int, k: Int, rounds: [Round], ca
   }
 
   if k > 0 {
-    prove thins_the_field(rounds[k - 1].standings, rounds[k])
     is_just_out = rounds[k - 1].standings[candidate].status == :continuing
     was_never_ahead(
       candidate,
@@ -129,8 +124,6 @@ proof fn the_leader_passes_over_nobody(
       was_never_ahead(candidate, rival, rounds.size - 1, rounds, candidates)
     }
   }
-
-  unfold passes_over_nobody(runner_up, rounds)
 }
 
 // With no elimination after round k, the same candidates are out from then on, and gain no votes.
@@ -144,10 +137,7 @@ proof fn stays_out(k: Int, later: Int, rounds: [Round], candidates: Int) {
       and (standing.status != :eliminated or standing.votes <= then.votes)
   }
 
-  if later > k {
-    stays_out(k, later - 1, rounds, candidates)
-    prove thins_the_field(rounds[later - 1].standings, rounds[later])
-  }
+  if later > k { stays_out(k, later - 1, rounds, candidates) }
 }
 
 spec fn eliminates(round: Round) -> Bool {
@@ -174,7 +164,6 @@ proof fn the_last_out_passes_over_nobody(
   claim is_last_out(transfer.from, rounds[k].standings, last)
   claim passes_over_nobody(runner_up, rounds)
 
-  prove thins_the_field(rounds[k - 1].standings, rounds[k])
   stays_out(k, rounds.size - 1, rounds, candidates)
   prove every candidate, standing in last {
     if standing.status == :eliminated {
@@ -190,6 +179,4 @@ proof fn the_last_out_passes_over_nobody(
       }
     }
   }
-
-  unfold passes_over_nobody(runner_up, rounds)
 }
