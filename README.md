@@ -2,11 +2,11 @@
 
 A library that counts ranked ballots for several board seats, by the single transferable vote. A Go
 program passes it the candidates, the number of seats, the ballots and a tiebreak order. It returns
-the winners, and a round-by-round record that any member can check. If the seats have different
-terms of office, the same ballots decide which winner gets which.
+the winners, the runner-up, and a round-by-round record that any member can check. If the seats have
+different terms of office, the same ballots decide which winner gets which.
 
 **[RULES.md](RULES.md) is the page for members.** It gives the quota, the precision, and the rules
-for ties, mismarked ballots and terms, with worked examples.
+for ties, mismarked ballots, the runner-up and terms, with worked examples.
 
 ## Try it
 This builds the library as a Go package, which needs Go 1.24 and no cgo. Then a small caller counts
@@ -60,6 +60,10 @@ is `{}`, since `{""}` has a name in it. In the rounds, a candidate is a position
 `record.Candidates`. `go doc -all stet/election` explains every field, and
 [report.go](hosts/go/report.go) shows how to print a record. Several goroutines may count at once.
 
+`record.RunnerUp` has the runner-up's `Name` and `Votes`. It's nil if every candidate wins, or there
+are none. If the tiebreak order picked them from several continuing candidates with the most votes,
+its `Tied` lists those candidates, as positions in `record.Candidates`.
+
 To give out terms of office, list the months for each seat in any order, as in
 `Terms: []election.Int{36, 12}`. Then `record.Terms` has each winner's term, `record.VacantTerms`
 has any that are vacant, and `record.TermCounts` has the counts that decided them. **In a term
@@ -90,7 +94,8 @@ count, so check any write-in with `utf8.ValidString` when it's cast.
 These hold for every record that the library returns. The claims are in
 [election.stet](election.stet). Their definitions restate RULES.md, and share no code with the
 count: [marks.stet](src/marks.stet) says how a ballot is read, [trail.stet](src/trail.stet) where it
-goes, [promises.stet](src/promises.stet) how one round follows from another, and
+goes, [promises.stet](src/promises.stet) how one round follows from another,
+[runner_up_promises.stet](src/runner_up_promises.stet) who the runner-up is, and
 [term_promises.stet](src/term_promises.stet) how the terms of office are given out.
 
 **The record is true to the ballots.**
@@ -121,8 +126,17 @@ goes, [promises.stet](src/promises.stet) how one round follows from another, and
 - The winners, each round's elected candidates and each transfer's parcels are listed once each, in
   the order of the list of candidates.
 
+**The runner-up is named by the rules.**
+- There's exactly one whenever some candidate doesn't win, and otherwise there's none. The runner-up
+  is a candidate, and never a winner.
+- It's the continuing candidate with the most votes in the main count's last round, with those
+  votes. If several have that many, the record lists them all, and it's the first in the tiebreak
+  order. If nobody is continuing, it's the last to be eliminated, with the votes that they held.
+- In no round of the main count did anyone who lost have more votes than the runner-up is given.
+
 **The terms are given out by the rules.**
-- Terms never change who wins, or any line of the main count. With none listed, none are given out.
+- Terms never change who wins, the runner-up, or any line of the main count. With none listed, none
+  are given out.
 - Otherwise each winner gets exactly one term, in the winners' order. Their terms and the vacant
   ones are exactly those that were listed. The vacant ones are the shortest, listed longest first.
 - The term counts, who takes part in each, its seats and the terms that come of it are just what the
@@ -153,18 +167,19 @@ wrong number of terms is reported first, with both numbers, and then the first t
   second reading of that page.
 
 ## What's only tested
-- The Go that's generated from the proved source. The Go tests compare the ballot figures and every
-  round with a plain recount. They do that for 5,000 invented elections, for every ballot of up to
-  three ranks with up to three names at each in a race of two, and for an election with 100,000
-  ballots and 30 candidates, which the library counts in about a second. The 5,000 and the large one
-  are recounted with terms too. Eight term counts add about half to the large one's time.
+- The Go that's generated from the proved source. The Go tests compare the ballot figures, every
+  round and the runner-up with a plain recount. They do that for 5,000 invented elections, for every
+  ballot of up to three ranks with up to three names at each in a race of two, and for an election
+  with 100,000 ballots and 30 candidates, which the library counts in about a second. The 5,000 and
+  the large one are recounted with terms too. Eight term counts add about half to the large one's
+  time.
 - That text which isn't UTF-8 is refused, and that several goroutines may count at once.
 - That a group with several quotas of ballots wins as many seats, in 2,000 elections of under 120
   ballots. It isn't always so in one that's large enough for rounding to lose a whole vote. With 9
   seats that takes over 12,000 ballots, and [election.tests](election.tests) has a case with 15,629
   in which a group misses a seat.
 - The wording of the messages for a blank name and a bad list of terms.
-- That the order of the list of candidates favors nobody, for a seat or for a term.
+- That the order of the list of candidates favors nobody, for a seat, for a term or as runner-up.
 - The Go caller's reading of JSON, and its printed report.
 - That the caller and its tests compile for 32-bit arm and 386. On x86-64 Linux, the 386 builds are
   run too. The arm builds are never run.
