@@ -1,0 +1,52 @@
+# Reviews
+
+## 2027-01-06, of cd77853
+**No bug was found.**
+
+### What was tried
+All of it went through the released Go package.
+
+- 20,000 invented elections, against a new recount written from RULES.md. Every line of the printed
+  report matched, on amd64 and on 386. They had every kind of mismark, odd names, vacant seats, and
+  seats and terms up to 2^63 - 1. About 6,500 had term counts, and 1,200 a tie for runner-up.
+- JSON that was cut short, given twice, or had nulls, wrong types, broken escapes or a field that
+  was repeated under another spelling. Each was read or refused as NOTES.md says.
+- Size. A million ballots of 10 ranks, with 30 candidates and 8 term counts, took 9 s. The slowest
+  on amd64 was 90,000 identical ballots of 30 ranks with 28 term counts, at 11 s. 2,000 candidates,
+  or one ballot with a million ranks, took under a second to count. On 386, 450,000 ballots of 15
+  ranks fitted, with terms, and so did four counts of 400,000 at once.
+- A record stays the same when the caller changes the election, appends to the record's lists,
+  counts again, or saves it as JSON and reads it back.
+
+### For the owner to decide
+Each of these follows the written rules, but could hurt somebody.
+
+1. **A difference that can't be seen can cost a candidate every vote.** Ana and Ben stand for 1
+   seat, and her name has a byte order mark (U+FEFF) before it in the candidates and the tiebreak
+   order, as the first line of a saved file may. All 3 ballots rank "Ana", and then "Ben". Ben wins,
+   and the report shows an ordinary-looking Ana with 0 votes. The only sign is "3 had an unknown
+   name". It's the same if the é in José is one character in the list and two on the ballots. Should
+   the record list the unknown names, or the report show such characters?
+2. **The alternate director can be somebody whom hardly anyone ranked.** Ana, Ben and Cy stand for 1
+   seat. 99 ballots rank Ana and then Ben, and 1 ranks only Cy. The runner-up is Cy, with 1 vote. If
+   all 100 rank Ana and then Ben, the draw picks the runner-up, and it can be Cy, who's on no
+   ballot. The ticket says that no ballots move for this. Is that what the bylaws want? NOTES.md's
+   question about a tie for runner-up is still open too.
+3. **Rounding can cost a group a seat when far less than a whole vote is lost.** You've accepted
+   that rounding may decide a seat, but README.md said that this takes a whole vote. Ten candidates
+   stand for 9 seats, with the 12,399 ballots below, so the quota is 1,240. The 7,440 that rank A to
+   F are exactly 6 quotas, and win 5 seats. F is eliminated with 1239.66625 votes, behind X, Y and Z
+   with 1239.66654 each, and only 0.33413 is lost to rounding. This case was built for the purpose,
+   and a search of this kind found none smaller.
+
+   | Ballots | Choices |
+   |-:|-|
+   | 7,377 | A, B, C, D, E, F |
+   | 5 | D, E, F, A, B, C |
+   | 58 | E, F, A, B, C, D |
+   | 414 each | W then X; W then Y; W then Z |
+   | 1,239 each | X; Y; Z |
+
+Two more gaps behave as you've already decided. With no counted ballots, the draw fills the seats,
+even if the caller's JSON just leaves out "ballots". A candidate whose name is only a zero-width
+space is accepted, and can win, so the report seems to say "Winners: , Ben".
