@@ -99,9 +99,10 @@ goes, [promises.stet](src/promises.stet) how one round follows from another,
 [term_promises.stet](src/term_promises.stet) how the terms of office are given out.
 
 **The record is true to the ballots.**
-- Each ballot keeps just the choices that RULES.md gives it, however it's mismarked. One with a
-  candidate at every rank, and no repeats, is read just as it was marked.
-- The numbers of counted, blank and spoiled ballots are exact, and so is each mismark figure.
+- Each ballot keeps just the choices that RULES.md gives it, however it's mismarked. One with
+  exactly one candidate at each rank, and no repeats, is read just as it was marked.
+- The numbers of counted, blank and spoiled ballots are exact. So are the numbers with each kind of
+  mismark, which leave out anything below a shared rank.
 - Each counted ballot starts with its first choice, and moves to its highest continuing one. In
   every round, a candidate's votes are what the ballots that they hold are worth, or the quota once
   their surplus has moved. The exhausted total, and the number of ballots in each parcel, are exact
@@ -120,8 +121,8 @@ goes, [promises.stet](src/promises.stet) how one round follows from another,
 - The quota is the one in RULES.md, and everyone who reaches it wins. There are exactly as many
   winners as seats, unless there are too few candidates, who then all win.
 - Each round's totals follow from the round before and the transfer that it lists, by the arithmetic
-  in RULES.md. Votes move only to continuing candidates, or are exhausted. A surplus loses at most
-  0.00001 for each ballot, and an elimination loses nothing.
+  in RULES.md. Votes move only to continuing candidates, or are exhausted. Moving a surplus loses at
+  most 0.00001 to rounding for each ballot, and an elimination loses nothing.
 - The count stops as soon as the seats are filled or nobody is continuing, and no sooner.
 - The winners, each round's elected candidates and each transfer's parcels are listed once each, in
   the order of the list of candidates.
@@ -132,13 +133,14 @@ goes, [promises.stet](src/promises.stet) how one round follows from another,
 - It's the continuing candidate with the most votes in the main count's last round, with those
   votes. If several have that many, the record lists them all, and it's the first in the tiebreak
   order. If nobody is continuing, it's the last to be eliminated, with the votes that they held.
-- In no round of the main count did anyone who lost have more votes than the runner-up is given.
+- No loser ever had more votes in the main count than the record shows for the runner-up.
 
 **The terms are given out by the rules.**
-- Terms never change who wins, the runner-up, or any line of the main count. With none listed, none
-  are given out.
-- Otherwise each winner gets exactly one term, in the winners' order. Their terms and the vacant
-  ones are exactly those that were listed. The vacant ones are the shortest, listed longest first.
+- Terms never change who wins, the runner-up, or any line of the main count.
+- If no terms are listed, none are given out. Otherwise each winner gets exactly one, and the
+  winners' terms and the vacant ones are exactly those that were listed. Any vacant terms are the
+  shortest.
+- The record lists the winners' terms in the order of the winners, and vacant terms longest first.
 - The term counts, who takes part in each, its seats and the terms that come of it are just what the
   three steps in RULES.md call for. Everyone whom a term count elects serves longer than everyone
   whom it doesn't.
@@ -149,20 +151,23 @@ goes, [promises.stet](src/promises.stet) how one round follows from another,
   quota and ballots used.
 
 **Nothing that's marked can stop the count,** as long as its text is UTF-8. It never runs forever,
-no index is out of range, and no total overflows. Only a bad setup gives a `Problem`, which names
-something that really is wrong with it.
+no index is out of range, and no total overflows.
 
-**No record has a candidate or a winner with a blank name.** An election with no seats is refused
-for that. Any other that has a blank candidate is refused with the position of the first one.
-
-**A bad list of terms is always refused,** but for its terms only if nothing else is wrong. The
-wrong number of terms is reported first, with both numbers, and then the first term under 1 month.
+**A bad setup is always refused, and a good one never is.**
+- The `Problem` names something that really is wrong with the seats, the candidates, the tiebreak
+  order or the terms.
+- No record has a candidate or a winner with a blank name.
+- If several things are wrong, having no seats is reported first, and then the first blank name. The
+  terms come last: the wrong number of them, and then the first that's under 1 month.
 
 ### Where the proofs stop
 - They cover the Stet source. They assume that Stet's standard library works as it says, and that
   memory doesn't run out.
 - They cover up to 90 trillion ballots, which is about all that a total can hold. That limit is
   checked on every call, and beyond it `Count` returns an error.
+- They take a ballot to name a candidate only if the text is exactly the same, down to case, spaces
+  and characters that can't be seen. Any other spelling is crossed out, which can change who wins,
+  so look into it if `record.Ballots.WithUnknownName` is higher than you expect.
 - Nothing proves that the claims' definitions say what RULES.md does. The Go recount below is a
   second reading of that page.
 
@@ -175,9 +180,9 @@ wrong number of terms is reported first, with both numbers, and then the first t
   time.
 - That text which isn't UTF-8 is refused, and that several goroutines may count at once.
 - That a group with several quotas of ballots wins as many seats, in 2,000 elections of under 120
-  ballots. It isn't always so in one that's large enough for rounding to lose a whole vote. With 9
-  seats that takes over 12,000 ballots, and [election.tests](election.tests) has a case with 15,629
-  in which a group misses a seat.
+  ballots. In a very large election, rounding can cost such a group a seat, even if less than one
+  vote is lost. With 9 seats, [REVIEWS.md](REVIEWS.md) has a case with 12,399 ballots, and
+  [election.tests](election.tests) has one with 15,629.
 - The wording of the messages for a blank name and a bad list of terms.
 - That the order of the list of candidates favors nobody, for a seat, for a term or as runner-up.
 - The Go caller's reading of JSON, and its printed report.
