@@ -50,3 +50,47 @@ Each of these follows the written rules, but could hurt somebody.
 Two more gaps behave as you've already decided. With no counted ballots, the draw fills the seats,
 even if the caller's JSON just leaves out "ballots". A candidate whose name is only a zero-width
 space is accepted, and can win, so the report seems to say "Winners: , Ben".
+
+## 2027-01-06, of c0e6c32
+**No bug was found.** This review looked where the one above didn't. The code is the same.
+
+### What was tried
+All of it went through the released Go package.
+
+- The generated Go that the project's tests never reach, such as its sorting of over 20 terms. The
+  tests run 64% of the package's statements, and with these trials 84%.
+  - 226 elections of 19 to 140,000 ballots, mostly in slates, matched the project's Go recount. Each
+    gave the same record in 7 more orders, such as sorted, reversed and in batches.
+  - 320 lists of 20 to 40,000 terms, in those orders, were given out or left vacant correctly.
+  - Refusals named the right place and numbers, up to ballot 1,234,567 and 2^63 - 1 seats.
+- Ties. Every election of 4 candidates, 1 to 4 seats with different terms, and up to 3 well-marked
+  ballots was counted under all 24 draws, which is 49,364 elections. Wherever another draw changed
+  the count, the runner-up or a term, both reports showed a tie at the point where they parted.
+- Running out of memory, with four counts at once and 44 limits from 1 byte up. Each count gave the
+  whole right record or `ErrTooLarge`, and a later count was unharmed. Go's race detector found
+  nothing. This passed on 386 too, as did the trials of ballot orders, terms and refusals.
+- No list or pointer in a record shares memory with another, with a second record or with the
+  election. A record survives XML, and JSON that's read as floats. `encoding/gob` refuses it with an
+  error.
+- The caller, with names like its own words ("exhausted", "in all"), with 100,000 ballots whose
+  names are full of escapes (7 s), with the whole report for 2,000 candidates (6 s), and with 99
+  term counts (2 s). README.md's example runs from a new module, and the caller compiles for
+  Windows, macOS, arm64, MIPS, s390x and WebAssembly.
+
+### For the owner to decide
+These are in addition to the three above, which are still open.
+
+4. **One member's damaged write-in stops the whole count.** Ana and Ben stand for 1 seat. 99 ballots
+   rank Ana, and 1 ranks Ben and then a write-in that was cut off in the middle of a character
+   (`Jos\xc3`), as a limit on a field's bytes may do. There's no record, only "the text at byte 2077
+   isn't UTF-8". It's the same if the write-in is below a shared rank, where it would never be read.
+   NOTES.md asks for this refusal, and README.md warns of it. But if the service doesn't check each
+   write-in when it's cast, somebody has to alter a cast ballot before there can be a result, and
+   RULES.md doesn't say who or how. Should it?
+5. **A tie between names that are written right to left can look as if it was settled backwards.**
+   Dana and Avi, both written in Hebrew, stand with Cy for 1 seat, and are drawn in that order. They
+   have 2 ballots each, and Cy has 3. Avi is rightly eliminated, and the report's text is in the
+   right order. But laid out by Unicode's rules, as a browser would (tried with FriBidi), the two
+   names swap places. From left to right, a member sees "Tied at 2.00000: Avi ,Dana. Of these, Avi
+   comes last in the tiebreak order." The line with the tiebreak order swaps too. If the co-op has
+   such names, should the report number the drawn order?
