@@ -1,10 +1,7 @@
 # Notes
 
 ## Open questions
-- Who is the runner-up if several continuing candidates are tied for the most votes? The ticket
-  doesn't say. For now it's the one who comes first in the tiebreak order, as earlier is better in
-  every other tie, and the record and the report show the tie, as rule 3 requires. Do the bylaws
-  agree?
+None.
 
 ## Rules that must always hold
 1. Every vote is accounted for in every round: it's with a candidate, exhausted, or lost to
@@ -30,8 +27,8 @@
 ## Other rules
 The rules of the count itself are in RULES.md, which has to change whenever they do.
 
-- Rounding to five decimal places may decide a seat, even in a tiny election. Checking by calculator
-  matters more than exact fractions.
+- Rounding to five decimal places may decide a seat, even in a tiny election, and may cost a group
+  one. Checking by calculator matters more than exact fractions.
 - A name on a ballot has to match a candidate's exactly, including its case and spaces. Any other
   name is crossed out, and its ballot is reported as having an unknown name.
 - A candidate's name is never trimmed. Any character but a space, a tab, a carriage return or a line

@@ -88,7 +88,8 @@ with `ProblemWrongNumberOfTerms` unless it has one for each seat, and then with
 `ProblemTermTooShort` if one is under 1 month.
 
 Text that isn't UTF-8 gives an `election.CallError` that says where it is. One such ballot stops the
-count, so check any write-in with `utf8.ValidString` when it's cast.
+count, so check any write-in with `utf8.ValidString` when it's cast, and turn the ballot away if it
+fails. RULES.md says what to do if one gets through.
 
 ## What's proved
 These hold for every record that the library returns. The claims are in

@@ -16,6 +16,14 @@ Each ballot is read from its first rank down, one rank at a time.
 A ballot with no marks is **blank**. One with marks but no choice is **spoiled**. All the others are
 **counted**. The record says how many there were of each, and how many had each kind of mismark.
 
+## Damaged text
+A name can be damaged so that it's no longer valid text, as when a write-in is cut off in the middle
+of a character. That isn't a mismark. **Damaged text on any ballot stops the count,** even at a rank
+that wouldn't be read, since crossing it out could quietly take a vote from a candidate.
+
+The voting service should turn such a ballot away when it's cast. If one gets through, the service
+restores the text if it can, or else removes just that name, and says so with the result.
+
 ## The quota
 Divide the number of counted ballots by one more than the number of seats. Drop any fraction, and
 add 1. With 20 ballots and 2 seats, 20 ÷ 3 is 6.67, so the quota is 7. It never changes during the
@@ -60,8 +68,12 @@ named once the count is over. No ballots move for this, and there are no more ro
   eliminated, though the last round shows them with 0.
 - If every candidate wins, or there are no candidates, there's no runner-up.
 
-A runner-up needs no minimum number of votes. They get no seat and no term, and the term counts (see
-below) play no part in naming them.
+**A winner's surplus that hasn't moved when the count ends plays no part, so the runner-up may have
+few votes, or none.** Suppose that Ana, Ben and Cy stand for 1 seat. 99 ballots rank Ana and then
+Ben, and 1 ranks only Cy. Ana wins in round 1, and her surplus never moves. So the runner-up is Cy,
+with 1 vote, and not Ben, who has 0.
+
+A runner-up gets no seat and no term, and the term counts (see below) play no part in naming them.
 
 ## Ties
 Before the count, all the candidates are drawn into a **tiebreak order**, where earlier is better.

@@ -361,6 +361,13 @@ test "a runner-up needs no votes, and the winner's surplus doesn't move to find 
   expect record.runner_up == RunnerUp { name: "Ben", votes: 0, tied: [] }
 }
 
+// This is the example in RULES.md.
+test "one first choice makes a runner-up, ahead of 99 second choices that never move" {
+  record = count(election_of("Ana Ben Cy", 1, "Ana Ben Cy", [(99, "Ana Ben"), (1, "Cy")]))
+  expect record.rounds.map(votes_in) == [[99, 0, 1]]
+  expect record.runner_up == RunnerUp { name: "Cy", votes: 1, tied: [] }
+}
+
 test "the first in the tiebreak order of those tied for the most votes is the runner-up" {
   piles = [(9, "A"), (2, "B"), (2, "C"), (2, "D"), (1, "E")]
   record = count(election_of("A B C D E", 1, "E C A D B", piles))
