@@ -2,6 +2,7 @@ Seats: 2
 Tiebreak order: Dee, Ana, Cy, Ben
 Ballots: 22 cast, 20 counted, 1 blank, 1 spoiled
 Mismarks: 1 skipped a rank, 1 shared a rank, 1 repeated a name, 1 had an unknown name
+Unknown name: "Zed", on 1 ballot
 Quota: 7.00000
 
 Round 1: first choices

@@ -1,0 +1,57 @@
+package main
+
+import (
+	"slices"
+	"strings"
+	"testing"
+
+	"stet/election"
+)
+
+// electionOf makes an election whose tiebreak order is its list of candidates.
+func electionOf(candidates []string, seats election.Int, piles ...[]election.Ballot) election.Election {
+	return election.Election{Candidates: candidates, Seats: seats, Tiebreak: candidates, Ballots: slices.Concat(piles...)}
+}
+
+// pile makes this many ballots, with one of these names at each rank.
+func pile(size int, names ...string) []election.Ballot {
+	return slices.Repeat([]election.Ballot{{Ranks: slices.Collect(slices.Chunk(names, 1))}}, size)
+}
+
+func expectLines(t *testing.T, report string, lines ...string) {
+	t.Helper()
+	for _, line := range lines {
+		if !strings.Contains("\n"+report, "\n"+line+"\n") {
+			t.Errorf("got:\n%s\nwant it to have the line %s", report, line)
+		}
+	}
+}
+
+func TestReportSaysWhichSpellingCostACandidateTheirVotes(t *testing.T) {
+	for _, c := range []struct{ listed, marked string }{{"\ufeffAna", "Ana"}, {"Jos\u00e9", "Jose\u0301"}} {
+		got := report(mustCount(t, electionOf([]string{c.listed, "Ben"}, 1, pile(3, c.marked, "Ben"))))
+		expectLines(t, got, `Unknown name: "`+c.marked+`", on 3 ballots`, "Winners: Ben")
+	}
+}
+
+func TestUnknownNamesFollowTheLineOfMismarks(t *testing.T) {
+	shared := []election.Ballot{{Ranks: [][]string{{"Ana", "Ben", "Yul"}, {"Xi"}}}}
+	e := electionOf([]string{"Ana", "Ben"}, 1,
+		pile(1, "Zed", "Zed", "Ana"), pile(1, "Zed"), pile(1, "ana", "Ze", "Ben"), shared, pile(1, "", "Ana"))
+	expectLines(t, report(mustCount(t, e)), `Ballots: 5 cast, 3 counted, 0 blank, 2 spoiled
+Mismarks: 0 skipped a rank, 1 shared a rank, 0 repeated a name, 5 had an unknown name
+Unknown name: "Zed", on 2 ballots
+Unknown name: "", on 1 ballot
+Unknown name: "Yul", on 1 ballot
+Unknown name: "Ze", on 1 ballot
+Unknown name: "ana", on 1 ballot
+Quota: 2.00000`)
+}
+
+func TestAWriteInCantForgeALineOfTheReport(t *testing.T) {
+	got := report(mustCount(t, electionOf([]string{"Ana", "Ben"}, 1, pile(1, "Ana", "x\nWinners: Ben"))))
+	expectLines(t, got, `Unknown name: "x\nWinners: Ben", on 1 ballot`, "Winners: Ana")
+	if strings.Count(got, "\nWinners:") != 1 {
+		t.Errorf("got:\n%s\nwant one line of winners", got)
+	}
+}
