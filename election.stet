@@ -7,9 +7,9 @@ import ./src/ballot {
 }
 import ./src/counting { count_rounds, elected_names }
 import ./src/decide { Contest, quota_for }
-import ./src/marks { rankings_on, sums_up }
+import ./src/marks { lists_the_strangers, rankings_on, sums_up }
 import ./src/promises {
-  accounts_for, begins, eliminates_only_the_lowest, follows, has_only_own_votes,
+  accounts_for, ballots_naming, begins, eliminates_only_the_lowest, follows, has_only_own_votes,
   has_own_first_marks, is_final, is_listed_in_order, names_elected,
 }
 import ./src/proofs/harms {
@@ -33,6 +33,7 @@ import ./src/term_promises {
 }
 import ./src/terms { Allotment, Term, give_out_terms }
 import ./src/trail { matches_ballots }
+import ./src/unknown_names { UnknownName }
 
 pub data Election {
   // Each candidate's name or id, spelled exactly as it is on the ballots.
@@ -54,6 +55,9 @@ pub data Record {
   seats: Int,
   tiebreak: List<Int>,
   ballots: BallotSummary,
+  // Each name that was crossed out as unknown, once. The one on the most ballots comes first, and
+  // equal numbers go in order of Unicode code points.
+  unknown_names: List<UnknownName>,
   // A candidate who has this many votes is elected.
   quota: Votes,
   rounds: List<Round>,
@@ -140,6 +144,31 @@ export fn count(election: Election) -> Record fails Problem {
   // The figures for counted, blank, spoiled and mismarked ballots are true of what was marked.
   claim if succeeds {
     sums_up(result.ballots, election.ballots, election.candidates)
+  }
+
+  // Just the names that were crossed out as unknown are listed, in order, each with its ballots.
+  claim if succeeds {
+    lists_the_strangers(result.unknown_names, election.ballots, election.candidates)
+  }
+
+  // Whatever the rules for mismarks, no candidate is called unknown, and no name is made up. Nor
+  // does a ballot lose a name from its first rank without the record saying which.
+  claim if succeeds {
+    every unknown in result.unknown_names {
+      not election.candidates.has(unknown.name)
+        and 1 <= unknown.ballots <= ballots_naming(unknown.name, election.ballots)
+    }
+  }
+
+  claim if succeeds {
+    every ballot in election.ballots {
+      if ballot.ranks.first() is some(names) {
+        every name in names {
+          election.candidates.has(name)
+            or any unknown in result.unknown_names { unknown.name == name }
+        }
+      }
+    }
   }
 
   // Every total and parcel is what comes of following each ballot down the choices marked on it.
@@ -315,6 +344,7 @@ export fn count(election: Election) -> Record fails Problem {
     seats,
     tiebreak,
     ballots,
+    unknown_names: [],
     quota,
     rounds,
     winners,

@@ -3,6 +3,7 @@
 
 import ./ballot { Ballot, BallotSummary, Reading }
 import ./setup { has_no_repeats }
+import ./unknown_names { UnknownName }
 
 // Each figure is the number of ballots that RULES.md puts in it.
 pub spec fn sums_up(summary: BallotSummary, ballots: [Ballot], candidates: [Text]) -> Bool {
@@ -22,6 +23,36 @@ pub spec fn sums_up(summary: BallotSummary, ballots: [Ballot], candidates: [Text
     )
     and summary.with_shared_rank
       == ballots.count(ballot => stop_of(ballot.ranks, candidates) < ballot.ranks.size)
+}
+
+// Each name that any ballot has crossed out as unknown is listed once, with the number of those
+// ballots, and no other name is. The one on the most ballots comes first, and then the lesser name.
+pub spec fn lists_the_strangers(
+  listed: [UnknownName],
+  ballots: [Ballot],
+  candidates: [Text],
+) -> Bool {
+  (every unknown in listed {
+    unknown.ballots >= 1 and unknown.ballots == ballots_losing(unknown.name, ballots, candidates)
+  })
+    and (every name: Text {
+      ballots_losing(name, ballots, candidates) == 0
+        or any unknown in listed { unknown.name == name }
+    })
+    and every j, later in listed {
+      every earlier in listed[..j] {
+        earlier.name != later.name
+          and (earlier.ballots > later.ballots
+            or (earlier.ballots == later.ballots and earlier.name < later.name))
+      }
+    }
+}
+
+// The number of ballots on which this name is crossed out as unknown.
+pub spec fn ballots_losing(name: Str, ballots: [Ballot], candidates: [Text]) -> Int {
+  ballots.count(
+    ballot => is_stranger_on(ballot.ranks, stop_of(ballot.ranks, candidates), name, candidates)
+  )
 }
 
 pub spec fn is_reading_of(reading: Reading, ranks: [List<Text>], candidates: [Text]) -> Bool {
@@ -89,7 +120,7 @@ pub spec fn is_spoiled(ranks: [List<Text>], candidates: [Text]) -> Bool {
   not is_blank(ranks) and choices_on(ranks, candidates).is_empty()
 }
 
-// An empty rank has a marked one below it. As with the next two, only the ranks down to `last`
+// An empty rank has a marked one below it. As with the next three, only the ranks down to `last`
 // count.
 pub spec fn skips_a_rank(ranks: [List<Text>], last: Int) -> Bool {
   any at, names in ranks {
@@ -101,6 +132,10 @@ pub spec fn names_a_stranger(ranks: [List<Text>], last: Int, candidates: [Text])
   any at, names in ranks {
     at <= last and any name in names { not candidates.has(name) }
   }
+}
+
+pub spec fn is_stranger_on(ranks: [List<Text>], last: Int, name: Str, candidates: [Text]) -> Bool {
+  not candidates.has(name) and is_named_above(ranks, last + 1, name)
 }
 
 pub spec fn repeats_a_name(ranks: [List<Text>], last: Int, candidates: [Text]) -> Bool {

@@ -26,6 +26,13 @@ func forManyElections(t *testing.T, check func(t *testing.T, e election.Election
 	}
 }
 
+// Some of these begin others, or nearly match a candidate. UTF-16 would put the last two the other
+// way round.
+var strangers = []string{
+	"", "Stranger", "Strange", "stranger", "Member", "Member 0 ", "\ufeffMember 0",
+	"Jos\u00e9", "Jose\u0301", "\uff5e", "\U0001f600",
+}
+
 // invent makes an election with some popular candidates, and with short and mismarked ballots.
 func invent(random *rand.Rand, candidates, seats, ballots int) election.Election {
 	e := election.Election{Seats: election.Int(seats)}
@@ -35,7 +42,6 @@ func invent(random *rand.Rand, candidates, seats, ballots int) election.Election
 	e.Tiebreak = shuffled(random, e.Candidates)
 
 	popular := shuffled(random, e.Candidates)
-	anyName := append([]string{"Stranger"}, e.Candidates...)
 	for range ballots {
 		var ranks [][]string
 		left := slices.Clone(popular)
@@ -47,7 +53,11 @@ func invent(random *rand.Rand, candidates, seats, ballots int) election.Election
 		for random.IntN(5) == 0 {
 			var mismarked []string
 			for range random.IntN(4) {
-				mismarked = append(mismarked, anyName[random.IntN(len(anyName))])
+				if at := random.IntN(1 + candidates); at > 0 {
+					mismarked = append(mismarked, e.Candidates[at-1])
+				} else {
+					mismarked = append(mismarked, strangers[random.IntN(len(strangers))])
+				}
 			}
 			ranks = slices.Insert(ranks, random.IntN(len(ranks)+1), mismarked)
 		}

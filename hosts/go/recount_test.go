@@ -1,6 +1,7 @@
 package main
 
 import (
+	"cmp"
 	"encoding/json"
 	"math/rand/v2"
 	"reflect"
@@ -53,6 +54,9 @@ func listsOf[T any](items []T, limit int) [][]T {
 func expectRecount(t *testing.T, e election.Election, record election.Record) {
 	if want := summarizeByHand(e); record.Ballots != want {
 		t.Errorf("got the ballots %+v, want %+v", record.Ballots, want)
+	}
+	if want := unknownNamesByHand(e); !slices.Equal(record.UnknownNames, want) {
+		t.Errorf("got the unknown names %#v, want %#v", record.UnknownNames, want)
 	}
 	quota, rounds, winners := recount(e)
 	if record.Quota.Units() != quota || !slices.Equal(record.Winners, winners) || len(record.Rounds) != len(rounds) {
@@ -233,6 +237,31 @@ func summarizeByHand(e election.Election) election.BallotSummary {
 		}
 	}
 	return summary
+}
+
+// unknownNamesByHand keeps a tally of the ballots that have each unknown name at a rank that's read.
+func unknownNamesByHand(e election.Election) (listed []election.UnknownName) {
+	tally := map[string]election.Int{}
+	for _, ballot := range e.Ballots {
+		read := ballot.Ranks
+		if _, shared := readByHand(ballot, e.Candidates); shared >= 0 {
+			read = read[:shared+1]
+		}
+		names := slices.Concat(read...)
+		for at, name := range names {
+			if !slices.Contains(e.Candidates, name) && !slices.Contains(names[:at], name) {
+				tally[name]++
+			}
+		}
+	}
+
+	for name, ballots := range tally {
+		listed = append(listed, election.UnknownName{Name: name, Ballots: ballots})
+	}
+	slices.SortFunc(listed, func(a, b election.UnknownName) int {
+		return cmp.Or(cmp.Compare(b.Ballots, a.Ballots), slices.Compare([]rune(a.Name), []rune(b.Name)))
+	})
+	return listed
 }
 
 // extreme returns the candidates with the most votes if sign is +1, or the fewest if it's -1.
