@@ -8,7 +8,8 @@ None.
    rounding.
 2. Nobody is eliminated while another remaining candidate has fewer votes.
 3. Whenever a tie decides something, the record says so, and shows how it was settled.
-4. Shuffling the ballots, or the list of terms, never changes the result, or any line of the record.
+4. Shuffling the ballots, or the list of terms, never changes the result, or any line of the record
+   or the report.
 5. Every seat is filled if there are enough candidates, and never more than that. Whoever reaches
    the quota gets one.
 6. I can get from each round to the next with a calculator and the record.
@@ -23,6 +24,8 @@ None.
 13. There's exactly one runner-up whenever some candidate doesn't win, and the runner-up is never a
     winner.
 14. Naming the runner-up never changes the winners, the rounds or the terms.
+15. Every name that's crossed out as unknown is listed once, with exactly the number of ballots that
+    had it, and no other name is listed.
 
 ## Other rules
 The rules of the count itself are in RULES.md, which has to change whenever they do.
@@ -52,6 +55,8 @@ The rules of the count itself are in RULES.md, which has to change whenever they
   anything after the election. It takes a null or a missing field as empty.
 - Its report puts a name in quotes if it begins or ends with a space, or has a comma, a double quote
   or a control character.
+- Straight after its line of mismarks, the report gives a line for each unknown name, always in
+  quotes, as in `Unknown name: "Zed", on 1 ballot`.
 - The report gives any runner-up straight after its line of winners, as in "Runner-up: Dee, with
   4.00000 votes". If they were tied with other continuing candidates, the next line shows the tie.
 - If the runner-up was eliminated in a tie, that round shows the tie, and it isn't shown again.

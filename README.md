@@ -60,6 +60,11 @@ is `{}`, since `{""}` has a name in it. In the rounds, a candidate is a position
 `record.Candidates`. `go doc -all stet/election` explains every field, and
 [report.go](hosts/go/report.go) shows how to print a record. Several goroutines may count at once.
 
+`record.UnknownNames` has each `Name` that was crossed out as unknown, exactly as it was marked,
+with the number of `Ballots` that had it, most first. Look there for a spelling that cost a
+candidate votes. **This is text that members wrote, so it needs a look before it's published,** in
+the record or in the report. It could be abusive, or show who cast a ballot.
+
 `record.RunnerUp` has the runner-up's `Name` and `Votes`. It's nil if every candidate wins, or there
 are none. If the tiebreak order picked them from several continuing candidates with the most votes,
 its `Tied` lists those candidates, as positions in `record.Candidates`.
@@ -104,6 +109,11 @@ goes, [promises.stet](src/promises.stet) how one round follows from another,
   exactly one candidate at each rank, and no repeats, is read just as it was marked.
 - The numbers of counted, blank and spoiled ballots are exact. So are the numbers with each kind of
   mismark, which leave out anything below a shared rank.
+- Every name that's crossed out as unknown is listed once, with exactly the number of ballots that
+  had it, and no other name is. The one on the most ballots comes first, and equal numbers go in
+  order of their UTF-8 bytes.
+- No candidate is listed as unknown, and no name with more ballots than it's on. Every name at a
+  ballot's first rank is a candidate's, or is listed.
 - Each counted ballot starts with its first choice, and moves to its highest continuing one. In
   every round, a candidate's votes are what the ballots that they hold are worth, or the quota once
   their surplus has moved. The exhausted total, and the number of ballots in each parcel, are exact
@@ -168,17 +178,19 @@ no index is out of range, and no total overflows.
   checked on every call, and beyond it `Count` returns an error.
 - They take a ballot to name a candidate only if the text is exactly the same, down to case, spaces
   and characters that can't be seen. Any other spelling is crossed out, which can change who wins,
-  so look into it if `record.Ballots.WithUnknownName` is higher than you expect.
+  so read `record.UnknownNames`.
 - Nothing proves that the claims' definitions say what RULES.md does. The Go recount below is a
   second reading of that page.
 
 ## What's only tested
-- The Go that's generated from the proved source. The Go tests compare the ballot figures, every
-  round and the runner-up with a plain recount. They do that for 5,000 invented elections, for every
-  ballot of up to three ranks with up to three names at each in a race of two, and for an election
-  with 100,000 ballots and 30 candidates, which the library counts in about a second. The 5,000 and
-  the large one are recounted with terms too. Eight term counts add about half to the large one's
-  time.
+- The Go that's generated from the proved source. The Go tests compare the ballot figures, the
+  unknown names, every round and the runner-up with a plain recount. They do that for 5,000 invented
+  elections, for every ballot of up to three ranks with up to three names at each in a race of two,
+  and for an election with 100,000 ballots and 30 candidates, which the library counts in about a
+  second. The 5,000 and the large one are recounted with terms too. Eight term counts add about half
+  to the large one's time.
+- That the order of UTF-8 bytes puts unknown names in order of Unicode code points, and that 100,000
+  different ones are listed and printed in seconds at most.
 - That text which isn't UTF-8 is refused, and that several goroutines may count at once.
 - That a group with several quotas of ballots wins as many seats, in 2,000 elections of under 120
   ballots. In a very large election, rounding can cost such a group a seat, even if less than one

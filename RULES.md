@@ -16,6 +16,13 @@ Each ballot is read from its first rank down, one rank at a time.
 A ballot with no marks is **blank**. One with marks but no choice is **spoiled**. All the others are
 **counted**. The record says how many there were of each, and how many had each kind of mismark.
 
+A name has to match a candidate's exactly, so one that looks right can still be crossed out. The
+record lists each of these **unknown names** once, just as it was marked, with the number of ballots
+that had it. A ballot that repeats one counts once for it. Spoiled ballots are included, and so are
+names at the rank where the reading stopped, but not those below it. The name on the most ballots
+comes first. Equal numbers go in order of Unicode code points, with a name ahead of any longer one
+that it begins.
+
 ## Damaged text
 A name can be damaged so that it's no longer valid text, as when a write-in is cut off in the middle
 of a character. That isn't a mismark. **Damaged text on any ballot stops the count,** even at a rank

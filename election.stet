@@ -9,8 +9,9 @@ import ./src/counting { count_rounds, elected_names }
 import ./src/decide { Contest, quota_for }
 import ./src/marks { lists_the_strangers, rankings_on, sums_up }
 import ./src/promises {
-  accounts_for, ballots_naming, begins, eliminates_only_the_lowest, follows, has_only_own_votes,
-  has_own_first_marks, is_final, is_listed_in_order, names_elected,
+  accounts_for, begins, eliminates_only_the_lowest, follows, has_only_own_votes,
+  has_own_first_marks, is_final, is_listed_in_order, lists_first_rank_strangers,
+  lists_only_marked_strangers, names_elected,
 }
 import ./src/proofs/harms {
   first_marks_are_counted, reading_is_true_to_marks, votes_come_from_marks,
@@ -18,6 +19,9 @@ import ./src/proofs/harms {
 import ./src/proofs/matching { matches_all_ballots }
 import ./src/proofs/term_ballots {
   narrowing_keeps_the_draw, term_count_is_of_the_ballots, term_votes_come_from_marks,
+}
+import ./src/proofs/strangers {
+  order_of_strangers_is_ignored, strangers_come_from_marks, tally_is_of_the_ballots,
 }
 import ./src/round { Round, Votes, max_ballots }
 import ./src/runner_up { RunnerUp, find_runner_up, the_rules_thin_the_field }
@@ -33,7 +37,7 @@ import ./src/term_promises {
 }
 import ./src/terms { Allotment, Term, give_out_terms }
 import ./src/trail { matches_ballots }
-import ./src/unknown_names { UnknownName }
+import ./src/unknown_names { UnknownName, tally }
 
 pub data Election {
   // Each candidate's name or id, spelled exactly as it is on the ballots.
@@ -154,21 +158,8 @@ export fn count(election: Election) -> Record fails Problem {
   // Whatever the rules for mismarks, no candidate is called unknown, and no name is made up. Nor
   // does a ballot lose a name from its first rank without the record saying which.
   claim if succeeds {
-    every unknown in result.unknown_names {
-      not election.candidates.has(unknown.name)
-        and 1 <= unknown.ballots <= ballots_naming(unknown.name, election.ballots)
-    }
-  }
-
-  claim if succeeds {
-    every ballot in election.ballots {
-      if ballot.ranks.first() is some(names) {
-        every name in names {
-          election.candidates.has(name)
-            or any unknown in result.unknown_names { unknown.name == name }
-        }
-      }
-    }
+    lists_only_marked_strangers(result.unknown_names, election.ballots, election.candidates)
+      and lists_first_rank_strangers(result.unknown_names, election.ballots, election.candidates)
   }
 
   // Every total and parcel is what comes of following each ballot down the choices marked on it.
@@ -305,11 +296,15 @@ export fn count(election: Election) -> Record fails Problem {
   Election { candidates, seats, terms: listed, .. } = election
   tiebreak = check_setup(candidates, seats, election.tiebreak)
   check_terms(listed, seats)
-  readings = read_ballots(election.ballots, candidates)
+  (readings, crossed_out) = read_ballots(election.ballots, candidates)
   proof summary_is_of_the_ballots(readings, election.ballots, candidates)
 
-  // This comes before the rounds, so that the readings needn't stay in memory beside the rankings.
+  // These come before the rounds, so that the readings needn't stay in memory beside the rankings.
   ballots = summarize(readings)
+  spec tallied = crossed_out
+  unknown_names = tally(crossed_out)
+  proof tally_is_of_the_ballots(unknown_names, tallied, election.ballots, candidates)
+  proof strangers_come_from_marks(unknown_names, election.ballots, candidates)
   rankings = rankings_of(readings)
   quota = quota_for(rankings.size, seats)
   rounds = count_rounds(rankings, candidates.size, Contest { seats, quota, tiebreak })
@@ -344,7 +339,7 @@ export fn count(election: Election) -> Record fails Problem {
     seats,
     tiebreak,
     ballots,
-    unknown_names: [],
+    unknown_names,
     quota,
     rounds,
     winners,
@@ -369,8 +364,11 @@ pub proof fn shuffling_changes_nothing(a: Election, b: Election) {
   if count(a) returns first {
     if count(b) returns second {
       order_of_readings_is_ignored(
-        read_ballots(a.ballots, a.candidates),
-        read_ballots(b.ballots, a.candidates),
+        read_ballots(a.ballots, a.candidates).0,
+        read_ballots(b.ballots, a.candidates).0,
+      )
+      order_of_strangers_is_ignored(
+        first.unknown_names, second.unknown_names, a.ballots, b.ballots, a.candidates,
       )
       prove first.rounds == second.rounds
       prove a.terms.sorted() == b.terms.sorted()

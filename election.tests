@@ -204,6 +204,31 @@ test "no name is trimmed" {
   expect record.quota == 2 and record.rounds.size == 1 and record.winners == [" Ana"]
 }
 
+fn unknown_in(record: Record) -> List<(Text, Int)> {
+  record.unknown_names.map(unknown => (unknown.name, unknown.ballots))
+}
+
+test "a spelling that only looks like a candidate's is crossed out, and listed as it was marked" {
+  (listed, marked) = each(("\u{feff}Ana", "Ana"), ("Jos\u{e9}", "Jose\u{301}"))
+  record = count(election_of("{listed} Ben", 1, "{listed} Ben", [(3, "{marked} Ben")]))
+  expect record.winners == ["Ben"] and unknown_in(record) == [(Text(marked), 3)]
+}
+
+test "an unknown name counts once for each ballot, down to any shared rank" {
+  var election =
+    election_of("Ana Ben", 1, "Ana Ben", [(1, "Zed Zed Ana"), (1, "Zed"), (1, "ana Ze Ben")])
+  election.ballots.push(Ballot { ranks: [["Ana", "Ben", "Yul"], ["Xi"]] })
+  election.ballots.push(Ballot { ranks: [[""], ["Ana"]] })
+  election.ballots.swap(each(0..5), each(0..5))
+  expect unknown_in(count(election)) == [("Zed", 2), ("", 1), ("Yul", 1), ("Ze", 1), ("ana", 1)]
+}
+
+test "unknown names on equally many ballots go by code point, and a name before one that it begins" {
+  record = count(election_of("A", 1, "A", [(1, "\u{1f600} \u{ff5e} \u{e9} z Zed Ze")]))
+  expect record.unknown_names.map(unknown => unknown.name)
+    == ["Ze", "Zed", "z", "\u{e9}", "\u{ff5e}", "\u{1f600}"]
+}
+
 fn with_terms(election: Election, terms: [Int]) -> Election { Election { ..election, terms } }
 
 test "a bad list of terms is refused, after anything else that's wrong" {

@@ -3,11 +3,12 @@
 part proofs/ballot
 
 import ./marks {
-  choices_above, chooses_only_whom_it_names, choices_on, is_blank, is_named_above, is_reading_of,
-  is_what_is_left, left_at, names_a_stranger, rankings_on, repeats_a_name, skips_a_rank, stop_of,
-  sums_up, is_spoiled,
+  ballots_losing, choices_above, chooses_only_whom_it_names, choices_on, is_blank, is_named_above,
+  is_reading_of, is_what_is_left, left_at, names_a_stranger, rankings_on, repeats_a_name,
+  skips_a_rank, stop_of, sums_up, is_spoiled,
 }
 import ./setup { has_no_repeats }
+import ./unknown_names { unknown_at }
 
 // One member's anonymous ballot, just as it was marked.
 pub data Ballot {
@@ -46,14 +47,45 @@ pub data Reading {
   has_shared_rank: Bool = false,
 }
 
-pub fn read_ballots(ballots: [Ballot], candidates: [Text]) -> List<Reading> {
-  ballots.map(ballot => read_ballot(ballot, candidates))
+// Returns each ballot's reading, and each unknown name once for every ballot that had it. To keep
+// those names in the readings would take more memory for every ballot, even one with no mismark.
+pub fn read_ballots(ballots: [Ballot], candidates: [Text]) -> (List<Reading>, List<Text>) {
+  proved require has_no_repeats(candidates)
+
+  claim never panics
+  claim result.0 == ballots.map(ballot => read_ballot(ballot, candidates).0)
+  claim result.0.size == ballots.size
+  claim every at, reading in result.0 { is_reading_of(reading, ballots[at].ranks, candidates) }
+  claim every name: Text {
+    result.1.count_of(name) == ballots_losing(name, ballots, candidates)
+  }
+
+  var readings = List<Reading>(), unknown = List<Text>()
+  readings.reserve(ballots.size)
+  for at, ballot in ballots {
+    invariant every name: Text {
+      unknown.count_of(name) == ballots_losing(name, ballots[..at], candidates)
+    }
+
+    (reading, ranks_read) = read_ballot(ballot, candidates)
+    if reading.has_unknown_name {
+      unknown.append(unknown_at(ballot.ranks[..ranks_read], candidates))
+    }
+
+    readings.push(reading)
+  }
+
+  (readings, unknown)
 }
 
-pub fn read_ballot(ballot: Ballot, candidates: [Text]) -> Reading {
+// Returns the reading, and how many ranks were read, including any shared one that stopped it.
+pub fn read_ballot(ballot: Ballot, candidates: [Text]) -> (Reading, Int) {
   spec are_distinct = has_no_repeats(candidates)
 
-  claim if are_distinct { is_reading_of(result, ballot.ranks, candidates) }
+  claim if are_distinct { is_reading_of(result.0, ballot.ranks, candidates) }
+  claim if are_distinct {
+    result.1 == min(stop_of(ballot.ranks, candidates) + 1, ballot.ranks.size)
+  }
 
   var reading = Reading {}, has_passed_empty_rank = false
   for at, names in ballot.ranks {
@@ -76,12 +108,12 @@ pub fn read_ballot(ballot: Ballot, candidates: [Text]) -> Reading {
       else => {
         // To pick one of them, or to go on to a lower rank, would be to guess what was meant.
         reading.has_shared_rank = true
-        break
+        return (reading, at + 1)
       }
     }
   }
 
-  reading
+  (reading, ballot.ranks.size)
 }
 
 // Crosses out one rank's unknown and repeated names, and returns the candidates that are left.

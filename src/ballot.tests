@@ -1,6 +1,8 @@
 const candidates: List<Text> = ["Ana", "Ben", "Cy"]
 
-fn reading_of(take ranks: List<List<Text>>) -> Reading { read_ballot(Ballot { ranks }, candidates) }
+fn reading_of(take ranks: List<List<Text>>) -> Reading {
+  read_ballot(Ballot { ranks }, candidates).0
+}
 
 test "a well-marked ballot is read as it stands" {
   expect reading_of([["Cy"], ["Ana"], ["Ben"]]) == Reading { choices: [2, 0, 1], is_marked: true }

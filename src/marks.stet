@@ -32,6 +32,8 @@ pub spec fn lists_the_strangers(
   ballots: [Ballot],
   candidates: [Text],
 ) -> Bool {
+  opaque
+
   (every unknown in listed {
     unknown.ballots >= 1 and unknown.ballots == ballots_losing(unknown.name, ballots, candidates)
   })

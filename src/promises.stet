@@ -4,6 +4,7 @@
 
 import ./ballot { Ballot }
 import ./round { Parcel, Reason, Round, Standing, Status, Transfer, Votes }
+import ./unknown_names { UnknownName }
 
 // Every vote is with a candidate, exhausted, or lost to rounding, and no amount is negative.
 pub spec fn accounts_for(round: Round, ballots: Int) -> Bool {
@@ -37,6 +38,37 @@ pub spec fn has_only_own_votes(round: Round, ballots: [Ballot], candidates: [Tex
 
 pub spec fn ballots_naming(name: Str, ballots: [Ballot]) -> Int {
   ballots.count(ballot => ballot.ranks.any(names => names.has(name)))
+}
+
+// No candidate is listed as unknown, and no name with more ballots than it's on, or with none.
+pub spec fn lists_only_marked_strangers(
+  listed: [UnknownName],
+  ballots: [Ballot],
+  candidates: [Text],
+) -> Bool {
+  opaque
+
+  every unknown in listed {
+    not candidates.has(unknown.name)
+      and 1 <= unknown.ballots <= ballots_naming(unknown.name, ballots)
+  }
+}
+
+// Every name at a ballot's first rank is a candidate's, or is listed as unknown.
+pub spec fn lists_first_rank_strangers(
+  listed: [UnknownName],
+  ballots: [Ballot],
+  candidates: [Text],
+) -> Bool {
+  opaque
+
+  every ballot in ballots {
+    if ballot.ranks.first() is some(names) {
+      every name in names {
+        candidates.has(name) or any unknown in listed { unknown.name == name }
+      }
+    }
+  }
 }
 
 // Everyone has a whole vote for each ballot that has their name alone at its first rank.

@@ -1,9 +1,11 @@
 package main
 
 import (
+	"fmt"
 	"slices"
 	"strings"
 	"testing"
+	"time"
 
 	"stet/election"
 )
@@ -53,5 +55,31 @@ func TestAWriteInCantForgeALineOfTheReport(t *testing.T) {
 	expectLines(t, got, `Unknown name: "x\nWinners: Ben", on 1 ballot`, "Winners: Ana")
 	if strings.Count(got, "\nWinners:") != 1 {
 		t.Errorf("got:\n%s\nwant one line of winners", got)
+	}
+}
+
+// Each takes under a second. To search a list for each name would take minutes.
+func TestVeryManyWriteInsAreListedQuickly(t *testing.T) {
+	var writeIns []string
+	var apart []election.Ballot
+	for i := range 100_000 {
+		writeIns = append(writeIns, fmt.Sprint("Write-in ", i))
+		apart = append(apart, pile(1, writeIns[i], "Ana")...)
+	}
+	var want []election.UnknownName
+	for _, name := range slices.Sorted(slices.Values(writeIns)) {
+		want = append(want, election.UnknownName{Name: name, Ballots: 1})
+	}
+
+	for _, ballots := range [][]election.Ballot{apart, pile(1, writeIns...)} {
+		start := time.Now()
+		record := mustCount(t, electionOf([]string{"Ana", "Ben"}, 1, ballots))
+		lines := strings.Count(report(record), "\nUnknown name: ")
+		if took := time.Since(start); took > 10*time.Second {
+			t.Errorf("%d ballots took %v", len(ballots), took)
+		}
+		if !slices.Equal(record.UnknownNames, want) || lines != len(want) {
+			t.Errorf("%d ballots gave %d names in %d lines, or the wrong ones", len(ballots), len(record.UnknownNames), lines)
+		}
 	}
 }

@@ -32,6 +32,9 @@ func report(record election.Record) string {
 		ballots.Cast, ballots.Counted, ballots.Blank, ballots.Spoiled)
 	fmt.Fprintf(&out, "Mismarks: %d skipped a rank, %d shared a rank, %d repeated a name, %d had an unknown name\n",
 		ballots.WithSkippedRank, ballots.WithSharedRank, ballots.WithRepeatedName, ballots.WithUnknownName)
+	for _, unknown := range record.UnknownNames {
+		fmt.Fprintf(&out, "Unknown name: %s, on %s\n", strconv.Quote(unknown.Name), withNoun(unknown.Ballots, "ballot"))
+	}
 	writeRounds(&out, count)
 
 	fmt.Fprintf(&out, "\nWinners: %s\n", strings.Join(quoteUnclear(record.Winners), ", "))
@@ -59,7 +62,7 @@ func writeRunnerUp(out io.Writer, count tally, runnerUp election.RunnerUp) {
 
 func writeTermCount(out io.Writer, number int, held election.TermCount) {
 	count := tally{candidates: quoteUnclear(held.Candidates), quota: held.Quota, rounds: held.Rounds, isTermCount: true}
-	shortest := inMonths(held.MonthsForOthers)
+	shortest := withNoun(held.MonthsForOthers, "month")
 	fmt.Fprintf(out, "\nTerm count %d: who serves longer than %s\n", number, shortest)
 	fmt.Fprintln(out, "Everyone taking part has won a seat, and keeps it whatever happens in this count.")
 	fmt.Fprintf(out, "Taking part: %s\n", strings.Join(count.candidates, ", "))
@@ -76,18 +79,18 @@ func writeTermCount(out io.Writer, number int, held election.TermCount) {
 func writeTerms(out io.Writer, record election.Record) {
 	fmt.Fprintln(out, "\nTerms of office")
 	for _, term := range record.Terms {
-		fmt.Fprintf(out, "  %s serves %s.\n", quoteIfUnclear(term.Winner), inMonths(term.Months))
+		fmt.Fprintf(out, "  %s serves %s.\n", quoteIfUnclear(term.Winner), withNoun(term.Months, "month"))
 	}
 	for _, months := range record.VacantTerms {
-		fmt.Fprintf(out, "  A term of %s is vacant.\n", inMonths(months))
+		fmt.Fprintf(out, "  A term of %s is vacant.\n", withNoun(months, "month"))
 	}
 }
 
-func inMonths(months election.Int) string {
-	if months == 1 {
-		return "1 month"
+func withNoun(number election.Int, noun string) string {
+	if number == 1 {
+		return "1 " + noun
 	}
-	return fmt.Sprint(months, " months")
+	return fmt.Sprintf("%d %ss", number, noun)
 }
 
 func writeRounds(out io.Writer, count tally) {
