@@ -83,3 +83,19 @@ func TestVeryManyWriteInsAreListedQuickly(t *testing.T) {
 		}
 	}
 }
+
+func TestAByteOrderMarkShowsInTheReport(t *testing.T) {
+	got := report(mustCount(t, electionOf([]string{"\ufeffAna", "Ben"}, 1, pile(3, "Ana", "Ben"))))
+	expectLines(t, got, `Tiebreak order: "\ufeffAna", Ben`, `Runner-up: "\ufeffAna", with 0.00000 votes`)
+}
+
+func TestAWinnerWhoseNameCantBeSeenIsShownByItsCode(t *testing.T) {
+	candidates := []string{"\u200b", "Ana\u00a0Lee", "Éli Roy"}
+	record := mustCount(t, electionOf(candidates, 3, pile(1, "Éli Roy")))
+	if len(record.UnknownNames) > 0 || !slices.Equal(record.Candidates, candidates) || !slices.Equal(record.Winners, candidates) {
+		t.Errorf("got %+v", record)
+	}
+	if got, want := report(record), `Winners: "\u200b", "Ana\u00a0Lee", Éli Roy`+"\n"; !strings.HasSuffix(got, want) {
+		t.Errorf("got:\n%s\nwant it to end with %s", got, want)
+	}
+}
