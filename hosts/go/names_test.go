@@ -6,6 +6,7 @@ import (
 	"strings"
 	"testing"
 	"time"
+	"unicode"
 
 	"stet/election"
 )
@@ -97,5 +98,55 @@ func TestAWinnerWhoseNameCantBeSeenIsShownByItsCode(t *testing.T) {
 	}
 	if got, want := report(record), `Winners: "\u200b", "Ana\u00a0Lee", Éli Roy`+"\n"; !strings.HasSuffix(got, want) {
 		t.Errorf("got:\n%s\nwant it to end with %s", got, want)
+	}
+}
+
+// reportsNaming gives reports that between them put a candidate's name in every kind of line.
+func reportsNaming(t *testing.T, first, second, third string) string {
+	t.Helper()
+	candidates := []string{first, second, third}
+	var reports strings.Builder
+	for _, ballots := range [][]election.Ballot{
+		nil,
+		pile(12, first, second, third),
+		slices.Concat(pile(6, first, third), pile(6, second, third)),
+		slices.Concat(pile(2, first), pile(2, second), pile(3, third)),
+	} {
+		for _, terms := range [][]election.Int{{12}, {12, 24}, {12, 24, 24}, {12, 12, 24}} {
+			e := electionOf(candidates, election.Int(len(terms)), ballots)
+			e.Terms = terms
+			reports.WriteString(report(mustCount(t, e)))
+		}
+	}
+	return reports.String()
+}
+
+func TestEveryUnseenCharacterIsShownByItsCodeWhereverItsNameIs(t *testing.T) {
+	t.Parallel()
+	plain := reportsNaming(t, "ONE", "TWO", "THREE")
+	for char := range unicode.MaxRune + 1 {
+		if char == ' ' || !unicode.In(char, unicode.Cf, unicode.Zs, unicode.Zl, unicode.Zp) {
+			continue
+		}
+		unseen, code := string(char), fmt.Sprintf(`\u%04x`, char)
+		if char > 0xffff {
+			code = fmt.Sprintf(`\U%08x`, char)
+		}
+
+		want := strings.NewReplacer("ONE", `"`+code+`"`, "TWO", `"é`+code+`a"`, "THREE", `"a b`+code+code+`"`).Replace(plain)
+		if got := reportsNaming(t, unseen, "é"+unseen+"a", "a b"+unseen+unseen); got != want {
+			t.Fatalf("%U isn't shown by its code everywhere, in:\n%s", char, got)
+		}
+		got := report(mustCount(t, electionOf([]string{"Ana"}, 1, pile(1, "A"+unseen+"na"))))
+		expectLines(t, got, `Unknown name: "A`+code+`na", on 1 ballot`)
+	}
+}
+
+func TestNamesThatCanBeSeenGetNoQuotesOrMarks(t *testing.T) {
+	plain := reportsNaming(t, "ONE", "Ben", "Cy")
+	for _, name := range []string{"Éli Roy", "Jose\u0301", "O'Neil-Ray (Jr.)", "李明", "Даша", "अनु", "\U0001f600", "۱۲", "a،b"} {
+		if got, want := reportsNaming(t, name, "Ben", "Cy"), strings.ReplaceAll(plain, "ONE", name); got != want {
+			t.Errorf("%q isn't shown as it is, in:\n%s", name, got)
+		}
 	}
 }
