@@ -53,8 +53,9 @@ The rules of the count itself are in RULES.md, which has to change whenever they
   ballot aren't a mismark.
 - The Go caller refuses JSON that has damaged text, an unknown field, a field given twice, or
   anything after the election. It takes a null or a missing field as empty.
-- Its report puts a name in quotes if it begins or ends with a space, or has a comma, a double quote
-  or a control character.
+- Its report puts a name in quotes if it begins or ends with a space, or has a comma, a double
+  quote, a control or format character, or a separator other than the ordinary space. Between
+  quotes, it uses Go's escapes, as in `"\ufeffAna"`.
 - Straight after its line of mismarks, the report gives a line for each unknown name, always in
   quotes, as in `Unknown name: "Zed", on 1 ballot`.
 - The report gives any runner-up straight after its line of winners, as in "Runner-up: Dee, with

@@ -96,6 +96,13 @@ Text that isn't UTF-8 gives an `election.CallError` that says where it is. One s
 count, so check any write-in with `utf8.ValidString` when it's cast, and turn the ballot away if it
 fails. RULES.md says what to do if one gets through.
 
+## Names in the report
+If a name has a Unicode format character, such as a byte order mark or a zero-width space, or a
+separator other than the ordinary space, the report puts it in quotes and shows each such character
+by its code, as in `"\ufeffAna"`. Such names are still accepted. **Other names that look alike still
+print alike,** such as a José whose é is one character and a José whose é is two. So an unknown name
+may look just like a candidate's.
+
 ## What's proved
 These hold for every record that the library returns. The claims are in
 [election.stet](election.stet). Their definitions restate RULES.md, and share no code with the

@@ -186,11 +186,17 @@ func quoteUnclear(names []string) []string {
 	return shown
 }
 
-// quoteIfUnclear puts quotes around a name that could otherwise run into the text around it.
+// quoteIfUnclear puts quotes around a name that could otherwise run into the text around it, or
+// hide a character. strconv.Quote shows each such character by an escape.
 func quoteIfUnclear(name string) string {
 	if name != strings.TrimSpace(name) ||
-		strings.ContainsAny(name, `,"`) || strings.ContainsFunc(name, unicode.IsControl) {
+		strings.ContainsAny(name, `,"`) || strings.ContainsFunc(name, isUnseen) {
 		return strconv.Quote(name)
 	}
 	return name
+}
+
+// isUnseen is true of a control or format character, and of any separator but the ordinary space.
+func isUnseen(char rune) bool {
+	return char != ' ' && unicode.In(char, unicode.Cc, unicode.Cf, unicode.Z)
 }
