@@ -150,3 +150,27 @@ func TestNamesThatCanBeSeenGetNoQuotesOrMarks(t *testing.T) {
 		}
 	}
 }
+
+// Names are written by their codes here, since an editor would reorder these lines too.
+const (
+	hebrewDana, hebrewAvi = "\u05d3\u05e0\u05d4", "\u05d0\u05d1\u05d9"
+	arabicDana, arabicAli = "\u062f\u0627\u0646\u0627", "\u0639\u0644\u064a"
+)
+
+func TestATieOfRightToLeftNamesDoesntLookSettledBackwards(t *testing.T) {
+	for _, candidates := range [][]string{{hebrewDana, hebrewAvi, "Cy"}, {arabicDana, arabicAli, "Cy"}} {
+		e := electionOf(candidates, 1, pile(2, candidates[0]), pile(2, candidates[1]), pile(3, "Cy"))
+		dana, avi := byItself(candidates[0]), byItself(candidates[1])
+		expectLines(t, onAPage(report(mustCount(t, e))),
+			"Tiebreak order: "+dana+", "+avi+", Cy",
+			"Round 2: "+avi+" is eliminated, with 2.00000 votes",
+			"  Tied at 2.00000: "+dana+", "+avi+". Of these, "+avi+" comes last in the tiebreak order.")
+
+		e.Seats = 3
+		record := mustCount(t, e)
+		expectLines(t, onAPage(report(record)), "Winners: "+dana+", "+avi+", Cy")
+		if !slices.Equal(record.Candidates, candidates) || !slices.Equal(record.Winners, candidates) {
+			t.Errorf("the record has %+q and %+q", record.Candidates, record.Winners)
+		}
+	}
+}
