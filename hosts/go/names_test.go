@@ -3,6 +3,7 @@ package main
 import (
 	"fmt"
 	"slices"
+	"strconv"
 	"strings"
 	"testing"
 	"time"
@@ -144,7 +145,7 @@ func TestEveryUnseenCharacterIsShownByItsCodeWhereverItsNameIs(t *testing.T) {
 
 func TestNamesThatCanBeSeenGetNoQuotesOrMarks(t *testing.T) {
 	plain := reportsNaming(t, "ONE", "Ben", "Cy")
-	for _, name := range []string{"Éli Roy", "Jose\u0301", "O'Neil-Ray (Jr.)", "李明", "Даша", "अनु", "\U0001f600", "۱۲", "a،b"} {
+	for _, name := range []string{"Éli Roy", "Jose\u0301", "O'Neil-Ray (Jr.)", "李明", "Даша", "अनु", "\U0001f600", "\u06f1\u06f2", "a\u060cb"} {
 		if got, want := reportsNaming(t, name, "Ben", "Cy"), strings.ReplaceAll(plain, "ONE", name); got != want {
 			t.Errorf("%q isn't shown as it is, in:\n%s", name, got)
 		}
@@ -171,6 +172,53 @@ func TestATieOfRightToLeftNamesDoesntLookSettledBackwards(t *testing.T) {
 		expectLines(t, onAPage(report(record)), "Winners: "+dana+", "+avi+", Cy")
 		if !slices.Equal(record.Candidates, candidates) || !slices.Equal(record.Winners, candidates) {
 			t.Errorf("the record has %+q and %+q", record.Candidates, record.Winners)
+		}
+	}
+}
+
+func TestOnAPageEveryNameIsIntactAndInItsPlace(t *testing.T) {
+	t.Parallel()
+	// Each name, and how it's written in the report.
+	names := [][2]string{
+		{hebrewDana + ", Jr.", `"` + hebrewDana + `, Jr."`},
+		{"\ufeff" + hebrewAvi, `"\ufeff` + hebrewAvi + `"`},
+		{hebrewAvi + "\u2069", `"` + hebrewAvi + `\u2069"`},
+		{"\u202eAna", `"\u202eAna"`},
+	}
+	for _, name := range []string{
+		"Cy", "12", "?", hebrewDana, arabicAli, hebrewAvi + " 2", "4 " + arabicDana, hebrewDana + "!",
+		"Lee " + hebrewAvi, hebrewDana + " Lee", "\u0661", "\u0662\u0663", "\U0001e900\U0001e923",
+	} {
+		names = append(names, [2]string{name, name})
+	}
+
+	plain := reportsNaming(t, "ONE", "TWO", "THREE")
+	for i, one := range names {
+		others := slices.Concat(names[i+1:], names[:i])
+		for j, two := range others {
+			three := others[(j+1)%len(others)]
+			got := onAPage(reportsNaming(t, one[0], two[0], three[0]))
+			want := strings.NewReplacer("ONE", byItself(one[1]), "TWO", byItself(two[1]), "THREE", byItself(three[1])).Replace(plain)
+			if got != want {
+				t.Fatalf("%+q, %+q and %+q are laid out as:\n%s\nwant:\n%s", one[0], two[0], three[0], got, want)
+			}
+		}
+	}
+
+	for _, name := range names {
+		got := onAPage(report(mustCount(t, electionOf([]string{"Ana"}, 1, pile(2, name[0])))))
+		expectLines(t, got, "Unknown name: "+byItself(strconv.Quote(name[0]))+", on 2 ballots")
+	}
+}
+
+func TestEveryRightToLeftLetterKeepsAListInOrder(t *testing.T) {
+	for char := range unicode.MaxRune + 1 {
+		if directionOf(char) == rightToLeft {
+			winners := []string{string(char), string(char) + string(char)}
+			expectLines(t, onAPage(report(election.Record{Winners: winners})), "Winners: "+strings.Join(winners, ", "))
+			if t.Failed() {
+				t.Fatalf("the letter was %U", char)
+			}
 		}
 	}
 }
