@@ -56,6 +56,10 @@ The rules of the count itself are in RULES.md, which has to change whenever they
 - Its report puts a name in quotes if it begins or ends with a space, or has a comma, a double
   quote, a control or format character, or a separator other than the ordinary space. Between
   quotes, it uses Go's escapes, as in `"\ufeffAna"`.
+- The report puts U+2068 before a name that has right-to-left text, and U+2069 after it, outside any
+  quotes. Arabic-Indic digits count as such text. The name runs in the direction of its first
+  letter as printed, even an escape's, so in a right-to-left name an escape's backslash is on its
+  right.
 - Straight after its line of mismarks, the report gives a line for each unknown name, always in
   quotes, as in `Unknown name: "Zed", on 1 ballot`.
 - The report gives any runner-up straight after its line of winners, as in "Runner-up: Dee, with

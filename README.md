@@ -103,6 +103,12 @@ by its code, as in `"\ufeffAna"`. Such names are still accepted. **Other names t
 print alike,** such as a José whose é is one character and a José whose é is two. So an unknown name
 may look just like a candidate's.
 
+On a left-to-right page that's laid out by Unicode's rules, as in a browser, every list of names
+runs from left to right in the record's order, in any script. For that, the report puts each name
+that has right-to-left text between two unseen direction marks, U+2068 and U+2069. No other name
+gets them, and the record's names never do. If you print your own report, show names as
+[names.go](hosts/go/names.go) does.
+
 ## What's proved
 These hold for every record that the library returns. The claims are in
 [election.stet](election.stet). Their definitions restate RULES.md, and share no code with the
@@ -205,6 +211,8 @@ no index is out of range, and no total overflows.
   [election.tests](election.tests) has one with 15,629.
 - The wording of the messages for a blank name and a bad list of terms.
 - That the order of the list of candidates favors nobody, for a seat, for a term or as runner-up.
-- The Go caller's reading of JSON, and its printed report.
+- The Go caller's reading of JSON, and its printed report. That's tried with every format character
+  and separator in a name. The order of names on a page is tried against a small model of Unicode's
+  rules, and not in a browser.
 - That the caller and its tests compile for 32-bit arm and 386. On x86-64 Linux, the 386 builds are
   run too. The arm builds are never run.

@@ -6,7 +6,6 @@ import (
 	"slices"
 	"strconv"
 	"strings"
-	"unicode"
 
 	"stet/election"
 )
@@ -22,7 +21,7 @@ type tally struct {
 
 // report sets a record out for members to read.
 func report(record election.Record) string {
-	count := tally{candidates: quoteUnclear(record.Candidates), quota: record.Quota, rounds: record.Rounds}
+	count := tally{candidates: showNames(record.Candidates), quota: record.Quota, rounds: record.Rounds}
 
 	var out strings.Builder
 	ballots := record.Ballots
@@ -33,11 +32,11 @@ func report(record election.Record) string {
 	fmt.Fprintf(&out, "Mismarks: %d skipped a rank, %d shared a rank, %d repeated a name, %d had an unknown name\n",
 		ballots.WithSkippedRank, ballots.WithSharedRank, ballots.WithRepeatedName, ballots.WithUnknownName)
 	for _, unknown := range record.UnknownNames {
-		fmt.Fprintf(&out, "Unknown name: %s, on %s\n", strconv.Quote(unknown.Name), withNoun(unknown.Ballots, "ballot"))
+		fmt.Fprintf(&out, "Unknown name: %s, on %s\n", isolate(strconv.Quote(unknown.Name)), withNoun(unknown.Ballots, "ballot"))
 	}
 	writeRounds(&out, count)
 
-	fmt.Fprintf(&out, "\nWinners: %s\n", strings.Join(quoteUnclear(record.Winners), ", "))
+	fmt.Fprintf(&out, "\nWinners: %s\n", strings.Join(showNames(record.Winners), ", "))
 	if record.RunnerUp != nil {
 		writeRunnerUp(&out, count, *record.RunnerUp)
 	}
@@ -55,13 +54,13 @@ func report(record election.Record) string {
 }
 
 func writeRunnerUp(out io.Writer, count tally, runnerUp election.RunnerUp) {
-	name := quoteIfUnclear(runnerUp.Name)
+	name := showName(runnerUp.Name)
 	fmt.Fprintf(out, "Runner-up: %s, with %v votes\n", name, runnerUp.Votes)
 	writeAnyTie(out, count, runnerUp.Tied, runnerUp.Votes, name, "first")
 }
 
 func writeTermCount(out io.Writer, number int, held election.TermCount) {
-	count := tally{candidates: quoteUnclear(held.Candidates), quota: held.Quota, rounds: held.Rounds, isTermCount: true}
+	count := tally{candidates: showNames(held.Candidates), quota: held.Quota, rounds: held.Rounds, isTermCount: true}
 	shortest := withNoun(held.MonthsForOthers, "month")
 	fmt.Fprintf(out, "\nTerm count %d: who serves longer than %s\n", number, shortest)
 	fmt.Fprintln(out, "Everyone taking part has won a seat, and keeps it whatever happens in this count.")
@@ -72,14 +71,14 @@ func writeTermCount(out io.Writer, number int, held election.TermCount) {
 	writeRounds(out, count)
 
 	others := slices.DeleteFunc(slices.Clone(held.Candidates), func(name string) bool { return slices.Contains(held.Elected, name) })
-	fmt.Fprintf(out, "\nServing longer than %s: %s\n", shortest, strings.Join(quoteUnclear(held.Elected), ", "))
-	fmt.Fprintf(out, "Serving %s: %s\n", shortest, strings.Join(quoteUnclear(others), ", "))
+	fmt.Fprintf(out, "\nServing longer than %s: %s\n", shortest, strings.Join(showNames(held.Elected), ", "))
+	fmt.Fprintf(out, "Serving %s: %s\n", shortest, strings.Join(showNames(others), ", "))
 }
 
 func writeTerms(out io.Writer, record election.Record) {
 	fmt.Fprintln(out, "\nTerms of office")
 	for _, term := range record.Terms {
-		fmt.Fprintf(out, "  %s serves %s.\n", quoteIfUnclear(term.Winner), withNoun(term.Months, "month"))
+		fmt.Fprintf(out, "  %s serves %s.\n", showName(term.Winner), withNoun(term.Months, "month"))
 	}
 	for _, months := range record.VacantTerms {
 		fmt.Fprintf(out, "  A term of %s is vacant.\n", withNoun(months, "month"))
@@ -176,27 +175,4 @@ func names(count tally, candidates []election.Int) string {
 		list = append(list, count.candidates[candidate])
 	}
 	return strings.Join(list, ", ")
-}
-
-func quoteUnclear(names []string) []string {
-	var shown []string
-	for _, name := range names {
-		shown = append(shown, quoteIfUnclear(name))
-	}
-	return shown
-}
-
-// quoteIfUnclear puts quotes around a name that could otherwise run into the text around it, or
-// hide a character. strconv.Quote shows each such character by an escape.
-func quoteIfUnclear(name string) string {
-	if name != strings.TrimSpace(name) ||
-		strings.ContainsAny(name, `,"`) || strings.ContainsFunc(name, isUnseen) {
-		return strconv.Quote(name)
-	}
-	return name
-}
-
-// isUnseen is true of a control or format character, and of any separator but the ordinary space.
-func isUnseen(char rune) bool {
-	return char != ' ' && unicode.In(char, unicode.Cc, unicode.Cf, unicode.Z)
 }
