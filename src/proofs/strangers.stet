@@ -51,12 +51,5 @@ pub proof fn order_of_strangers_is_ignored(
 
   claim first == second
 
-  prove every name: Text {
-    ballots_losing(name, a, candidates) == ballots_losing(name, b, candidates)
-  }
-
-  prove every unknown in first { second.has(unknown) }
-  prove every unknown in second { first.has(unknown) }
-
   same_members_sorted(first, second, is_ahead)
 }
