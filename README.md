@@ -79,7 +79,8 @@ Positions, months and numbers of seats and ballots are `election.Int`, which is 
 machine and `int64` on a 32-bit one. Use that name, and your code will build for both. On a 32-bit
 machine, a count that needs over 256 MiB gives an error, unless you raise that with
 `election.SetMemoryLimit`. In a trial with 30 candidates, a million ballots fitted and two million
-didn't. In one whose ballots averaged 15 ranks, about 475,000 fitted, with or without terms.
+didn't. In one whose ballots averaged 15 ranks, about 475,000 fitted, with or without terms. Unknown
+names take some more memory.
 
 If you keep elections as JSON, read them as [read.go](hosts/go/read.go) does. By itself,
 `encoding/json` alters damaged names and lets a repeated field overwrite the first, so votes can be

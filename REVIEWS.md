@@ -94,3 +94,8 @@ These are in addition to the three above, which are still open.
    names swap places. From left to right, a member sees "Tied at 2.00000: Avi ,Dana. Of these, Avi
    comes last in the tiebreak order." The line with the tiebreak order swaps too. If the co-op has
    such names, should the report number the drawn order?
+
+## Since those reviews
+The owner has decided all five cases. For 1 and 5, and the name that can't be seen, the record and
+the report have changed, as README.md says. For 2, 3, 4 and the tie for runner-up, the rules stay,
+and RULES.md or README.md says so.
