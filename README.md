@@ -208,8 +208,8 @@ no index is out of range, and no total overflows.
 - That text which isn't UTF-8 is refused, and that several goroutines may count at once.
 - That a group with several quotas of ballots wins as many seats, in 2,000 elections of under 120
   ballots. In a very large election, rounding can cost such a group a seat, even if less than one
-  vote is lost. With 9 seats, [REVIEWS.md](REVIEWS.md) has a case with 12,399 ballots, and
-  [election.tests](election.tests) has one with 15,629.
+  vote is lost. With 9 seats, [election.tests](election.tests) has a case with 12,399 ballots, and
+  one with 15,629.
 - The wording of the messages for a blank name and a bad list of terms.
 - That the order of the list of candidates favors nobody, for a seat, for a term or as runner-up.
 - The Go caller's reading of JSON, and its printed report. That's tried with every format character

@@ -105,6 +105,27 @@ test "a group with nine quotas can miss its ninth seat once rounding has lost a 
   expect record.winners.has("X") == is_a_vote_lost
 }
 
+test "a group with six quotas can miss its sixth seat, though rounding loses less than a vote" {
+  // The first three piles are the group's 7,440 ballots, of 12,399.
+  piles = [
+    (7377, "A B C D E F"),
+    (5, "D E F A B C"),
+    (58, "E F A B C D"),
+    (414, "W X"),
+    (414, "W Y"),
+    (414, "W Z"),
+    (1239, "X"),
+    (1239, "Y"),
+    (1239, "Z"),
+  ]
+  candidates = "A B C D E F W X Y Z"
+  record = count(election_of(candidates, 9, candidates, piles))
+  expect record.ballots.counted == 12_399 and record.quota == 1240
+  expect record.winners == names("A B C D E W X Y Z")
+  expect record.runner_up == RunnerUp { name: "F", votes: 1239.66625, tied: [] }
+  expect record.rounds[record.rounds.size - 1].lost_to_rounding == 0.33413
+}
+
 test "the largest surplus moves first, and passes over those already elected" {
   piles = [(6, "A C"), (8, "B A D"), (2, "C"), (1, "D")]
   record = count(election_of("A B C D", 3, "A B C D", piles))
