@@ -2,9 +2,11 @@ package main
 
 import (
 	"errors"
+	"fmt"
 	"math/rand/v2"
 	"reflect"
 	"slices"
+	"strings"
 	"sync"
 	"testing"
 
@@ -154,6 +156,40 @@ func TestCountsAtOnceLeaveTheirElectionAlone(t *testing.T) {
 	}
 }
 
+func TestARecordOutlastsChangesToItsElection(t *testing.T) {
+	e := electionOf([]string{"Ana", "Ben"}, 1, pile(1, "Ana", "Zed"))
+	record := mustCount(t, e)
+	for _, names := range append([][]string{e.Candidates, e.Tiebreak}, e.Ballots[0].Ranks...) {
+		for i := range names {
+			names[i] = "X"
+		}
+	}
+	if !slices.Equal(record.Candidates, []string{"Ana", "Ben"}) || !slices.Equal(record.Winners, []string{"Ana"}) ||
+		!slices.Equal(record.UnknownNames, []election.UnknownName{{Name: "Zed", Ballots: 1}}) {
+		t.Errorf("got %+v", record)
+	}
+}
+
+// test/hosts.sh runs this in the 386 build too, where a count may use only 256 MiB.
+func TestManyLongBallotsFitInTheUsualMemoryLimit(t *testing.T) {
+	t.Parallel()
+	var candidates []string
+	for i := range 30 {
+		candidates = append(candidates, fmt.Sprint("C", i))
+	}
+	e := electionOf(candidates, 9)
+	e.Terms = slices.Repeat([]election.Int{12, 24, 36}, 3)
+	twiceRound := slices.Repeat(candidates, 2)
+	for i := range 400_000 {
+		e.Ballots = append(e.Ballots, pile(1, twiceRound[i%30:][:15]...)...)
+	}
+
+	record := mustCount(t, e)
+	if record.Quota.Units() != 40_001*oneVote || !slices.Equal(record.Winners, candidates[:9]) {
+		t.Errorf("got the quota %v and the winners %v", record.Quota, record.Winners)
+	}
+}
+
 func TestABadSetupIsATypedError(t *testing.T) {
 	_, err := election.Count(election.Election{Candidates: []string{"A", "B"}, Seats: 1, Tiebreak: []string{"A"}})
 	var missing election.ProblemMissingFromTiebreak
@@ -162,17 +198,38 @@ func TestABadSetupIsATypedError(t *testing.T) {
 	}
 }
 
+func TestOfSeveralFaultsInASetupOneIsReported(t *testing.T) {
+	for _, c := range []struct{ candidates, tiebreak, want string }{
+		{"Ana Ben Ana", "Zed", `two candidates are named "Ana"`},
+		{"Ana Ben", "Zed Ana Ana", `the tiebreak order has "Zed", who isn't a candidate`},
+		{"Ana Ben", "Ana Ana Zed", `the tiebreak order has "Ana" more than once`},
+		{"Ana Ben", "", `the tiebreak order leaves out "Ana"`},
+	} {
+		e := electionOf(strings.Fields(c.candidates), 1)
+		e.Tiebreak = strings.Fields(c.tiebreak)
+		if _, err := election.Count(e); err == nil || err.Error() != c.want {
+			t.Errorf("%+v: got %v, want %s", e, err, c.want)
+		}
+	}
+}
+
 // Crossing such a name out would quietly cost José every vote that was stored in Latin-1.
 func TestDamagedTextIsRefusedAndLocated(t *testing.T) {
-	_, err := election.Count(election.Election{
-		Candidates: []string{"José"},
-		Seats:      1,
-		Tiebreak:   []string{"José"},
-		Ballots:    []election.Ballot{{}, {Ranks: [][]string{{"Jos\xe9"}}}},
-	})
+	e := electionOf([]string{"José"}, 1, pile(1), pile(1, "Jos\xe9"))
+	expectDamageAt(t, e, "election.Ballots[1].Ranks[0][0]")
+}
+
+func TestDamagedTextIsRefusedEvenAtARankThatWouldntBeRead(t *testing.T) {
+	shared := []election.Ballot{{Ranks: [][]string{{"Ana", "Ben"}, {"Jos\xc3"}}}}
+	e := electionOf([]string{"Ana", "Ben"}, 1, pile(1, "Ana"), shared)
+	expectDamageAt(t, e, "election.Ballots[1].Ranks[1][0]")
+}
+
+func expectDamageAt(t *testing.T, e election.Election, path string) {
+	t.Helper()
+	_, err := election.Count(e)
 	var refusal *election.CallError
-	if !errors.Is(err, election.ErrInvalidArgument) || !errors.As(err, &refusal) ||
-		refusal.Path != "election.Ballots[1].Ranks[0][0]" {
-		t.Errorf("got %v", err)
+	if !errors.Is(err, election.ErrInvalidArgument) || !errors.As(err, &refusal) || refusal.Path != path {
+		t.Errorf("got %v, want damaged text at %s", err, path)
 	}
 }

@@ -104,6 +104,29 @@ func TestReportEndsWithAnyRunnerUp(t *testing.T) {
 	}
 }
 
+func TestReportOfAnUnknownNameATiedRunnerUpAndTermsTogether(t *testing.T) {
+	e := electionOf([]string{"Ana", "Ben", "Cy", "Dee"}, 2,
+		pile(4, "Zed", "Ana"), pile(4, "Ben"), pile(1, "Cy", "Ben"), pile(1, "Dee"))
+	e.Tiebreak, e.Terms = []string{"Dee", "Cy", "Ana", "Ben"}, []election.Int{12, 24}
+	got := report(mustCount(t, e))
+	if strings.Count(got, "Unknown name:") != 1 {
+		t.Errorf("got:\n%s\nwant one line for an unknown name", got)
+	}
+	expectLines(t, got, `Unknown name: "Zed", on 4 ballots`)
+	expectLines(t, got, `Winners: Ana, Ben
+Runner-up: Dee, with 1.00000 votes
+  Tied at 1.00000: Dee, Cy. Of these, Dee comes first in the tiebreak order.
+
+Term count 1: who serves longer than 12 months`)
+	expectLines(t, got, `Ballots: 9 used, 1 set aside
+Quota: 5.00000
+
+Round 1: first choices
+       4.00000  Ana (continuing)
+       5.00000  Ben (elected)`)
+	expectLines(t, got, "  Ana serves 12 months.", "  Ben serves 24 months.")
+}
+
 func TestATieOfTwoDoesntReadAsATieOfFour(t *testing.T) {
 	candidates := []string{"Lee, Kim", "Ray, Ana"}
 	got := report(mustCount(t, election.Election{Candidates: candidates, Seats: 1, Tiebreak: candidates}))
