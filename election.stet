@@ -1,10 +1,7 @@
 // Counts ranked ballots for several board seats, and returns a record that any member can check.
 // RULES.md gives the rules of the count in a member's words.
 
-import ./src/ballot {
-  Ballot, BallotSummary, order_of_readings_is_ignored, rankings_are_of_the_ballots, rankings_of,
-  read_ballots, summarize, summary_is_of_the_ballots,
-}
+import ./src/ballot { Ballot, BallotSummary, Intake, order_of_ballots_is_ignored, read_ballots }
 import ./src/counting { count_rounds, elected_names }
 import ./src/decide { Contest, quota_for }
 import ./src/marks { lists_the_strangers, rankings_on, sums_up }
@@ -20,9 +17,7 @@ import ./src/proofs/matching { matches_all_ballots }
 import ./src/proofs/term_ballots {
   narrowing_keeps_the_draw, term_count_is_of_the_ballots, term_votes_come_from_marks,
 }
-import ./src/proofs/strangers {
-  order_of_strangers_is_ignored, strangers_come_from_marks, tally_is_of_the_ballots,
-}
+import ./src/proofs/strangers { strangers_come_from_marks }
 import ./src/round { Round, Votes, max_ballots }
 import ./src/runner_up { RunnerUp, find_runner_up, the_rules_thin_the_field }
 import ./src/runner_up_promises { is_found_by_the_rules, passes_over_nobody }
@@ -37,7 +32,7 @@ import ./src/term_promises {
 }
 import ./src/terms { Allotment, Term, give_out_terms }
 import ./src/trail { matches_ballots }
-import ./src/unknown_names { UnknownName, tally }
+import ./src/unknown_names { UnknownName }
 
 pub data Election {
   // Each candidate's name or id, spelled exactly as it is on the ballots.
@@ -296,19 +291,10 @@ export fn count(election: Election) -> Record fails Problem {
   Election { candidates, seats, terms: listed, .. } = election
   tiebreak = check_setup(candidates, seats, election.tiebreak)
   check_terms(listed, seats)
-  (readings, crossed_out) = read_ballots(election.ballots, candidates)
-  proof summary_is_of_the_ballots(readings, election.ballots, candidates)
-
-  // These come before the rounds, so that the readings needn't stay in memory beside the rankings.
-  ballots = summarize(readings)
-  spec tallied = crossed_out
-  unknown_names = tally(crossed_out)
-  proof tally_is_of_the_ballots(unknown_names, tallied, election.ballots, candidates)
+  Intake { summary, unknown_names, rankings } = read_ballots(election.ballots, candidates)
   proof strangers_come_from_marks(unknown_names, election.ballots, candidates)
-  rankings = rankings_of(readings)
   quota = quota_for(rankings.size, seats)
   rounds = count_rounds(rankings, candidates.size, Contest { seats, quota, tiebreak })
-  proof rankings_are_of_the_ballots(readings, election.ballots, candidates)
   spec marked = rankings_on(election.ballots, candidates)
   proof matches_all_ballots(rounds, rankings, marked, quota)
   proof reading_is_true_to_marks(election.ballots, candidates)
@@ -338,7 +324,7 @@ export fn count(election: Election) -> Record fails Problem {
     candidates,
     seats,
     tiebreak,
-    ballots,
+    ballots: summary,
     unknown_names,
     quota,
     rounds,
@@ -363,13 +349,7 @@ pub proof fn shuffling_changes_nothing(a: Election, b: Election) {
 
   if count(a) returns first {
     if count(b) returns second {
-      order_of_readings_is_ignored(
-        read_ballots(a.ballots, a.candidates).0,
-        read_ballots(b.ballots, a.candidates).0,
-      )
-      order_of_strangers_is_ignored(
-        first.unknown_names, second.unknown_names, a.ballots, b.ballots, a.candidates,
-      )
+      order_of_ballots_is_ignored(a.ballots, b.ballots, a.candidates)
       prove first.rounds == second.rounds
       prove a.terms.sorted() == b.terms.sorted()
     }

@@ -4,11 +4,13 @@ part proofs/ballot
 
 import ./marks {
   ballots_losing, choices_above, chooses_only_whom_it_names, choices_on, is_blank, is_named_above,
-  is_reading_of, is_what_is_left, left_at, names_a_stranger, rankings_on, repeats_a_name,
-  skips_a_rank, stop_of, sums_up, is_spoiled,
+  is_reading_of, is_what_is_left, left_at, lists_the_strangers, names_a_stranger, rankings_on,
+  repeats_a_name, skips_a_rank, stop_of, sums_up, is_spoiled,
 }
+import ./piles { is_ranking }
+import ./proofs/strangers { order_of_strangers_is_ignored, tally_is_of_the_ballots }
 import ./setup { has_no_repeats }
-import ./unknown_names { unknown_at }
+import ./unknown_names { UnknownName, tally, unknown_at }
 
 // One member's anonymous ballot, just as it was marked.
 pub data Ballot {
@@ -47,39 +49,55 @@ pub data Reading {
   has_shared_rank: Bool = false,
 }
 
-// Returns each ballot's reading, and each unknown name once for every ballot that had it. To keep
-// those names in the readings would take more memory for every ballot, even one with no mismark.
-pub fn read_ballots(ballots: [Ballot], candidates: [Text]) -> (List<Reading>, List<Text>) {
+// All that a count takes from the ballots.
+pub data Intake {
+  summary: BallotSummary,
+  unknown_names: List<UnknownName>,
+  // The choices of each counted ballot.
+  rankings: List<List<Int>>,
+}
+
+pub fn read_ballots(ballots: [Ballot], candidates: [Text]) -> Intake {
   proved require has_no_repeats(candidates)
 
   claim never panics
-  claim result.0 == ballots.map(ballot => read_ballot(ballot, candidates).0)
-  claim result.0.size == ballots.size
-  claim every at, reading in result.0 { is_reading_of(reading, ballots[at].ranks, candidates) }
-  claim every name: Text {
-    result.1.count_of(name) == ballots_losing(name, ballots, candidates)
-  }
+  claim sums_up(result.summary, ballots, candidates)
+  claim result.summary.counted == result.rankings.size
+  claim result.summary.counted + result.summary.blank + result.summary.spoiled == ballots.size
+  claim lists_the_strangers(result.unknown_names, ballots, candidates)
+  claim are_the_counted_rankings(result.rankings, ballots, candidates)
+  claim result.rankings.sorted((a, b) => a < b)
+  claim every choices in result.rankings { is_ranking(choices, candidates.size) }
 
-  var readings = List<Reading>(), unknown = List<Text>()
+  // `crossed_out` has each unknown name once for every ballot that had it. To keep those names in
+  // the readings would take more memory for every ballot, even one with no mismark.
+  var readings = List<Reading>(), crossed_out = List<Text>()
   readings.reserve(ballots.size)
   for at, ballot in ballots {
     invariant every name: Text {
-      unknown.count_of(name) == ballots_losing(name, ballots[..at], candidates)
+      crossed_out.count_of(name) == ballots_losing(name, ballots[..at], candidates)
     }
 
     (reading, ranks_read) = read_ballot(ballot, candidates)
     if reading.has_unknown_name {
-      unknown.append(unknown_at(ballot.ranks[..ranks_read], candidates))
+      crossed_out.append(unknown_at(ballot.ranks[..ranks_read], candidates))
     }
 
     readings.push(reading)
   }
 
-  (readings, unknown)
+  spec tallied = crossed_out
+  unknown_names = tally(crossed_out)
+  proof tally_is_of_the_ballots(unknown_names, tallied, ballots, candidates)
+  proof summary_is_of_the_ballots(readings, ballots, candidates)
+  proof rankings_are_of_the_ballots(readings, ballots, candidates)
+
+  // The rankings come last, so that the readings needn't stay in memory beside them.
+  Intake { summary: summarize(readings), unknown_names, rankings: rankings_of(readings) }
 }
 
 // Returns the reading, and how many ranks were read, including any shared one that stopped it.
-pub fn read_ballot(ballot: Ballot, candidates: [Text]) -> (Reading, Int) {
+fn read_ballot(ballot: Ballot, candidates: [Text]) -> (Reading, Int) {
   spec are_distinct = has_no_repeats(candidates)
 
   claim if are_distinct { is_reading_of(result.0, ballot.ranks, candidates) }
@@ -134,7 +152,7 @@ fn Reading.cross_out(edit self, names: [Text], candidates: [Text]) -> List<Int> 
   left
 }
 
-pub fn summarize(readings: [Reading]) -> BallotSummary {
+fn summarize(readings: [Reading]) -> BallotSummary {
   BallotSummary {
     cast: readings.size,
     counted: readings.count(is_counted),
@@ -149,7 +167,7 @@ pub fn summarize(readings: [Reading]) -> BallotSummary {
 
 // Returns the choices of each counted ballot. They're sorted, so that the count can't depend on the
 // order that the ballots came in.
-pub fn rankings_of(readings: [Reading]) -> List<List<Int>> {
+fn rankings_of(readings: [Reading]) -> List<List<Int>> {
   claim is_permutation(result, readings.filter(is_counted).map(reading => reading.choices))
   claim result.sorted((a, b) => a < b)
 

@@ -38,18 +38,34 @@ spec fn crosses_out(
     }
 }
 
-pub proof fn order_of_readings_is_ignored(a: [Reading], b: [Reading]) {
-  require is_permutation(a, b)
-
-  claim summarize(a) == summarize(b)
-  claim rankings_of(a) == rankings_of(b)
-
-  permutation_filter(a, b, is_counted)
-  permutation_map(a.filter(is_counted), b.filter(is_counted), reading => reading.choices)
-  permutation_sorted(rankings_of(a), rankings_of(b), (x, y) => x < y)
+// These are the choices on the ballots that have any, in some order.
+pub spec fn are_the_counted_rankings(
+  rankings: [List<Int>],
+  ballots: [Ballot],
+  candidates: [Text],
+) -> Bool {
+  is_permutation(rankings, rankings_on(ballots, candidates).filter(choices => choices.size > 0))
 }
 
-pub proof fn summary_is_of_the_ballots(readings: [Reading], ballots: [Ballot], candidates: [Text]) {
+pub proof fn order_of_ballots_is_ignored(a: [Ballot], b: [Ballot], candidates: [Text]) {
+  require is_permutation(a, b), has_no_repeats(candidates)
+
+  claim read_ballots(a, candidates) == read_ballots(b, candidates)
+
+  first = read_ballots(a, candidates)
+  second = read_ballots(b, candidates)
+  prove first.summary == second.summary
+  order_of_strangers_is_ignored(first.unknown_names, second.unknown_names, a, b, candidates)
+  permutation_map(a, b, ballot => choices_on(ballot.ranks, candidates))
+  permutation_filter(
+    rankings_on(a, candidates),
+    rankings_on(b, candidates),
+    choices => choices.size > 0,
+  )
+  permutation_sorted(first.rankings, second.rankings, (x, y) => x < y)
+}
+
+proof fn summary_is_of_the_ballots(readings: [Reading], ballots: [Ballot], candidates: [Text]) {
   require readings.size == ballots.size
   require every at, reading in readings { is_reading_of(reading, ballots[at].ranks, candidates) }
 
@@ -115,11 +131,7 @@ proof fn counts_agree<A: Exact, B: Exact>(a: [A], f: fn(A) -> Bool, b: [B], g: f
   if a.size > 0 { counts_agree(a[..a.size - 1], f, b[..b.size - 1], g) }
 }
 
-pub proof fn rankings_are_of_the_ballots(
-  readings: [Reading],
-  ballots: [Ballot],
-  candidates: [Text],
-) {
+proof fn rankings_are_of_the_ballots(readings: [Reading], ballots: [Ballot], candidates: [Text]) {
   require readings.size == ballots.size
   require every at, reading in readings { is_reading_of(reading, ballots[at].ranks, candidates) }
 
