@@ -10,20 +10,14 @@ import ./src/promises {
   has_own_first_marks, is_final, is_listed_in_order, lists_first_rank_strangers,
   lists_only_marked_strangers, names_elected,
 }
-import ./src/proofs/harms {
-  first_marks_are_counted, reading_is_true_to_marks, votes_come_from_marks,
-}
-import ./src/proofs/matching { matches_all_ballots }
-import ./src/proofs/term_ballots {
-  narrowing_keeps_the_draw, term_count_is_of_the_ballots, term_votes_come_from_marks,
-}
-import ./src/proofs/strangers { strangers_come_from_marks }
+import ./src/proofs/main_count { main_count_is_true_to_the_ballots }
+import ./src/proofs/term_ballots { term_counts_are_true_to_the_ballots }
 import ./src/round { Round, Votes, max_ballots }
-import ./src/runner_up { RunnerUp, find_runner_up, the_rules_thin_the_field }
+import ./src/runner_up { RunnerUp, find_runner_up }
 import ./src/runner_up_promises { is_found_by_the_rules, passes_over_nobody }
 import ./src/setup {
-  Problem, are_sound_terms, check_setup, check_terms, has_no_blanks, has_no_repeats, has_twice,
-  is_blank_name, is_sound_setup, spells,
+  Problem, are_sound_terms, check_setup, check_terms, has_no_blanks, has_twice, is_blank_name,
+  is_sound_setup, spells,
 }
 import ./src/term_count { Poll, TermCount }
 import ./src/term_promises {
@@ -287,38 +281,26 @@ export fn count(election: Election) -> Record fails Problem {
     every held in result.term_counts { rewards_its_winners(held, result.terms) }
   }
 
-  // To read the terms from `election` later would keep all its ballots in memory until then.
+  // To read these from `election` later would keep all its ballots in memory until then.
   Election { candidates, seats, terms: listed, .. } = election
+
   tiebreak = check_setup(candidates, seats, election.tiebreak)
   check_terms(listed, seats)
+
   Intake { summary, unknown_names, rankings } = read_ballots(election.ballots, candidates)
-  proof strangers_come_from_marks(unknown_names, election.ballots, candidates)
-  quota = quota_for(rankings.size, seats)
-  rounds = count_rounds(rankings, candidates.size, Contest { seats, quota, tiebreak })
-  spec marked = rankings_on(election.ballots, candidates)
-  proof matches_all_ballots(rounds, rankings, marked, quota)
-  proof reading_is_true_to_marks(election.ballots, candidates)
-  proof first_marks_are_counted(rounds, marked, election.ballots, candidates, quota)
-  proof votes_come_from_marks(rounds, marked, election.ballots, candidates, seats, quota, tiebreak)
+
+  contest = Contest { seats, quota: quota_for(rankings.size, seats), tiebreak }
+  rounds = count_rounds(rankings, candidates.size, contest)
   winners = elected_names(candidates, rounds[rounds.size - 1].standings)
-  proof the_rules_thin_the_field(rounds, candidates.size, seats, quota, tiebreak)
-  runner_up = find_runner_up(rounds, candidates, tiebreak)
   vacant_seats = seats - winners.size
+
+  runner_up = find_runner_up(rounds, candidates, contest)
+
   poll = Poll { candidates, tiebreak, rankings }
   Allotment { terms, vacant_terms, term_counts } = give_out_terms(listed, winners, poll)
-  prove every held in term_counts {
-    is_of_the_ballots(held, election.ballots, candidates)
-      and has_only_marked_votes(held, election.ballots)
-      and spells(
-        held.tiebreak,
-        held.candidates,
-        election.tiebreak.filter(name => held.candidates.has(name)),
-      )
-  } by {
-    term_count_is_of_the_ballots(held, poll, election.ballots)
-    term_votes_come_from_marks(held, election.ballots, candidates)
-    narrowing_keeps_the_draw(tiebreak, election.tiebreak, candidates, held.candidates)
-  }
+
+  proof main_count_is_true_to_the_ballots(rounds, contest, poll, election.ballots)
+  proof term_counts_are_true_to_the_ballots(term_counts, poll, election.ballots, election.tiebreak)
 
   Record {
     candidates,
@@ -326,7 +308,7 @@ export fn count(election: Election) -> Record fails Problem {
     tiebreak,
     ballots: summary,
     unknown_names,
-    quota,
+    quota: contest.quota,
     rounds,
     winners,
     runner_up,

@@ -8,7 +8,10 @@ import ./marks {
   repeats_a_name, skips_a_rank, stop_of, sums_up, is_spoiled,
 }
 import ./piles { is_ranking }
-import ./proofs/strangers { order_of_strangers_is_ignored, tally_is_of_the_ballots }
+import ./promises { lists_first_rank_strangers, lists_only_marked_strangers }
+import ./proofs/strangers {
+  order_of_strangers_is_ignored, strangers_come_from_marks, tally_is_of_the_ballots,
+}
 import ./setup { has_no_repeats }
 import ./unknown_names { UnknownName, tally, unknown_at }
 
@@ -65,6 +68,8 @@ pub fn read_ballots(ballots: [Ballot], candidates: [Text]) -> Intake {
   claim result.summary.counted == result.rankings.size
   claim result.summary.counted + result.summary.blank + result.summary.spoiled == ballots.size
   claim lists_the_strangers(result.unknown_names, ballots, candidates)
+  claim lists_only_marked_strangers(result.unknown_names, ballots, candidates)
+  claim lists_first_rank_strangers(result.unknown_names, ballots, candidates)
   claim are_the_counted_rankings(result.rankings, ballots, candidates)
   claim result.rankings.sorted((a, b) => a < b)
   claim every choices in result.rankings { is_ranking(choices, candidates.size) }
@@ -89,6 +94,7 @@ pub fn read_ballots(ballots: [Ballot], candidates: [Text]) -> Intake {
   spec tallied = crossed_out
   unknown_names = tally(crossed_out)
   proof tally_is_of_the_ballots(unknown_names, tallied, ballots, candidates)
+  proof strangers_come_from_marks(unknown_names, ballots, candidates)
   proof summary_is_of_the_ballots(readings, ballots, candidates)
   proof rankings_are_of_the_ballots(readings, ballots, candidates)
 

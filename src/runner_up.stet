@@ -2,8 +2,9 @@
 
 part proofs/runner_up
 
-import ./decide { as_tie, level_with }
+import ./decide { Contest, as_tie, level_with }
 import ./promises { begins, delivered, follows }
+import ./proofs/harms { follow_the_rules }
 import ./round { Round, Standing, Transfer, Votes }
 import ./runner_up_promises {
   has_standing, is_found_by_the_rules, is_last_out, leads_the_continuing, passes_over_nobody,
@@ -21,9 +22,14 @@ pub data RunnerUp {
   tied: List<Int>,
 }
 
-pub fn find_runner_up(rounds: [Round], candidates: [Text], tiebreak: [Int]) -> RunnerUp? {
-  proved require thin_the_field(rounds, candidates.size)
-  proved require has_no_repeats(candidates), is_order_of(tiebreak, candidates.size)
+pub fn find_runner_up(rounds: [Round], candidates: [Text], contest: Contest) -> RunnerUp? {
+  proved require has_no_repeats(candidates), is_order_of(contest.tiebreak, candidates.size)
+  proved require contest.quota > 0
+  proved require follow_the_rules(rounds, contest.seats, contest.quota, contest.tiebreak)
+  proved require every round in rounds {
+    round.standings.size == candidates.size
+      and every standing in round.standings { standing.votes >= 0 }
+  }
 
   spec last = rounds[rounds.size - 1].standings
 
@@ -33,10 +39,12 @@ pub fn find_runner_up(rounds: [Round], candidates: [Text], tiebreak: [Int]) -> R
   claim if result is some(runner_up) {
     candidates.find(runner_up.name) is some(candidate)
       and last[candidate].status != :elected
-      and is_found_by_the_rules(runner_up, rounds, candidates, tiebreak)
+      and is_found_by_the_rules(runner_up, rounds, candidates, contest.tiebreak)
       and passes_over_nobody(runner_up, rounds)
   }
 
+  tiebreak = contest.tiebreak
+  proof the_rules_thin_the_field(rounds, candidates.size, contest.seats, contest.quota, tiebreak)
   standings = rounds[rounds.size - 1].standings
   continuing = tiebreak.filter(candidate => standings[candidate].status == :continuing)
   if continuing.max_by(candidate => standings[candidate].votes) is some(leader) {

@@ -77,7 +77,7 @@ proof fn first_mark_is_first_choice(candidate: Int, ranks: [List<Text>], candida
   prove every at in 1..=ranks.size { choices_above(ranks, at, candidates).first() == candidate }
 }
 
-spec fn follow_the_rules(rounds: [Round], seats: Int, quota: Votes, tiebreak: [Int]) -> Bool {
+pub spec fn follow_the_rules(rounds: [Round], seats: Int, quota: Votes, tiebreak: [Int]) -> Bool {
   rounds.size >= 1
     and begins(rounds[0], seats, quota)
     and every i in 1..rounds.size { follows(rounds[i - 1], rounds[i], seats, quota, tiebreak) }

@@ -3,7 +3,7 @@
 part of runner_up
 
 // All that naming the runner-up needs to know about the rounds.
-pub spec fn thin_the_field(rounds: [Round], candidates: Int) -> Bool {
+spec fn thin_the_field(rounds: [Round], candidates: Int) -> Bool {
   rounds.size >= 1
     and (every round in rounds { round.standings.size == candidates })
     and rounds[0].transfer is none
@@ -29,15 +29,14 @@ spec fn thins_the_field(before: [Standing], after: Round) -> Bool {
     }
 }
 
-pub proof fn the_rules_thin_the_field(
+proof fn the_rules_thin_the_field(
   rounds: [Round],
   candidates: Int,
   seats: Int,
   quota: Votes,
   tiebreak: [Int],
 ) {
-  require quota > 0, rounds.size >= 1, begins(rounds[0], seats, quota)
-  require every i in 1..rounds.size { follows(rounds[i - 1], rounds[i], seats, quota, tiebreak) }
+  require quota > 0, follow_the_rules(rounds, seats, quota, tiebreak)
   require every round in rounds {
     round.standings.size == candidates and every standing in round.standings { standing.votes >= 0 }
   }

@@ -1,6 +1,6 @@
 // Why a term count that's held on the main count's rankings is true to the ballots as marked.
 
-import ../ballot { Ballot }
+import ../ballot { Ballot, are_the_counted_rankings }
 import ../marks { choices_on, rankings_on }
 import ../setup { has_no_repeats, spells }
 import ../term_count { Poll, TermCount, are_some_of, is_held_on }
@@ -12,14 +12,38 @@ import ./harms {
 }
 import ./matching { matches_all_ballots }
 
-pub proof fn term_count_is_of_the_ballots(held: TermCount, poll: Poll, ballots: [Ballot]) {
-  spec cast = rankings_on(ballots, poll.candidates)
+pub proof fn term_counts_are_true_to_the_ballots(
+  counts: [TermCount],
+  poll: Poll,
+  ballots: [Ballot],
+  drawn: [Text],
+) {
+  require has_no_repeats(poll.candidates), spells(poll.tiebreak, poll.candidates, drawn)
+  require are_the_counted_rankings(poll.rankings, ballots, poll.candidates)
+  require every held in counts {
+    follows_the_rules(held)
+      and is_held_on(held, poll)
+      and are_some_of(held.candidates, poll.candidates)
+  }
 
+  claim every held in counts {
+    is_of_the_ballots(held, ballots, poll.candidates)
+      and has_only_marked_votes(held, ballots)
+      and spells(held.tiebreak, held.candidates, drawn.filter(name => held.candidates.has(name)))
+  } by {
+    term_count_is_of_the_ballots(held, poll, ballots)
+    term_votes_come_from_marks(held, ballots, poll.candidates)
+    narrowing_keeps_the_draw(poll.tiebreak, drawn, poll.candidates, held.candidates)
+  }
+}
+
+proof fn term_count_is_of_the_ballots(held: TermCount, poll: Poll, ballots: [Ballot]) {
   require is_held_on(held, poll)
-  require is_permutation(poll.rankings, cast.filter(choices => choices.size > 0))
+  require are_the_counted_rankings(poll.rankings, ballots, poll.candidates)
 
   claim is_of_the_ballots(held, ballots, poll.candidates)
 
+  cast = rankings_on(ballots, poll.candidates)
   counted = cast.filter(choices => choices.size > 0)
   narrowed = rankings_among(poll.rankings, poll.candidates, held.candidates)
   permutation_map(
@@ -58,7 +82,7 @@ proof fn uncounted_ballots_are_not_used(
   }
 }
 
-pub proof fn term_votes_come_from_marks(held: TermCount, ballots: [Ballot], candidates: [Text]) {
+proof fn term_votes_come_from_marks(held: TermCount, ballots: [Ballot], candidates: [Text]) {
   require has_no_repeats(candidates), are_some_of(held.candidates, candidates)
   require follows_the_rules(held), is_of_the_ballots(held, ballots, candidates)
 
@@ -90,7 +114,7 @@ proof fn narrowing_is_true_to_marks(
   claim is_true_to_marks(among(choices, candidates, taking_part), ranks, taking_part)
 }
 
-pub proof fn narrowing_keeps_the_draw(
+proof fn narrowing_keeps_the_draw(
   order: [Int],
   drawn: [Text],
   candidates: [Text],
