@@ -1,5 +1,6 @@
 // Counts ranked ballots for several board seats, and returns a record that any member can check.
-// RULES.md gives the rules of the count in a member's words.
+// RULES.md gives the rules of the count in a member's words. The claims on `count` are grouped as
+// they are under "What's proved" in README.md, and its steps come after them.
 
 import ./src/ballot { Ballot, BallotSummary, Intake, order_of_ballots_is_ignored, read_ballots }
 import ./src/counting { count_rounds, elected_names }
@@ -75,68 +76,19 @@ claim max_ballots == 90_000_000_000_000
 export fn count(election: Election) -> Record fails Problem {
   require election.ballots.size <= max_ballots
 
-  claim terminates
-  claim never panics
-
-  // Only the setup can be refused, whatever is on the ballots.
-  claim succeeds
-    == (is_sound_setup(election.candidates, election.seats, election.tiebreak)
-      and are_sound_terms(election.terms, election.seats))
-  claim if succeeds {
-    result.candidates == election.candidates
-      and result.seats == election.seats
-      and spells(result.tiebreak, election.candidates, election.tiebreak)
-  }
-
-  // No record has a candidate or a winner with a blank name.
-  claim if succeeds {
-    has_no_blanks(result.candidates) and has_no_blanks(result.winners)
-  }
-
-  // A refusal names something that really is wrong with the setup.
-  claim if fails :no_seats { election.seats < 1 }
-  claim if fails :blank_candidate(at) {
-    0 <= at < election.candidates.size
-      and is_blank_name(election.candidates[at])
-      and has_no_blanks(election.candidates[..at])
-  }
-
-  claim if fails :duplicate_candidate(name) { has_twice(election.candidates, name) }
-  claim if fails :duplicate_in_tiebreak(name) { has_twice(election.tiebreak, name) }
-  claim if fails :unknown_in_tiebreak(name) {
-    election.tiebreak.has(name) and not election.candidates.has(name)
-  }
-
-  claim if fails :missing_from_tiebreak(name) {
-    election.candidates.has(name) and not election.tiebreak.has(name)
-  }
-
-  // The terms are refused only if nothing else is wrong, and for their number ahead of a length.
-  claim if fails :wrong_number_of_terms(size, wanted) {
-    is_sound_setup(election.candidates, election.seats, election.tiebreak)
-      and size == election.terms.size
-      and wanted == election.seats
-      and size != 0
-      and size != wanted
-  }
-
-  claim if fails :term_too_short(at) {
-    is_sound_setup(election.candidates, election.seats, election.tiebreak)
-      and election.terms.size == election.seats
-      and 0 <= at < election.terms.size
-      and election.terms[at] < 1
-      and every months in election.terms[..at] { months >= 1 }
-  }
-
-  // Having no seats is reported ahead of a blank name, and a blank name ahead of anything else.
-  claim if election.seats < 1 { fails :no_seats }
-  claim if election.seats >= 1 and not has_no_blanks(election.candidates) {
-    fails :blank_candidate(_)
-  }
+  // ---- The record is true to the ballots ----
+  // See also `shuffling_changes_nothing` below, and `well_marked_is_read_as_marked` in
+  // src/marks.stet.
 
   // The figures for counted, blank, spoiled and mismarked ballots are true of what was marked.
   claim if succeeds {
     sums_up(result.ballots, election.ballots, election.candidates)
+  }
+
+  // Every ballot is counted, blank or spoiled.
+  claim if succeeds {
+    BallotSummary { cast, counted, blank, spoiled, .. } = result.ballots
+    cast == election.ballots.size and cast == counted + blank + spoiled
   }
 
   // Just the names that were crossed out as unknown are listed, in order, each with its ballots.
@@ -166,15 +118,14 @@ export fn count(election: Election) -> Record fails Problem {
       }
   }
 
-  // Every ballot, and then every vote in every round, is accounted for.
+  // ---- The rounds follow the rules ----
+
+  // Every vote is accounted for in every round.
   claim if succeeds {
-    BallotSummary { cast, counted, blank, spoiled, .. } = result.ballots
-    cast == election.ballots.size
-      and cast == counted + blank + spoiled
-      and result.quota.units == (counted / (election.seats + 1) + 1) * 100_000
-      and every round in result.rounds {
-        round.standings.size == election.candidates.size and accounts_for(round, counted)
-      }
+    every round in result.rounds {
+      round.standings.size == election.candidates.size
+        and accounts_for(round, result.ballots.counted)
+    }
   }
 
   // Nobody is eliminated while another remaining candidate has fewer votes.
@@ -193,10 +144,17 @@ export fn count(election: Election) -> Record fails Problem {
       }
   }
 
-  // The count stops as soon as the seats are filled or nobody is continuing, and no sooner.
+  // The quota is the one in RULES.md.
   claim if succeeds {
-    every i, round in result.rounds {
-      is_final(round, election.seats) == (i == result.rounds.size - 1)
+    result.quota.units == (result.ballots.counted / (election.seats + 1) + 1) * 100_000
+  }
+
+  // Nobody who ever has the quota goes without a seat.
+  claim if succeeds {
+    every round in result.rounds {
+      every candidate, standing in round.standings {
+        standing.votes < result.quota or result.winners.has(election.candidates[candidate])
+      }
     }
   }
 
@@ -210,6 +168,13 @@ export fn count(election: Election) -> Record fails Problem {
       }
   }
 
+  // The count stops as soon as the seats are filled or nobody is continuing, and no sooner.
+  claim if succeeds {
+    every i, round in result.rounds {
+      is_final(round, election.seats) == (i == result.rounds.size - 1)
+    }
+  }
+
   // No winner or parcel is listed twice, and they come in the order of the list of candidates.
   claim if succeeds {
     result.winners
@@ -217,14 +182,7 @@ export fn count(election: Election) -> Record fails Problem {
       and every round in result.rounds { is_listed_in_order(round) }
   }
 
-  // Nobody who ever has the quota goes without a seat.
-  claim if succeeds {
-    every round in result.rounds {
-      every candidate, standing in round.standings {
-        standing.votes < result.quota or result.winners.has(election.candidates[candidate])
-      }
-    }
-  }
+  // ---- The runner-up is named by the rules ----
 
   // There's a runner-up just if some candidate doesn't win, and it's one of those who don't.
   claim if succeeds {
@@ -245,24 +203,8 @@ export fn count(election: Election) -> Record fails Problem {
     passes_over_nobody(runner_up, result.rounds)
   }
 
-  // Each of those promises about how the rounds go holds in every term count too.
-  claim if succeeds {
-    every held in result.term_counts { follows_the_rules(held) }
-  }
-
-  // A term count is just as true to the ballots, and keeps to the same drawn order.
-  claim if succeeds {
-    every held in result.term_counts {
-      is_of_the_ballots(held, election.ballots, election.candidates)
-        and has_only_marked_votes(held, election.ballots)
-        and held.ballots_used + held.ballots_set_aside == result.ballots.counted
-        and spells(
-          held.tiebreak,
-          held.candidates,
-          election.tiebreak.filter(name => held.candidates.has(name)),
-        )
-    }
-  }
+  // ---- The terms are given out by the rules ----
+  // See also `terms_change_nothing_else` below.
 
   // With no list of terms, none are given out. Otherwise each winner gets exactly one of those
   // listed, by the three steps in RULES.md, and the shortest are left vacant.
@@ -280,6 +222,92 @@ export fn count(election: Election) -> Record fails Problem {
   claim if succeeds {
     every held in result.term_counts { rewards_its_winners(held, result.terms) }
   }
+
+  // A term count is just as true to the ballots, and keeps to the same drawn order.
+  claim if succeeds {
+    every held in result.term_counts {
+      is_of_the_ballots(held, election.ballots, election.candidates)
+        and has_only_marked_votes(held, election.ballots)
+        and held.ballots_used + held.ballots_set_aside == result.ballots.counted
+        and spells(
+          held.tiebreak,
+          held.candidates,
+          election.tiebreak.filter(name => held.candidates.has(name)),
+        )
+    }
+  }
+
+  // Each promise about how the rounds go holds in every term count too.
+  claim if succeeds {
+    every held in result.term_counts { follows_the_rules(held) }
+  }
+
+  // ---- Nothing that's marked can stop the count ----
+
+  claim terminates
+  claim never panics
+
+  // ---- A bad setup is always refused, and a good one never is ----
+
+  // Only the setup can be refused, whatever is on the ballots.
+  claim succeeds
+    == (is_sound_setup(election.candidates, election.seats, election.tiebreak)
+      and are_sound_terms(election.terms, election.seats))
+
+  // The record has the candidates, the seats and the tiebreak order that were given.
+  claim if succeeds {
+    result.candidates == election.candidates
+      and result.seats == election.seats
+      and spells(result.tiebreak, election.candidates, election.tiebreak)
+  }
+
+  // No record has a candidate or a winner with a blank name.
+  claim if succeeds {
+    has_no_blanks(result.candidates) and has_no_blanks(result.winners)
+  }
+
+  // A refusal names something that really is wrong with the setup.
+  claim if fails :no_seats { election.seats < 1 }
+  claim if fails :blank_candidate(at) {
+    0 <= at < election.candidates.size
+      and is_blank_name(election.candidates[at])
+      and has_no_blanks(election.candidates[..at])
+  }
+
+  claim if fails :duplicate_candidate(name) { has_twice(election.candidates, name) }
+  claim if fails :duplicate_in_tiebreak(name) { has_twice(election.tiebreak, name) }
+  claim if fails :unknown_in_tiebreak(name) {
+    election.tiebreak.has(name) and not election.candidates.has(name)
+  }
+
+  claim if fails :missing_from_tiebreak(name) {
+    election.candidates.has(name) and not election.tiebreak.has(name)
+  }
+
+  // Having no seats is reported ahead of a blank name, and a blank name ahead of anything else.
+  claim if election.seats < 1 { fails :no_seats }
+  claim if election.seats >= 1 and not has_no_blanks(election.candidates) {
+    fails :blank_candidate(_)
+  }
+
+  // The terms are refused only if nothing else is wrong, and for their number ahead of a length.
+  claim if fails :wrong_number_of_terms(size, wanted) {
+    is_sound_setup(election.candidates, election.seats, election.tiebreak)
+      and size == election.terms.size
+      and wanted == election.seats
+      and size != 0
+      and size != wanted
+  }
+
+  claim if fails :term_too_short(at) {
+    is_sound_setup(election.candidates, election.seats, election.tiebreak)
+      and election.terms.size == election.seats
+      and 0 <= at < election.terms.size
+      and election.terms[at] < 1
+      and every months in election.terms[..at] { months >= 1 }
+  }
+
+  // ---- The count itself ----
 
   // To read these from `election` later would keep all its ballots in memory until then.
   Election { candidates, seats, terms: listed, .. } = election
