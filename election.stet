@@ -5,11 +5,11 @@
 import ./src/ballot { Ballot, BallotSummary, Intake, order_of_ballots_is_ignored, read_ballots }
 import ./src/counting { count_rounds, elected_names }
 import ./src/decide { Contest, quota_for }
-import ./src/marks { lists_the_strangers, rankings_on, sums_up }
+import ./src/marks { lists_the_unknown_names, rankings_on, sums_up }
 import ./src/promises {
   accounts_for, begins, eliminates_only_the_lowest, follows, has_only_own_votes,
-  has_own_first_marks, is_final, is_listed_in_order, lists_first_rank_strangers,
-  lists_only_marked_strangers, names_elected,
+  has_own_first_marks, is_final, is_listed_in_order, lists_first_rank_unknown_names,
+  lists_only_marked_unknown_names, names_elected,
 }
 import ./src/proofs/main_count { main_count_is_true_to_the_ballots }
 import ./src/proofs/term_ballots { term_counts_are_true_to_the_ballots }
@@ -93,14 +93,16 @@ export fn count(election: Election) -> Record fails Problem {
 
   // Just the names that were crossed out as unknown are listed, in order, each with its ballots.
   claim if succeeds {
-    lists_the_strangers(result.unknown_names, election.ballots, election.candidates)
+    lists_the_unknown_names(result.unknown_names, election.ballots, election.candidates)
   }
 
   // Whatever the rules for mismarks, no candidate is called unknown, and no name is made up. Nor
   // does a ballot lose a name from its first rank without the record saying which.
   claim if succeeds {
-    lists_only_marked_strangers(result.unknown_names, election.ballots, election.candidates)
-      and lists_first_rank_strangers(result.unknown_names, election.ballots, election.candidates)
+    lists_only_marked_unknown_names(result.unknown_names, election.ballots, election.candidates)
+      and lists_first_rank_unknown_names(
+        result.unknown_names, election.ballots, election.candidates,
+      )
   }
 
   // Every total and parcel is what comes of following each ballot down the choices marked on it.

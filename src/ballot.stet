@@ -3,17 +3,17 @@
 part proofs/ballot
 
 import ./marks {
-  ballots_losing, choices_above, chooses_only_whom_it_names, choices_on, is_blank, is_named_above,
-  is_reading_of, is_what_is_left, left_at, lists_the_strangers, names_a_stranger, rankings_on,
-  repeats_a_name, skips_a_rank, stop_of, sums_up, is_spoiled,
+  ballots_with_unknown_name, choices_above, chooses_only_whom_it_names, choices_on, is_blank,
+  is_named_above, is_reading_of, is_what_is_left, left_at, lists_the_unknown_names,
+  marks_an_unknown_name, rankings_on, repeats_a_name, skips_a_rank, stop_of, sums_up, is_spoiled,
 }
 import ./piles { is_ranking }
-import ./promises { lists_first_rank_strangers, lists_only_marked_strangers }
-import ./proofs/strangers {
-  order_of_strangers_is_ignored, strangers_come_from_marks, tally_is_of_the_ballots,
-}
+import ./promises { lists_first_rank_unknown_names, lists_only_marked_unknown_names }
 import ./setup { has_no_repeats }
-import ./unknown_names { UnknownName, tally, unknown_at }
+import ./unknown_names {
+  UnknownName, list_unknown_names, only_one_listing_fits, unknown_at,
+  unknown_names_are_of_the_ballots, unknown_names_come_from_marks,
+}
 
 // One member's anonymous ballot, just as it was marked.
 pub data Ballot {
@@ -67,9 +67,9 @@ pub fn read_ballots(ballots: [Ballot], candidates: [Text]) -> Intake {
   claim sums_up(result.summary, ballots, candidates)
   claim result.summary.counted == result.rankings.size
   claim result.summary.counted + result.summary.blank + result.summary.spoiled == ballots.size
-  claim lists_the_strangers(result.unknown_names, ballots, candidates)
-  claim lists_only_marked_strangers(result.unknown_names, ballots, candidates)
-  claim lists_first_rank_strangers(result.unknown_names, ballots, candidates)
+  claim lists_the_unknown_names(result.unknown_names, ballots, candidates)
+  claim lists_only_marked_unknown_names(result.unknown_names, ballots, candidates)
+  claim lists_first_rank_unknown_names(result.unknown_names, ballots, candidates)
   claim are_the_counted_rankings(result.rankings, ballots, candidates)
   claim result.rankings.sorted((a, b) => a < b)
   claim every choices in result.rankings { is_ranking(choices, candidates.size) }
@@ -80,7 +80,7 @@ pub fn read_ballots(ballots: [Ballot], candidates: [Text]) -> Intake {
   readings.reserve(ballots.size)
   for at, ballot in ballots {
     invariant every name: Text {
-      crossed_out.count_of(name) == ballots_losing(name, ballots[..at], candidates)
+      crossed_out.count_of(name) == ballots_with_unknown_name(name, ballots[..at], candidates)
     }
 
     (reading, ranks_read) = read_ballot(ballot, candidates)
@@ -91,10 +91,10 @@ pub fn read_ballots(ballots: [Ballot], candidates: [Text]) -> Intake {
     readings.push(reading)
   }
 
-  spec tallied = crossed_out
-  unknown_names = tally(crossed_out)
-  proof tally_is_of_the_ballots(unknown_names, tallied, ballots, candidates)
-  proof strangers_come_from_marks(unknown_names, ballots, candidates)
+  spec all_crossed_out = crossed_out
+  unknown_names = list_unknown_names(crossed_out)
+  proof unknown_names_are_of_the_ballots(unknown_names, all_crossed_out, ballots, candidates)
+  proof unknown_names_come_from_marks(unknown_names, ballots, candidates)
   proof summary_is_of_the_ballots(readings, ballots, candidates)
   proof rankings_are_of_the_ballots(readings, ballots, candidates)
 

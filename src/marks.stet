@@ -16,7 +16,7 @@ pub spec fn sums_up(summary: BallotSummary, ballots: [Ballot], candidates: [Text
     and summary.with_skipped_rank
       == ballots.count(ballot => skips_a_rank(ballot.ranks, stop_of(ballot.ranks, candidates)))
     and summary.with_unknown_name == ballots.count(
-      ballot => names_a_stranger(ballot.ranks, stop_of(ballot.ranks, candidates), candidates)
+      ballot => marks_an_unknown_name(ballot.ranks, stop_of(ballot.ranks, candidates), candidates)
     )
     and summary.with_repeated_name == ballots.count(
       ballot => repeats_a_name(ballot.ranks, stop_of(ballot.ranks, candidates), candidates)
@@ -27,7 +27,7 @@ pub spec fn sums_up(summary: BallotSummary, ballots: [Ballot], candidates: [Text
 
 // Each name that any ballot has crossed out as unknown is listed once, with the number of those
 // ballots, and no other name is. The one on the most ballots comes first, and then the lesser name.
-pub spec fn lists_the_strangers(
+pub spec fn lists_the_unknown_names(
   listed: [UnknownName],
   ballots: [Ballot],
   candidates: [Text],
@@ -35,10 +35,11 @@ pub spec fn lists_the_strangers(
   opaque
 
   (every unknown in listed {
-    unknown.ballots >= 1 and unknown.ballots == ballots_losing(unknown.name, ballots, candidates)
+    unknown.ballots >= 1
+      and unknown.ballots == ballots_with_unknown_name(unknown.name, ballots, candidates)
   })
     and (every name: Text {
-      ballots_losing(name, ballots, candidates) == 0
+      ballots_with_unknown_name(name, ballots, candidates) == 0
         or any unknown in listed { unknown.name == name }
     })
     and every j, later in listed {
@@ -51,9 +52,9 @@ pub spec fn lists_the_strangers(
 }
 
 // The number of ballots on which this name is crossed out as unknown.
-pub spec fn ballots_losing(name: Str, ballots: [Ballot], candidates: [Text]) -> Int {
+pub spec fn ballots_with_unknown_name(name: Str, ballots: [Ballot], candidates: [Text]) -> Int {
   ballots.count(
-    ballot => is_stranger_on(ballot.ranks, stop_of(ballot.ranks, candidates), name, candidates)
+    ballot => is_unknown_on(ballot.ranks, stop_of(ballot.ranks, candidates), name, candidates)
   )
 }
 
@@ -64,7 +65,7 @@ pub spec fn is_reading_of(reading: Reading, ranks: [List<Text>], candidates: [Te
   reading.choices == choices_on(ranks, candidates)
     and reading.is_marked == not is_blank(ranks)
     and reading.has_skipped_rank == skips_a_rank(ranks, stop)
-    and reading.has_unknown_name == names_a_stranger(ranks, stop, candidates)
+    and reading.has_unknown_name == marks_an_unknown_name(ranks, stop, candidates)
     and reading.has_repeated_name == repeats_a_name(ranks, stop, candidates)
     and reading.has_shared_rank == (stop < ranks.size)
 }
@@ -130,13 +131,13 @@ pub spec fn skips_a_rank(ranks: [List<Text>], last: Int) -> Bool {
   }
 }
 
-pub spec fn names_a_stranger(ranks: [List<Text>], last: Int, candidates: [Text]) -> Bool {
+pub spec fn marks_an_unknown_name(ranks: [List<Text>], last: Int, candidates: [Text]) -> Bool {
   any at, names in ranks {
     at <= last and any name in names { not candidates.has(name) }
   }
 }
 
-pub spec fn is_stranger_on(ranks: [List<Text>], last: Int, name: Str, candidates: [Text]) -> Bool {
+pub spec fn is_unknown_on(ranks: [List<Text>], last: Int, name: Str, candidates: [Text]) -> Bool {
   not candidates.has(name) and is_named_above(ranks, last + 1, name)
 }
 

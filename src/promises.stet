@@ -41,7 +41,7 @@ pub spec fn ballots_naming(name: Str, ballots: [Ballot]) -> Int {
 }
 
 // No candidate is listed as unknown, and no name with more ballots than it's on, or with none.
-pub spec fn lists_only_marked_strangers(
+pub spec fn lists_only_marked_unknown_names(
   listed: [UnknownName],
   ballots: [Ballot],
   candidates: [Text],
@@ -55,7 +55,7 @@ pub spec fn lists_only_marked_strangers(
 }
 
 // Every name at a ballot's first rank is a candidate's, or is listed as unknown.
-pub spec fn lists_first_rank_strangers(
+pub spec fn lists_first_rank_unknown_names(
   listed: [UnknownName],
   ballots: [Ballot],
   candidates: [Text],

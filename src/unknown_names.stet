@@ -1,5 +1,10 @@
 // Lists the names that were crossed out as unknown, so that a member can see what cost any votes.
 
+part proofs/unknown_names
+
+import ./ballot { Ballot }
+import ./marks { ballots_with_unknown_name, lists_the_unknown_names }
+import ./promises { lists_first_rank_unknown_names, lists_only_marked_unknown_names }
 import ./setup { has_no_repeats }
 
 // A name on the ballots that isn't a candidate's.
@@ -32,15 +37,15 @@ pub fn unknown_at(ranks: [List<Text>], candidates: [Text]) -> List<Text> {
 
 // Counts how often each name occurs. The commonest comes first, and then the lesser name, which in
 // UTF-8 is the one with the lower code points.
-pub fn tally(take names: List<Text>) -> List<UnknownName> {
+pub fn list_unknown_names(take names: List<Text>) -> List<UnknownName> {
   claim never panics
-  claim is_tally_of(result, old names)
+  claim is_listing_of(result, old names)
   claim result.sorted(is_ahead)
 
   names.sort()
   var listed = List<UnknownName>()
   for at, name in names {
-    invariant is_tally_of(listed, names[..at])
+    invariant is_listing_of(listed, names[..at])
     invariant at == 0 or (listed.last() is some(last) and last.name == names[at - 1])
 
     if listed.last() is some(last) and last.name == name {
@@ -55,7 +60,7 @@ pub fn tally(take names: List<Text>) -> List<UnknownName> {
 }
 
 // Each of the names is listed once, with the number of times that it occurs, and no other is.
-pub spec fn is_tally_of(listed: [UnknownName], names: [Text]) -> Bool {
+pub spec fn is_listing_of(listed: [UnknownName], names: [Text]) -> Bool {
   (every unknown in listed {
     unknown.ballots >= 1 and unknown.ballots == names.count_of(unknown.name)
   })

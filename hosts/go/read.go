@@ -73,7 +73,7 @@ var (
 )
 
 // checkText refuses damaged text. encoding/json would turn the damage into U+FFFD before the library
-// could refuse it, and the name would then be crossed out as a stranger's.
+// could refuse it, and the name would then be crossed out as unknown.
 func checkText(data []byte) error {
 	for rest := data; len(rest) > 0; {
 		char, size := utf8.DecodeRune(rest)

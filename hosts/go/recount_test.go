@@ -28,7 +28,7 @@ func TestALargeElectionMatchesARecount(t *testing.T) {
 // with up to three names at each. Each is counted alone, so that two mistakes can't cancel out.
 func TestEverySmallBallotMatchesARecount(t *testing.T) {
 	candidates := []string{"A", "B"}
-	for _, ranks := range listsOf(listsOf([]string{"A", "B", "Stranger"}, 3), 3) {
+	for _, ranks := range listsOf(listsOf([]string{"A", "B", "Zed"}, 3), 3) {
 		e := election.Election{Candidates: candidates, Seats: 1, Tiebreak: candidates}
 		e.Ballots = []election.Ballot{{Ranks: ranks}}
 		expectRecount(t, e, mustCount(t, e))
@@ -239,9 +239,9 @@ func summarizeByHand(e election.Election) election.BallotSummary {
 	return summary
 }
 
-// unknownNamesByHand keeps a tally of the ballots that have each unknown name at a rank that's read.
+// unknownNamesByHand counts the ballots that have each unknown name at a rank that's read.
 func unknownNamesByHand(e election.Election) (listed []election.UnknownName) {
-	tally := map[string]election.Int{}
+	ballotsWith := map[string]election.Int{}
 	for _, ballot := range e.Ballots {
 		read := ballot.Ranks
 		if _, shared := readByHand(ballot, e.Candidates); shared >= 0 {
@@ -250,12 +250,12 @@ func unknownNamesByHand(e election.Election) (listed []election.UnknownName) {
 		names := slices.Concat(read...)
 		for at, name := range names {
 			if !slices.Contains(e.Candidates, name) && !slices.Contains(names[:at], name) {
-				tally[name]++
+				ballotsWith[name]++
 			}
 		}
 	}
 
-	for name, ballots := range tally {
+	for name, ballots := range ballotsWith {
 		listed = append(listed, election.UnknownName{Name: name, Ballots: ballots})
 	}
 	slices.SortFunc(listed, func(a, b election.UnknownName) int {

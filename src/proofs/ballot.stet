@@ -9,7 +9,7 @@ spec fn has_read_above(reading: Reading, ranks: [List<Text>], at: Int, candidate
     and reading.choices == choices_above(ranks, at, candidates)
     and reading.is_marked == (any above in 0..at { not ranks[above].is_empty() })
     and reading.has_skipped_rank == skips_a_rank(ranks, at - 1)
-    and reading.has_unknown_name == names_a_stranger(ranks, at - 1, candidates)
+    and reading.has_unknown_name == marks_an_unknown_name(ranks, at - 1, candidates)
     and reading.has_repeated_name == repeats_a_name(ranks, at - 1, candidates)
     and every candidate, name in candidates {
       reading.choices.has(candidate) == is_named_above(ranks, at, name)
@@ -55,7 +55,7 @@ pub proof fn order_of_ballots_is_ignored(a: [Ballot], b: [Ballot], candidates: [
   first = read_ballots(a, candidates)
   second = read_ballots(b, candidates)
   prove first.summary == second.summary
-  order_of_strangers_is_ignored(first.unknown_names, second.unknown_names, a, b, candidates)
+  only_one_listing_fits(first.unknown_names, second.unknown_names, a, b, candidates)
   permutation_map(a, b, ballot => choices_on(ballot.ranks, candidates))
   permutation_filter(
     rankings_on(a, candidates),
@@ -107,7 +107,7 @@ proof fn summary_is_of_the_ballots(readings: [Reading], ballots: [Ballot], candi
     readings,
     reading => reading.has_unknown_name,
     ballots,
-    ballot => names_a_stranger(ballot.ranks, stop_of(ballot.ranks, candidates), candidates),
+    ballot => marks_an_unknown_name(ballot.ranks, stop_of(ballot.ranks, candidates), candidates),
   )
   counts_agree(
     readings,
