@@ -222,26 +222,26 @@ export fn count(election: Election) -> Record fails Problem {
 
   // Whatever the steps, winning a term count always brings a longer term than losing it.
   claim if succeeds {
-    every held in result.term_counts { rewards_its_winners(held, result.terms) }
+    every term_count in result.term_counts { rewards_its_winners(term_count, result.terms) }
   }
 
   // A term count is just as true to the ballots, and keeps to the same drawn order.
   claim if succeeds {
-    every held in result.term_counts {
-      is_of_the_ballots(held, election.ballots, election.candidates)
-        and has_only_marked_votes(held, election.ballots)
-        and held.ballots_used + held.ballots_set_aside == result.ballots.counted
+    every term_count in result.term_counts {
+      is_of_the_ballots(term_count, election.ballots, election.candidates)
+        and has_only_marked_votes(term_count, election.ballots)
+        and term_count.ballots_used + term_count.ballots_set_aside == result.ballots.counted
         and spells(
-          held.tiebreak,
-          held.candidates,
-          election.tiebreak.filter(name => held.candidates.has(name)),
+          term_count.tiebreak,
+          term_count.candidates,
+          election.tiebreak.filter(name => term_count.candidates.has(name)),
         )
     }
   }
 
   // Each promise about how the rounds go holds in every term count too.
   claim if succeeds {
-    every held in result.term_counts { follows_the_rules(held) }
+    every term_count in result.term_counts { follows_the_rules(term_count) }
   }
 
   // ---- Nothing that's marked can stop the count ----

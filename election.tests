@@ -267,8 +267,8 @@ fn terms_in(record: Record) -> List<(Text, Int)> {
 }
 
 // A term count's seats, its ballots used and set aside, and its quota.
-fn figures_in(held: TermCount) -> (Int, Int, Int, Votes) {
-  (held.seats, held.ballots_used, held.ballots_set_aside, held.quota)
+fn figures_in(term_count: TermCount) -> (Int, Int, Int, Votes) {
+  (term_count.seats, term_count.ballots_used, term_count.ballots_set_aside, term_count.quota)
 }
 
 // This is the example in RULES.md.
@@ -289,9 +289,9 @@ test "a term count follows the main count, and changes nothing in it" {
   record = count(with_terms(board(), [36, 12]))
   expect Record { ..record, terms: [], term_counts: [] } == count(board())
   expect record.term_counts.map(figures_in) == [(1, 16, 4, 9)]
-  held = record.term_counts[0]
-  expect held.candidates == ["Ana", "Ben"] and held.rounds.map(votes_in) == [[9, 7]]
-  expect held.elected == ["Ana"] and held.months_for_others == 12
+  term_count = record.term_counts[0]
+  expect term_count.candidates == ["Ana", "Ben"] and term_count.rounds.map(votes_in) == [[9, 7]]
+  expect term_count.elected == ["Ana"] and term_count.months_for_others == 12
   expect terms_in(record) == [("Ana", 36), ("Ben", 12)]
 }
 

@@ -40,25 +40,27 @@ pub spec fn follows_the_steps(
     }
   }
 
-  held = counts[0]
-  shortest = held.months_for_others
+  term_count = counts[0]
+  shortest = term_count.months_for_others
   longer = terms.filter(months => months > shortest)
   terms.has(shortest)
     and (every months in terms { months >= shortest })
     and longer.size >= 1
-    and held.candidates == left
-    and held.seats == longer.size
+    and term_count.candidates == left
+    and term_count.seats == longer.size
     and (every term in given {
-      if left.has(term.winner) and not held.elected.has(term.winner) { term.months == shortest }
+      if left.has(term.winner) and not term_count.elected.has(term.winner) {
+        term.months == shortest
+      }
     })
-    and follows_the_steps(held.elected, longer, counts[1..], given)
+    and follows_the_steps(term_count.elected, longer, counts[1..], given)
 }
 
 // Nobody whom a term count elects ends up with as short a term as somebody whom it doesn't.
-pub spec fn rewards_its_winners(held: TermCount, given: [Term]) -> Bool {
+pub spec fn rewards_its_winners(term_count: TermCount, given: [Term]) -> Bool {
   every term in given {
     every other in given {
-      if held.elected.has(term.winner) and not held.elected.has(other.winner) {
+      if term_count.elected.has(term.winner) and not term_count.elected.has(other.winner) {
         term.months > other.months
       }
     }
@@ -66,10 +68,10 @@ pub spec fn rewards_its_winners(held: TermCount, given: [Term]) -> Bool {
 }
 
 // A term count makes each promise that the main count does about how its rounds go.
-pub spec fn follows_the_rules(held: TermCount) -> Bool {
+pub spec fn follows_the_rules(term_count: TermCount) -> Bool {
   opaque
 
-  TermCount { candidates, seats, tiebreak, ballots_used, quota, rounds, elected, .. } = held
+  TermCount { candidates, seats, tiebreak, ballots_used, quota, rounds, elected, .. } = term_count
   seats >= 1
     and quota.units == (ballots_used / (seats + 1) + 1) * 100_000
     and rounds.size >= 1
@@ -93,23 +95,30 @@ pub spec fn follows_the_rules(held: TermCount) -> Bool {
 
 // Each ballot is followed afresh down its choices among those taking part, or is set aside if it
 // was counted and has none.
-pub spec fn is_of_the_ballots(held: TermCount, ballots: [Ballot], candidates: [Text]) -> Bool {
+pub spec fn is_of_the_ballots(
+  term_count: TermCount,
+  ballots: [Ballot],
+  candidates: [Text],
+) -> Bool {
   opaque
 
   cast = rankings_on(ballots, candidates)
-  rankings = rankings_among(cast, candidates, held.candidates)
-  held.ballots_used == rankings.count(choices => choices.size > 0)
-    and held.ballots_used + held.ballots_set_aside == cast.count(choices => choices.size > 0)
-    and matches_ballots(held.rounds, rankings, held.quota)
+  rankings = rankings_among(cast, candidates, term_count.candidates)
+  term_count.ballots_used == rankings.count(choices => choices.size > 0)
+    and term_count.ballots_used + term_count.ballots_set_aside
+      == cast.count(choices => choices.size > 0)
+    and matches_ballots(term_count.rounds, rankings, term_count.quota)
 }
 
 // This looks at the bare marks, so it would catch a mistake in the rule for leaving choices out.
-pub spec fn has_only_marked_votes(held: TermCount, ballots: [Ballot]) -> Bool {
+pub spec fn has_only_marked_votes(term_count: TermCount, ballots: [Ballot]) -> Bool {
   opaque
 
-  held.rounds.size >= 1
-    and has_own_first_marks(held.rounds[0], ballots, held.candidates)
-    and every round in held.rounds { has_only_own_votes(round, ballots, held.candidates) }
+  term_count.rounds.size >= 1
+    and has_own_first_marks(term_count.rounds[0], ballots, term_count.candidates)
+    and every round in term_count.rounds {
+      has_only_own_votes(round, ballots, term_count.candidates)
+    }
 }
 
 pub spec fn rankings_among(

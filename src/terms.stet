@@ -19,10 +19,10 @@ pub fn give_out_terms(listed: [Int], winners: [Text], poll: Poll) -> Allotment {
 
   claim terminates
   claim never panics
-  claim every held in result.term_counts {
-    follows_the_rules(held)
-      and is_held_on(held, poll)
-      and are_some_of(held.candidates, poll.candidates)
+  claim every term_count in result.term_counts {
+    follows_the_rules(term_count)
+      and is_held_on(term_count, poll)
+      and are_some_of(term_count.candidates, poll.candidates)
   }
 
   claim if listed.is_empty() {
@@ -32,7 +32,7 @@ pub fn give_out_terms(listed: [Int], winners: [Text], poll: Poll) -> Allotment {
       and follows_the_steps(winners, lengths_of(result.terms), result.term_counts, result.terms)
   }
 
-  claim every held in result.term_counts { rewards_its_winners(held, result.terms) }
+  claim every term_count in result.term_counts { rewards_its_winners(term_count, result.terms) }
 
   if listed.is_empty() {
     return Allotment { terms: [], vacant_terms: [], term_counts: [] }
@@ -54,10 +54,10 @@ fn hold_term_counts(longest_first: [Int], winners: [Text], poll: Poll) -> List<T
   claim terminates
   claim never panics
   claim settle_all_terms(result, winners, longest_first)
-  claim every held in result {
-    follows_the_rules(held)
-      and is_held_on(held, poll)
-      and are_some_of(held.candidates, poll.candidates)
+  claim every term_count in result {
+    follows_the_rules(term_count)
+      and is_held_on(term_count, poll)
+      and are_some_of(term_count.candidates, poll.candidates)
   }
 
   var counts = List<TermCount>(), left = copy winners
@@ -68,9 +68,10 @@ fn hold_term_counts(longest_first: [Int], winners: [Text], poll: Poll) -> List<T
 
     shortest = longest_first[left.size - 1]
     proof longer_terms_come_first(longest_first, shortest)
-    held = hold_term_count(poll, left, longest_first.count(months => months > shortest), shortest)
-    left = held.elected
-    counts.push(held)
+    term_count =
+      hold_term_count(poll, left, longest_first.count(months => months > shortest), shortest)
+    left = term_count.elected
+    counts.push(term_count)
   }
 
   counts
@@ -80,5 +81,6 @@ fn hold_term_counts(longest_first: [Int], winners: [Text], poll: Poll) -> List<T
 fn term_of(winner: Str, counts: [TermCount], longest: Int) -> Int {
   claim result == months_for(winner, counts, longest)
 
-  counts.first_where(held => not held.elected.has(winner))?.months_for_others else longest
+  counts.first_where(term_count => not term_count.elected.has(winner))?.months_for_others
+    else longest
 }

@@ -44,8 +44,8 @@ func report(record election.Record) string {
 		fmt.Fprintf(&out, "Vacant seats: %d\n", record.VacantSeats)
 	}
 
-	for i, held := range record.TermCounts {
-		writeTermCount(&out, i+1, held)
+	for i, termCount := range record.TermCounts {
+		writeTermCount(&out, i+1, termCount)
 	}
 	if len(record.Terms)+len(record.VacantTerms) > 0 {
 		writeTerms(&out, record)
@@ -59,19 +59,19 @@ func writeRunnerUp(out io.Writer, count tally, runnerUp election.RunnerUp) {
 	writeAnyTie(out, count, runnerUp.Tied, runnerUp.Votes, name, "first")
 }
 
-func writeTermCount(out io.Writer, number int, held election.TermCount) {
-	count := tally{candidates: showNames(held.Candidates), quota: held.Quota, rounds: held.Rounds, isTermCount: true}
-	shortest := withNoun(held.MonthsForOthers, "month")
+func writeTermCount(out io.Writer, number int, termCount election.TermCount) {
+	count := tally{candidates: showNames(termCount.Candidates), quota: termCount.Quota, rounds: termCount.Rounds, isTermCount: true}
+	shortest := withNoun(termCount.MonthsForOthers, "month")
 	fmt.Fprintf(out, "\nTerm count %d: who serves longer than %s\n", number, shortest)
 	fmt.Fprintln(out, "Everyone taking part has won a seat, and keeps it whatever happens in this count.")
 	fmt.Fprintf(out, "Taking part: %s\n", strings.Join(count.candidates, ", "))
-	fmt.Fprintf(out, "Seats with a longer term: %d\n", held.Seats)
-	fmt.Fprintf(out, "Tiebreak order: %s\n", names(count, held.Tiebreak))
-	fmt.Fprintf(out, "Ballots: %d used, %d set aside\n", held.BallotsUsed, held.BallotsSetAside)
+	fmt.Fprintf(out, "Seats with a longer term: %d\n", termCount.Seats)
+	fmt.Fprintf(out, "Tiebreak order: %s\n", names(count, termCount.Tiebreak))
+	fmt.Fprintf(out, "Ballots: %d used, %d set aside\n", termCount.BallotsUsed, termCount.BallotsSetAside)
 	writeRounds(out, count)
 
-	others := slices.DeleteFunc(slices.Clone(held.Candidates), func(name string) bool { return slices.Contains(held.Elected, name) })
-	fmt.Fprintf(out, "\nServing longer than %s: %s\n", shortest, strings.Join(showNames(held.Elected), ", "))
+	others := slices.DeleteFunc(slices.Clone(termCount.Candidates), func(name string) bool { return slices.Contains(termCount.Elected, name) })
+	fmt.Fprintf(out, "\nServing longer than %s: %s\n", shortest, strings.Join(showNames(termCount.Elected), ", "))
 	fmt.Fprintf(out, "Serving %s: %s\n", shortest, strings.Join(showNames(others), ", "))
 }
 
@@ -135,10 +135,10 @@ func writeTransfer(out io.Writer, count tally, transfer election.Transfer) {
 	}
 }
 
-func writeAnyTie(out io.Writer, count tally, tied []election.Int, held election.Votes, picked, tieRule string) {
+func writeAnyTie(out io.Writer, count tally, tied []election.Int, votes election.Votes, picked, tieRule string) {
 	if len(tied) > 0 {
 		fmt.Fprintf(out, "  Tied at %v: %s. Of these, %s comes %s in the tiebreak order.\n",
-			held, names(count, tied), picked, tieRule)
+			votes, names(count, tied), picked, tieRule)
 	}
 }
 

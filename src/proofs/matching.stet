@@ -42,11 +42,13 @@ proof fn pile_has_its_ballots(
   require is_pile_of(candidate, pile, rankings, rounds)
 
   spec on_pile = pile.map(paper => paper.choices)
-  spec held = rankings.filter(choices => spot_after(choices, rounds).holder == candidate)
+  spec theirs = rankings.filter(choices => spot_after(choices, rounds).holder == candidate)
 
-  claim is_permutation(on_pile, held)
+  claim is_permutation(on_pile, theirs)
 
-  prove every choices in on_pile + held { on_pile.count_of(choices) == held.count_of(choices) } by {
+  prove every choices in on_pile + theirs {
+    on_pile.count_of(choices) == theirs.count_of(choices)
+  } by {
     prove on_pile.count_of(choices) == copies_in(pile, choices)
   }
 }
@@ -69,9 +71,9 @@ proof fn pile_sums_to(
   claim pile.sum(of_paper) == rankings.sum(of_ranking)
 
   on_pile = pile.map(paper => paper.choices)
-  held = rankings.filter(choices => spot_after(choices, rounds).holder == candidate)
+  theirs = rankings.filter(choices => spot_after(choices, rounds).holder == candidate)
   pile_has_its_ballots(candidate, pile, rankings, rounds)
-  permutation_sum(on_pile, held, of_ranking)
+  permutation_sum(on_pile, theirs, of_ranking)
 }
 
 proof fn pile_is_worth_its_ballots(

@@ -20,50 +20,54 @@ pub proof fn term_counts_are_true_to_the_ballots(
 ) {
   require has_no_repeats(poll.candidates), spells(poll.tiebreak, poll.candidates, drawn)
   require are_the_counted_rankings(poll.rankings, ballots, poll.candidates)
-  require every held in counts {
-    follows_the_rules(held)
-      and is_held_on(held, poll)
-      and are_some_of(held.candidates, poll.candidates)
+  require every term_count in counts {
+    follows_the_rules(term_count)
+      and is_held_on(term_count, poll)
+      and are_some_of(term_count.candidates, poll.candidates)
   }
 
-  claim every held in counts {
-    is_of_the_ballots(held, ballots, poll.candidates)
-      and has_only_marked_votes(held, ballots)
-      and spells(held.tiebreak, held.candidates, drawn.filter(name => held.candidates.has(name)))
+  claim every term_count in counts {
+    is_of_the_ballots(term_count, ballots, poll.candidates)
+      and has_only_marked_votes(term_count, ballots)
+      and spells(
+        term_count.tiebreak,
+        term_count.candidates,
+        drawn.filter(name => term_count.candidates.has(name)),
+      )
   } by {
-    term_count_is_of_the_ballots(held, poll, ballots)
-    term_votes_come_from_marks(held, ballots, poll.candidates)
-    narrowing_keeps_the_draw(poll.tiebreak, drawn, poll.candidates, held.candidates)
+    term_count_is_of_the_ballots(term_count, poll, ballots)
+    term_votes_come_from_marks(term_count, ballots, poll.candidates)
+    narrowing_keeps_the_draw(poll.tiebreak, drawn, poll.candidates, term_count.candidates)
   }
 }
 
-proof fn term_count_is_of_the_ballots(held: TermCount, poll: Poll, ballots: [Ballot]) {
-  require is_held_on(held, poll)
+proof fn term_count_is_of_the_ballots(term_count: TermCount, poll: Poll, ballots: [Ballot]) {
+  require is_held_on(term_count, poll)
   require are_the_counted_rankings(poll.rankings, ballots, poll.candidates)
 
-  claim is_of_the_ballots(held, ballots, poll.candidates)
+  claim is_of_the_ballots(term_count, ballots, poll.candidates)
 
   cast = rankings_on(ballots, poll.candidates)
   counted = cast.filter(choices => choices.size > 0)
-  narrowed = rankings_among(poll.rankings, poll.candidates, held.candidates)
+  narrowed = rankings_among(poll.rankings, poll.candidates, term_count.candidates)
   permutation_map(
     poll.rankings,
     counted,
-    choices => among(choices, poll.candidates, held.candidates),
+    choices => among(choices, poll.candidates, term_count.candidates),
   )
 
   // The same ballots are used, in whatever order they come.
   permutation_filter(
     narrowed,
-    rankings_among(counted, poll.candidates, held.candidates),
+    rankings_among(counted, poll.candidates, term_count.candidates),
     choices => choices.size > 0,
   )
-  uncounted_ballots_are_not_used(cast, poll.candidates, held.candidates)
+  uncounted_ballots_are_not_used(cast, poll.candidates, term_count.candidates)
   matches_all_ballots(
-    held.rounds,
+    term_count.rounds,
     narrowed.filter(choices => choices.size > 0),
-    rankings_among(cast, poll.candidates, held.candidates),
-    held.quota,
+    rankings_among(cast, poll.candidates, term_count.candidates),
+    term_count.quota,
   )
 }
 
@@ -82,24 +86,27 @@ proof fn uncounted_ballots_are_not_used(
   }
 }
 
-proof fn term_votes_come_from_marks(held: TermCount, ballots: [Ballot], candidates: [Text]) {
-  require has_no_repeats(candidates), are_some_of(held.candidates, candidates)
-  require follows_the_rules(held), is_of_the_ballots(held, ballots, candidates)
+proof fn term_votes_come_from_marks(term_count: TermCount, ballots: [Ballot], candidates: [Text]) {
+  require has_no_repeats(candidates), are_some_of(term_count.candidates, candidates)
+  require follows_the_rules(term_count), is_of_the_ballots(term_count, ballots, candidates)
 
-  claim has_only_marked_votes(held, ballots)
+  claim has_only_marked_votes(term_count, ballots)
 
   cast = rankings_on(ballots, candidates)
-  rankings = rankings_among(cast, candidates, held.candidates)
+  rankings = rankings_among(cast, candidates, term_count.candidates)
   reading_is_true_to_marks(ballots, candidates)
   prove every at, ballot in ballots {
-    is_true_to_marks(rankings[at], ballot.ranks, held.candidates)
+    is_true_to_marks(rankings[at], ballot.ranks, term_count.candidates)
   } by {
-    narrowing_is_true_to_marks(cast[at], ballot.ranks, candidates, held.candidates)
+    narrowing_is_true_to_marks(cast[at], ballot.ranks, candidates, term_count.candidates)
   }
 
-  first_marks_are_counted(held.rounds, rankings, ballots, held.candidates, held.quota)
+  first_marks_are_counted(
+    term_count.rounds, rankings, ballots, term_count.candidates, term_count.quota,
+  )
   votes_come_from_marks(
-    held.rounds, rankings, ballots, held.candidates, held.seats, held.quota, held.tiebreak,
+    term_count.rounds, rankings, ballots, term_count.candidates, term_count.seats, term_count.quota,
+    term_count.tiebreak,
   )
 }
 

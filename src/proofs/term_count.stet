@@ -14,15 +14,15 @@ pub spec fn are_some_of(names: [Text], candidates: [Text]) -> Bool {
 }
 
 // The term count is of the poll's ballots and drawn order, less anyone who isn't taking part.
-pub spec fn is_held_on(held: TermCount, poll: Poll) -> Bool {
+pub spec fn is_held_on(term_count: TermCount, poll: Poll) -> Bool {
   opaque
 
-  used = rankings_among(poll.rankings, poll.candidates, held.candidates)
+  used = rankings_among(poll.rankings, poll.candidates, term_count.candidates)
     .filter(choices => choices.size > 0)
-  held.tiebreak == among(poll.tiebreak, poll.candidates, held.candidates)
-    and held.ballots_used == used.size
-    and held.ballots_used + held.ballots_set_aside == poll.rankings.size
-    and matches_ballots(held.rounds, used, held.quota)
+  term_count.tiebreak == among(poll.tiebreak, poll.candidates, term_count.candidates)
+    and term_count.ballots_used == used.size
+    and term_count.ballots_used + term_count.ballots_set_aside == poll.rankings.size
+    and matches_ballots(term_count.rounds, used, term_count.quota)
 }
 
 proof fn narrowing_keeps_those_taking_part(

@@ -7,18 +7,20 @@ spec fn left_after(counts: [TermCount], winners: [Text]) -> [Text] {
 }
 
 // The count is among those left, for those of their terms that are longer than the shortest.
-spec fn is_next(held: TermCount, left: [Text], longest_first: [Int]) -> Bool {
-  held.candidates == left
-    and 1 <= held.seats < left.size <= longest_first.size
-    and held.months_for_others == longest_first[left.size - 1]
-    and held.elected.size == held.seats
-    and are_some_of(held.elected, left)
-    and every at, months in longest_first { (months > held.months_for_others) == (at < held.seats) }
+spec fn is_next(term_count: TermCount, left: [Text], longest_first: [Int]) -> Bool {
+  term_count.candidates == left
+    and 1 <= term_count.seats < left.size <= longest_first.size
+    and term_count.months_for_others == longest_first[left.size - 1]
+    and term_count.elected.size == term_count.seats
+    and are_some_of(term_count.elected, left)
+    and every at, months in longest_first {
+      (months > term_count.months_for_others) == (at < term_count.seats)
+    }
 }
 
 spec fn are_held_in_turn(counts: [TermCount], winners: [Text], longest_first: [Int]) -> Bool {
-  every i, held in counts {
-    is_next(held, left_after(counts[..i], winners), longest_first)
+  every i, term_count in counts {
+    is_next(term_count, left_after(counts[..i], winners), longest_first)
   }
 }
 
@@ -60,19 +62,19 @@ proof fn those_left_share_the_longest(counts: [TermCount], left: [Text], longest
 
   longest = longest_first[0]
   if counts.size > 0 {
-    held = counts[0]
+    term_count = counts[0]
     later_counts_settle_the_rest(counts, left, longest_first)
-    those_left_share_the_longest(counts[1..], held.elected, longest_first)
+    those_left_share_the_longest(counts[1..], term_count.elected, longest_first)
 
     // Those whom the first count doesn't elect are as many as the terms of the shortest length.
-    others = left.filter(name => not held.elected.has(name))
-    splits_in_two(left, held.elected)
-    permutation_map(held.elected + others, left, name => months_for(name, counts, longest))
-    prove held.elected.map(name => months_for(name, counts, longest))
-      == held.elected.map(name => months_for(name, counts[1..], longest))
+    others = left.filter(name => not term_count.elected.has(name))
+    splits_in_two(left, term_count.elected)
+    permutation_map(term_count.elected + others, left, name => months_for(name, counts, longest))
+    prove term_count.elected.map(name => months_for(name, counts, longest))
+      == term_count.elected.map(name => months_for(name, counts[1..], longest))
     prove others.map(name => months_for(name, counts, longest))
-      == longest_first[held.seats..left.size]
-    prove longest_first[..held.seats] + longest_first[held.seats..left.size]
+      == longest_first[term_count.seats..left.size]
+    prove longest_first[..term_count.seats] + longest_first[term_count.seats..left.size]
       == longest_first[..left.size]
   }
 }
@@ -114,10 +116,14 @@ proof fn counts_follow_the_steps(
   claim follows_the_steps(left, terms, counts, given)
 
   if counts.size > 0 {
-    held = counts[0]
-    keeps_the_longer_terms(longest_first[..left.size], held.months_for_others, held.seats)
-    longer = terms.filter(months => months > held.months_for_others)
-    counts_follow_the_steps(held.elected, longer, counts[1..], given, longest_first)
+    term_count = counts[0]
+    keeps_the_longer_terms(
+      longest_first[..left.size],
+      term_count.months_for_others,
+      term_count.seats,
+    )
+    longer = terms.filter(months => months > term_count.months_for_others)
+    counts_follow_the_steps(term_count.elected, longer, counts[1..], given, longest_first)
   }
 }
 
@@ -171,14 +177,14 @@ proof fn all_terms_are_given_out(
 
   claim shares_out(listed, winners, given, longest_first[winners.size..])
   claim follows_the_steps(winners, lengths_of(given), counts, given)
-  claim every held in counts { rewards_its_winners(held, given) }
+  claim every term_count in counts { rewards_its_winners(term_count, given) }
 
   those_left_share_the_longest(counts, winners, longest_first)
   prove lengths_of(given) == winners.map(name => months_for(name, counts, longest_first[0]))
   counts_follow_the_steps(winners, lengths_of(given), counts, given, longest_first)
-  prove every i, held in counts {
+  prove every i, term_count in counts {
     every term in given {
-      held.elected.has(term.winner) == (term.months > held.months_for_others)
+      term_count.elected.has(term.winner) == (term.months > term_count.months_for_others)
     }
   } by {
     count_divides_the_terms(i, term.winner, counts, winners, longest_first)
