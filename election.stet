@@ -22,7 +22,7 @@ import ./src/setup {
 }
 import ./src/term_count { Poll, TermCount }
 import ./src/term_promises {
-  follows_the_rules, follows_the_steps, has_only_marked_votes, is_of_the_ballots, lengths_of,
+  keeps_the_round_promises, follows_the_steps, has_only_marked_votes, is_of_the_ballots, lengths_of,
   rewards_its_winners, shares_out,
 }
 import ./src/terms { Allotment, Term, give_out_terms }
@@ -241,7 +241,7 @@ export fn count(election: Election) -> Record fails Problem {
 
   // Each promise about how the rounds go holds in every term count too.
   claim if succeeds {
-    every term_count in result.term_counts { follows_the_rules(term_count) }
+    every term_count in result.term_counts { keeps_the_round_promises(term_count) }
   }
 
   // ---- Nothing that's marked can stop the count ----

@@ -79,6 +79,13 @@ pub spec fn has_own_first_marks(round: Round, ballots: [Ballot], candidates: [Te
   }
 }
 
+// There's a first round, and each later one follows from the one before it.
+pub spec fn each_round_follows(rounds: [Round], seats: Int, quota: Votes, tiebreak: [Int]) -> Bool {
+  rounds.size >= 1
+    and begins(rounds[0], seats, quota)
+    and every i in 1..rounds.size { follows(rounds[i - 1], rounds[i], seats, quota, tiebreak) }
+}
+
 // The round can be worked out from the one before it and its own list of parcels.
 pub spec fn follows(
   before: Round,

@@ -3,8 +3,7 @@
 part proofs/runner_up
 
 import ./decide { Contest, as_tie, level_with }
-import ./promises { begins, delivered, follows }
-import ./proofs/harms { follow_the_rules }
+import ./promises { delivered, each_round_follows, follows }
 import ./round { Round, Standing, Transfer, Votes }
 import ./runner_up_promises {
   has_standing, is_found_by_the_rules, is_last_out, leads_the_continuing, passes_over_nobody,
@@ -25,7 +24,7 @@ pub data RunnerUp {
 pub fn find_runner_up(rounds: [Round], candidates: [Text], contest: Contest) -> RunnerUp? {
   proved require has_no_repeats(candidates), is_order_of(contest.tiebreak, candidates.size)
   proved require contest.quota > 0
-  proved require follow_the_rules(rounds, contest.seats, contest.quota, contest.tiebreak)
+  proved require each_round_follows(rounds, contest.seats, contest.quota, contest.tiebreak)
   proved require every round in rounds {
     round.standings.size == candidates.size
       and every standing in round.standings { standing.votes >= 0 }

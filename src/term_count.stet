@@ -7,7 +7,7 @@ import ./decide { Contest, quota_for }
 import ./piles { is_ranking }
 import ./round { Round, Votes, max_ballots }
 import ./setup { has_no_repeats, is_order_of }
-import ./term_promises { among, follows_the_rules, rankings_among }
+import ./term_promises { among, keeps_the_round_promises, rankings_among }
 import ./trail { matches_ballots }
 
 // A count among winners. Everyone in it keeps their seat on the board, even if it eliminates them.
@@ -49,7 +49,7 @@ pub fn hold_term_count(
   claim result.candidates == taking_part and result.seats == seats
   claim result.months_for_others == months_for_others
   claim result.elected.size == seats and are_some_of(result.elected, taking_part)
-  claim follows_the_rules(result)
+  claim keeps_the_round_promises(result)
   claim is_held_on(result, poll)
 
   places = poll.candidates.map(name => taking_part.find(name))

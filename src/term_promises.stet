@@ -68,7 +68,7 @@ pub spec fn rewards_its_winners(term_count: TermCount, given: [Term]) -> Bool {
 }
 
 // A term count makes each promise that the main count does about how its rounds go.
-pub spec fn follows_the_rules(term_count: TermCount) -> Bool {
+pub spec fn keeps_the_round_promises(term_count: TermCount) -> Bool {
   opaque
 
   TermCount { candidates, seats, tiebreak, ballots_used, quota, rounds, elected, .. } = term_count

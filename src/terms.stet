@@ -5,7 +5,7 @@ part proofs/terms
 import ./setup { has_no_repeats }
 import ./term_count { Poll, TermCount, are_some_of, hold_term_count, is_held_on, is_sound_poll }
 import ./term_promises {
-  follows_the_rules, follows_the_steps, lengths_of, rewards_its_winners, shares_out,
+  keeps_the_round_promises, follows_the_steps, lengths_of, rewards_its_winners, shares_out,
 }
 
 pub data Term { winner: Text, months: Int }
@@ -20,7 +20,7 @@ pub fn give_out_terms(listed: [Int], winners: [Text], poll: Poll) -> Allotment {
   claim terminates
   claim never panics
   claim every term_count in result.term_counts {
-    follows_the_rules(term_count)
+    keeps_the_round_promises(term_count)
       and is_held_on(term_count, poll)
       and are_some_of(term_count.candidates, poll.candidates)
   }
@@ -55,7 +55,7 @@ fn hold_term_counts(longest_first: [Int], winners: [Text], poll: Poll) -> List<T
   claim never panics
   claim settle_all_terms(result, winners, longest_first)
   claim every term_count in result {
-    follows_the_rules(term_count)
+    keeps_the_round_promises(term_count)
       and is_held_on(term_count, poll)
       and are_some_of(term_count.candidates, poll.candidates)
   }

@@ -3,7 +3,7 @@
 import ../ballot { Ballot }
 import ../marks { choices_above, choices_on, is_what_is_left, is_first_named, rankings_on, stop_of }
 import ../promises {
-  ballots_naming, begins, follows, delivered, has_only_own_votes, has_own_first_marks,
+  ballots_naming, delivered, each_round_follows, follows, has_only_own_votes, has_own_first_marks,
 }
 import ../round { Round, Votes }
 import ../setup { has_no_repeats }
@@ -77,12 +77,6 @@ proof fn first_mark_is_first_choice(candidate: Int, ranks: [List<Text>], candida
   prove every at in 1..=ranks.size { choices_above(ranks, at, candidates).first() == candidate }
 }
 
-pub spec fn follow_the_rules(rounds: [Round], seats: Int, quota: Votes, tiebreak: [Int]) -> Bool {
-  rounds.size >= 1
-    and begins(rounds[0], seats, quota)
-    and every i in 1..rounds.size { follows(rounds[i - 1], rounds[i], seats, quota, tiebreak) }
-}
-
 pub proof fn votes_come_from_marks(
   rounds: [Round],
   rankings: [List<Int>],
@@ -98,7 +92,7 @@ pub proof fn votes_come_from_marks(
         and every standing in round.standings { standing.votes >= 0 }
     }
 
-  require follow_the_rules(rounds, seats, quota, tiebreak)
+  require each_round_follows(rounds, seats, quota, tiebreak)
   require are_true_to_marks(rankings, ballots, candidates)
   require matches_ballots(rounds, rankings, quota)
 
@@ -134,7 +128,7 @@ proof fn candidate_has_only_own_votes(
         and every standing in round.standings { standing.votes >= 0 }
     }
 
-  require follow_the_rules(rounds, seats, quota, tiebreak)
+  require each_round_follows(rounds, seats, quota, tiebreak)
   require are_true_to_marks(rankings, ballots, candidates)
   require matches_ballots(rounds, rankings, quota)
 

@@ -3,14 +3,12 @@
 import ../ballot { Ballot, are_the_counted_rankings }
 import ../decide { Contest }
 import ../marks { rankings_on }
-import ../promises { accounts_for, has_only_own_votes, has_own_first_marks }
+import ../promises { accounts_for, each_round_follows, has_only_own_votes, has_own_first_marks }
 import ../round { Round }
 import ../setup { has_no_repeats }
 import ../term_count { Poll }
 import ../trail { matches_ballots }
-import ./harms {
-  first_marks_are_counted, follow_the_rules, reading_is_true_to_marks, votes_come_from_marks,
-}
+import ./harms { first_marks_are_counted, reading_is_true_to_marks, votes_come_from_marks }
 import ./matching { matches_all_ballots }
 
 pub proof fn main_count_is_true_to_the_ballots(
@@ -22,7 +20,7 @@ pub proof fn main_count_is_true_to_the_ballots(
   require has_no_repeats(poll.candidates),
     are_the_counted_rankings(poll.rankings, ballots, poll.candidates)
   require contest.quota > 0,
-    follow_the_rules(rounds, contest.seats, contest.quota, contest.tiebreak)
+    each_round_follows(rounds, contest.seats, contest.quota, contest.tiebreak)
   require matches_ballots(rounds, poll.rankings, contest.quota)
   require every round in rounds {
     round.standings.size == poll.candidates.size and accounts_for(round, poll.rankings.size)

@@ -3,7 +3,7 @@
 part of runner_up
 
 // All that naming the runner-up needs to know about the rounds.
-spec fn thin_the_field(rounds: [Round], candidates: Int) -> Bool {
+spec fn each_round_thins_the_field(rounds: [Round], candidates: Int) -> Bool {
   rounds.size >= 1
     and (every round in rounds { round.standings.size == candidates })
     and rounds[0].transfer is none
@@ -36,12 +36,12 @@ proof fn the_rules_thin_the_field(
   quota: Votes,
   tiebreak: [Int],
 ) {
-  require quota > 0, follow_the_rules(rounds, seats, quota, tiebreak)
+  require quota > 0, each_round_follows(rounds, seats, quota, tiebreak)
   require every round in rounds {
     round.standings.size == candidates and every standing in round.standings { standing.votes >= 0 }
   }
 
-  claim thin_the_field(rounds, candidates)
+  claim each_round_thins_the_field(rounds, candidates)
 
   prove every i in 1..rounds.size { thins_the_field(rounds[i - 1].standings, rounds[i]) } by {
     a_round_thins_the_field(rounds[i - 1], rounds[i], seats, quota, tiebreak)
@@ -75,7 +75,7 @@ proof fn a_round_thins_the_field(
 // Up to round k, a rival who's continuing in it has as many votes as they've ever had, and as
 // anyone who's out ever had.
 proof fn was_never_ahead(candidate: Int, rival: Int, k: Int, rounds: [Round], candidates: Int) {
-  require thin_the_field(rounds, candidates), 0 <= k < rounds.size
+  require each_round_thins_the_field(rounds, candidates), 0 <= k < rounds.size
   require 0 <= candidate < candidates, 0 <= rival < candidates
   require rounds[k].standings[rival].status == :continuing
   require candidate == rival or rounds[k].standings[candidate].status == :eliminated
@@ -102,7 +102,7 @@ proof fn the_leader_passes_over_nobody(
   rounds: [Round],
   candidates: Int,
 ) {
-  require thin_the_field(rounds, candidates)
+  require each_round_thins_the_field(rounds, candidates)
 
   spec last = rounds[rounds.size - 1].standings
 
@@ -127,7 +127,7 @@ proof fn the_leader_passes_over_nobody(
 
 // With no elimination after round k, the same candidates are out from then on, and gain no votes.
 proof fn stays_out(k: Int, later: Int, rounds: [Round], candidates: Int) {
-  require thin_the_field(rounds, candidates), 0 <= k <= later < rounds.size
+  require each_round_thins_the_field(rounds, candidates), 0 <= k <= later < rounds.size
   require every i in k + 1..rounds.size { not eliminates(rounds[i]) }
 
   claim every candidate, standing in rounds[later].standings {
@@ -150,7 +150,7 @@ proof fn the_last_out_passes_over_nobody(
   rounds: [Round],
   candidates: Int,
 ) {
-  require thin_the_field(rounds, candidates), 1 <= k < rounds.size
+  require each_round_thins_the_field(rounds, candidates), 1 <= k < rounds.size
   require rounds[k].transfer == transfer, transfer.reason == :elimination
   require runner_up.votes == transfer.held
   require every i in k + 1..rounds.size { not eliminates(rounds[i]) }

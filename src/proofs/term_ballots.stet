@@ -5,7 +5,7 @@ import ../marks { choices_on, rankings_on }
 import ../setup { has_no_repeats, spells }
 import ../term_count { Poll, TermCount, are_some_of, is_held_on }
 import ../term_promises {
-  among, follows_the_rules, has_only_marked_votes, is_of_the_ballots, rankings_among,
+  among, keeps_the_round_promises, has_only_marked_votes, is_of_the_ballots, rankings_among,
 }
 import ./harms {
   first_marks_are_counted, is_true_to_marks, reading_is_true_to_marks, votes_come_from_marks,
@@ -21,7 +21,7 @@ pub proof fn term_counts_are_true_to_the_ballots(
   require has_no_repeats(poll.candidates), spells(poll.tiebreak, poll.candidates, drawn)
   require are_the_counted_rankings(poll.rankings, ballots, poll.candidates)
   require every term_count in counts {
-    follows_the_rules(term_count)
+    keeps_the_round_promises(term_count)
       and is_held_on(term_count, poll)
       and are_some_of(term_count.candidates, poll.candidates)
   }
@@ -88,7 +88,7 @@ proof fn uncounted_ballots_are_not_used(
 
 proof fn term_votes_come_from_marks(term_count: TermCount, ballots: [Ballot], candidates: [Text]) {
   require has_no_repeats(candidates), are_some_of(term_count.candidates, candidates)
-  require follows_the_rules(term_count), is_of_the_ballots(term_count, ballots, candidates)
+  require keeps_the_round_promises(term_count), is_of_the_ballots(term_count, ballots, candidates)
 
   claim has_only_marked_votes(term_count, ballots)
 
