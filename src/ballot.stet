@@ -83,7 +83,7 @@ pub fn read_ballots(ballots: [Ballot], candidates: [Text]) -> Intake {
       crossed_out.count_of(name) == ballots_with_unknown_name(name, ballots[..at], candidates)
     }
 
-    (reading, ranks_read) = read_ballot(ballot, candidates)
+    ReadingAndDepth { reading, ranks_read } = read_ballot(ballot, candidates)
     if reading.has_unknown_name {
       crossed_out.append(unknown_at(ballot.ranks[..ranks_read], candidates))
     }
@@ -102,13 +102,18 @@ pub fn read_ballots(ballots: [Ballot], candidates: [Text]) -> Intake {
   Intake { summary: summarize(readings), unknown_names, rankings: rankings_of(readings) }
 }
 
-// Returns the reading, and how many ranks were read, including any shared one that stopped it.
-fn read_ballot(ballot: Ballot, candidates: [Text]) -> (Reading, Int) {
+data ReadingAndDepth {
+  reading: Reading,
+  // This includes any shared rank that stopped the reading.
+  ranks_read: Int,
+}
+
+fn read_ballot(ballot: Ballot, candidates: [Text]) -> ReadingAndDepth {
   spec are_distinct = has_no_repeats(candidates)
 
-  claim if are_distinct { is_reading_of(result.0, ballot.ranks, candidates) }
+  claim if are_distinct { is_reading_of(result.reading, ballot.ranks, candidates) }
   claim if are_distinct {
-    result.1 == min(stop_of(ballot.ranks, candidates) + 1, ballot.ranks.size)
+    result.ranks_read == min(stop_of(ballot.ranks, candidates) + 1, ballot.ranks.size)
   }
 
   var reading = Reading {}, has_passed_empty_rank = false
@@ -132,12 +137,12 @@ fn read_ballot(ballot: Ballot, candidates: [Text]) -> (Reading, Int) {
       else => {
         // To pick one of them, or to go on to a lower rank, would be to guess what was meant.
         reading.has_shared_rank = true
-        return (reading, at + 1)
+        return ReadingAndDepth { reading, ranks_read: at + 1 }
       }
     }
   }
 
-  (reading, ballot.ranks.size)
+  ReadingAndDepth { reading, ranks_read: ballot.ranks.size }
 }
 
 // Crosses out one rank's unknown and repeated names, and returns the candidates that are left.

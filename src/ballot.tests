@@ -1,7 +1,7 @@
 const candidates: List<Text> = ["Ana", "Ben", "Cy"]
 
 fn reading_of(take ranks: List<List<Text>>) -> Reading {
-  read_ballot(Ballot { ranks }, candidates).0
+  read_ballot(Ballot { ranks }, candidates).reading
 }
 
 test "a well-marked ballot is read as it stands" {
