@@ -191,7 +191,7 @@ func TestManyLongBallotsFitInTheUsualMemoryLimit(t *testing.T) {
 }
 
 func TestABadSetupIsATypedError(t *testing.T) {
-	_, err := election.Count(election.Election{Candidates: []string{"A", "B"}, Seats: 1, Tiebreak: []string{"A"}})
+	_, err := election.Count(withTiebreak(electionOf([]string{"A", "B"}, 1), "A"))
 	var missing election.ProblemMissingFromTiebreak
 	if !errors.As(err, &missing) || missing.Value != "B" {
 		t.Errorf("got %v", err)
@@ -205,8 +205,7 @@ func TestOfSeveralFaultsInASetupOneIsReported(t *testing.T) {
 		{"Ana Ben", "Ana Ana Zed", `the tiebreak order has "Ana" more than once`},
 		{"Ana Ben", "", `the tiebreak order leaves out "Ana"`},
 	} {
-		e := electionOf(strings.Fields(c.candidates), 1)
-		e.Tiebreak = strings.Fields(c.tiebreak)
+		e := withTiebreak(electionOf(strings.Fields(c.candidates), 1), strings.Fields(c.tiebreak)...)
 		if _, err := election.Count(e); err == nil || err.Error() != c.want {
 			t.Errorf("%+v: got %v, want %s", e, err, c.want)
 		}

@@ -9,9 +9,6 @@ import (
 	"stet/election"
 )
 
-// A vote, in the units of election.Votes.
-const oneVote = 100_000
-
 // forManyElections counts invented elections. Most are tiny, since that's where the ties are.
 func forManyElections(t *testing.T, check func(t *testing.T, e election.Election, record election.Record)) {
 	t.Parallel()
@@ -72,11 +69,15 @@ func shuffled[T any](random *rand.Rand, items []T) []T {
 	return items
 }
 
-func mustCount(t *testing.T, e election.Election) election.Record {
-	t.Helper()
-	record, err := election.Count(e)
-	if err != nil {
-		t.Fatal(err)
+// listsOf returns every list of these items that's no longer than the limit.
+func listsOf[T any](items []T, limit int) [][]T {
+	lists := [][]T{{}}
+	if limit > 0 {
+		for _, rest := range listsOf(items, limit-1) {
+			for _, item := range items {
+				lists = append(lists, append([]T{item}, rest...))
+			}
+		}
 	}
-	return record
+	return lists
 }

@@ -1,93 +1,96 @@
 package main
 
 import (
+	"errors"
 	"fmt"
+	"regexp"
 	"slices"
 	"strconv"
 	"strings"
 	"testing"
-	"time"
 	"unicode"
 
 	"stet/election"
 )
 
-// electionOf makes an election whose tiebreak order is its list of candidates.
-func electionOf(candidates []string, seats election.Int, piles ...[]election.Ballot) election.Election {
-	return election.Election{Candidates: candidates, Seats: seats, Tiebreak: candidates, Ballots: slices.Concat(piles...)}
-}
-
-// pile makes this many ballots, with one of these names at each rank.
-func pile(size int, names ...string) []election.Ballot {
-	return slices.Repeat([]election.Ballot{{Ranks: slices.Collect(slices.Chunk(names, 1))}}, size)
-}
-
-func expectLines(t *testing.T, report string, lines ...string) {
+// reportsNaming gives reports that between them put a candidate's name in every kind of line.
+func reportsNaming(t *testing.T, first, second, third string) string {
 	t.Helper()
-	for _, line := range lines {
-		if !strings.Contains("\n"+report, "\n"+line+"\n") {
-			t.Errorf("got:\n%s\nwant it to have the line %s", report, line)
+	var reports strings.Builder
+	add := func(candidates []string, ballots []election.Ballot, terms ...election.Int) {
+		e := electionOf(candidates, election.Int(len(terms)), ballots)
+		reports.WriteString(reportOf(t, withTerms(e, terms...)))
+	}
+
+	for _, ballots := range [][]election.Ballot{
+		nil,
+		pile(12, first, second, third),
+		slices.Concat(pile(6, first, third), pile(6, second, third)),
+		slices.Concat(pile(2, first), pile(2, second), pile(3, third)),
+	} {
+		for _, terms := range [][]election.Int{{12}, {12, 24}, {12, 24, 24}, {12, 12, 24}} {
+			add([]string{first, second, third}, ballots, terms...)
+		}
+	}
+	// These have both a loser and a second term count.
+	for _, ballots := range [][]election.Ballot{nil, pile(12, first, second)} {
+		add([]string{first, second, third, "Z"}, ballots, 12, 24, 36)
+	}
+	return reports.String()
+}
+
+func TestATieOfTwoDoesntReadAsATieOfFour(t *testing.T) {
+	expectLines(t, reportOf(t, electionOf([]string{"Lee, Kim", "Ray, Ana"}, 1)),
+		`  Tied at 0.00000: "Lee, Kim", "Ray, Ana". Of these, "Ray, Ana" comes last in the tiebreak order.`,
+		`Winners: "Lee, Kim"`)
+}
+
+// This tries every name of up to four of these pieces, as a winner with a surplus, in a tie and in
+// term counts. A blank one has to be refused, so it never reaches a report.
+func TestAnyNameCanBeReadBackFromTheReport(t *testing.T) {
+	t.Parallel()
+	plain := reportsNaming(t, "X", "NAME", "Y")
+	// A name in a list is either in quotes, or runs to the next comma and has no space at its ends.
+	listed := regexp.MustCompile(`Tiebreak order: X, (".*"|[^",\s](?:[^",\r\n]*[^",\s])?), Y, Z\n`)
+
+	for _, pieces := range listsOf([]string{"é", " ", ",", `"`, `\`, "\n", "\r"}, 4) {
+		name := strings.Join(pieces, "")
+		if strings.Trim(name, " \t\r\n") == "" {
+			_, err := election.Count(electionOf([]string{"X", name}, 1))
+			var blank election.ProblemBlankCandidate
+			if !errors.As(err, &blank) || blank.Value != 1 {
+				t.Fatalf("%q: got %v, want a blank name at position 1", name, err)
+			}
+			continue
+		}
+
+		got := reportsNaming(t, "X", name, "Y")
+		match := listed.FindStringSubmatch(got)
+		if match == nil {
+			t.Fatalf("%q can't be picked out of the tiebreak order", name)
+		}
+		shown := match[1]
+		if unquoted, err := strconv.Unquote(shown); err == nil && unquoted != name || err != nil && shown != name {
+			t.Fatalf("%q is shown as %s", name, shown)
+		}
+
+		// It's shown that way everywhere, and changes nothing else.
+		if want := strings.ReplaceAll(plain, "NAME", shown); got != want {
+			t.Fatalf("got:\n%s\nwant:\n%s", got, want)
 		}
 	}
 }
 
-func TestReportSaysWhichSpellingCostACandidateTheirVotes(t *testing.T) {
-	for _, c := range []struct{ listed, marked string }{{"\ufeffAna", "Ana"}, {"Jos\u00e9", "Jose\u0301"}} {
-		got := report(mustCount(t, electionOf([]string{c.listed, "Ben"}, 1, pile(3, c.marked, "Ben"))))
-		expectLines(t, got, `Unknown name: "`+c.marked+`", on 3 ballots`, "Winners: Ben")
-	}
-}
-
-func TestUnknownNamesFollowTheLineOfMismarks(t *testing.T) {
-	shared := []election.Ballot{{Ranks: [][]string{{"Ana", "Ben", "Yul"}, {"Xi"}}}}
-	e := electionOf([]string{"Ana", "Ben"}, 1,
-		pile(1, "Zed", "Zed", "Ana"), pile(1, "Zed"), pile(1, "ana", "Ze", "Ben"), shared, pile(1, "", "Ana"))
-	expectLines(t, report(mustCount(t, e)), `Ballots: 5 cast, 3 counted, 0 blank, 2 spoiled
-Mismarks: 0 skipped a rank, 1 shared a rank, 0 repeated a name, 5 had an unknown name
-Unknown name: "Zed", on 2 ballots
-Unknown name: "", on 1 ballot
-Unknown name: "Yul", on 1 ballot
-Unknown name: "Ze", on 1 ballot
-Unknown name: "ana", on 1 ballot
-Quota: 2.00000`)
-}
-
 func TestAWriteInCantForgeALineOfTheReport(t *testing.T) {
-	got := report(mustCount(t, electionOf([]string{"Ana", "Ben"}, 1, pile(1, "Ana", "x\nWinners: Ben"))))
+	got := reportOf(t, electionOf([]string{"Ana", "Ben"}, 1, pile(1, "Ana", "x\nWinners: Ben")))
 	expectLines(t, got, `Unknown name: "x\nWinners: Ben", on 1 ballot`, "Winners: Ana")
 	if strings.Count(got, "\nWinners:") != 1 {
 		t.Errorf("got:\n%s\nwant one line of winners", got)
 	}
 }
 
-// Each takes under a second. To search a list for each name would take minutes.
-func TestVeryManyWriteInsAreListedQuickly(t *testing.T) {
-	var writeIns []string
-	var apart []election.Ballot
-	for i := range 100_000 {
-		writeIns = append(writeIns, fmt.Sprint("Write-in ", i))
-		apart = append(apart, pile(1, writeIns[i], "Ana")...)
-	}
-	var want []election.UnknownName
-	for _, name := range slices.Sorted(slices.Values(writeIns)) {
-		want = append(want, election.UnknownName{Name: name, Ballots: 1})
-	}
-
-	for _, ballots := range [][]election.Ballot{apart, pile(1, writeIns...)} {
-		start := time.Now()
-		record := mustCount(t, electionOf([]string{"Ana", "Ben"}, 1, ballots))
-		lines := strings.Count(report(record), "\nUnknown name: ")
-		if took := time.Since(start); took > 10*time.Second {
-			t.Errorf("%d ballots took %v", len(ballots), took)
-		}
-		if !slices.Equal(record.UnknownNames, want) || lines != len(want) {
-			t.Errorf("%d ballots gave %d names in %d lines, or the wrong ones", len(ballots), len(record.UnknownNames), lines)
-		}
-	}
-}
-
 func TestAByteOrderMarkShowsInTheReport(t *testing.T) {
-	got := report(mustCount(t, electionOf([]string{"\ufeffAna", "Ben"}, 1, pile(3, "Ana", "Ben"))))
+	got := reportOf(t, electionOf([]string{"\ufeffAna", "Ben"}, 1, pile(3, "Ana", "Ben")))
 	expectLines(t, got, `Tiebreak order: "\ufeffAna", Ben`, `Runner-up: "\ufeffAna", with 0.00000 votes`)
 }
 
@@ -97,29 +100,7 @@ func TestAWinnerWhoseNameCantBeSeenIsShownByItsCode(t *testing.T) {
 	if len(record.UnknownNames) > 0 || !slices.Equal(record.Candidates, candidates) || !slices.Equal(record.Winners, candidates) {
 		t.Errorf("got %+v", record)
 	}
-	if got, want := report(record), `Winners: "\u200b", "Ana\u00a0Lee", Éli Roy`+"\n"; !strings.HasSuffix(got, want) {
-		t.Errorf("got:\n%s\nwant it to end with %s", got, want)
-	}
-}
-
-// reportsNaming gives reports that between them put a candidate's name in every kind of line.
-func reportsNaming(t *testing.T, first, second, third string) string {
-	t.Helper()
-	candidates := []string{first, second, third}
-	var reports strings.Builder
-	for _, ballots := range [][]election.Ballot{
-		nil,
-		pile(12, first, second, third),
-		slices.Concat(pile(6, first, third), pile(6, second, third)),
-		slices.Concat(pile(2, first), pile(2, second), pile(3, third)),
-	} {
-		for _, terms := range [][]election.Int{{12}, {12, 24}, {12, 24, 24}, {12, 12, 24}} {
-			e := electionOf(candidates, election.Int(len(terms)), ballots)
-			e.Terms = terms
-			reports.WriteString(report(mustCount(t, e)))
-		}
-	}
-	return reports.String()
+	expectLastLines(t, report(record), `Winners: "\u200b", "Ana\u00a0Lee", Éli Roy`)
 }
 
 func TestEveryUnseenCharacterIsShownByItsCodeWhereverItsNameIs(t *testing.T) {
@@ -138,7 +119,7 @@ func TestEveryUnseenCharacterIsShownByItsCodeWhereverItsNameIs(t *testing.T) {
 		if got := reportsNaming(t, unseen, "é"+unseen+"a", "a b"+unseen+unseen); got != want {
 			t.Fatalf("%U isn't shown by its code everywhere, in:\n%s", char, got)
 		}
-		got := report(mustCount(t, electionOf([]string{"Ana"}, 1, pile(1, "A"+unseen+"na"))))
+		got := reportOf(t, electionOf([]string{"Ana"}, 1, pile(1, "A"+unseen+"na")))
 		expectLines(t, got, `Unknown name: "A`+code+`na", on 1 ballot`)
 	}
 }
@@ -162,7 +143,7 @@ func TestATieOfRightToLeftNamesDoesntLookSettledBackwards(t *testing.T) {
 	for _, candidates := range [][]string{{hebrewDana, hebrewAvi, "Cy"}, {arabicDana, arabicAli, "Cy"}} {
 		e := electionOf(candidates, 1, pile(2, candidates[0]), pile(2, candidates[1]), pile(3, "Cy"))
 		dana, avi := byItself(candidates[0]), byItself(candidates[1])
-		expectLines(t, onAPage(report(mustCount(t, e))),
+		expectLines(t, onAPage(reportOf(t, e)),
 			"Tiebreak order: "+dana+", "+avi+", Cy",
 			"Round 2: "+avi+" is eliminated, with 2.00000 votes",
 			"  Tied at 2.00000: "+dana+", "+avi+". Of these, "+avi+" comes last in the tiebreak order.")
@@ -206,7 +187,7 @@ func TestOnAPageEveryNameIsIntactAndInItsPlace(t *testing.T) {
 	}
 
 	for _, name := range names {
-		got := onAPage(report(mustCount(t, electionOf([]string{"Ana"}, 1, pile(2, name[0])))))
+		got := onAPage(reportOf(t, electionOf([]string{"Ana"}, 1, pile(2, name[0]))))
 		expectLines(t, got, "Unknown name: "+byItself(strconv.Quote(name[0]))+", on 2 ballots")
 	}
 }

@@ -6,6 +6,36 @@ import (
 	"testing"
 )
 
+func expectRefusal(t *testing.T, input, want string) {
+	t.Helper()
+	var got strings.Builder
+	if err := run(strings.NewReader(input), &got); err == nil || err.Error() != want || got.Len() > 0 {
+		t.Fatalf("%q: got the error %v and a report of %d bytes, want %q", input, err, got.Len(), want)
+	}
+}
+
+func expectUnreadable(t *testing.T, input, why string) {
+	t.Helper()
+	expectRefusal(t, input, "can't read the election: "+why)
+}
+
+func TestBadInputPrintsNoReport(t *testing.T) {
+	for _, c := range []struct{ input, want string }{
+		{`{"seats": 1, "ballots": [{"rank": []}]}`, `can't read the election: json: unknown field "rank"`},
+		{`{"seats": 1} {"seats": 2}`, `can't read the election: there's more input after it`},
+		{`{"seats": 1, "candidates": ["A"]}`, `the tiebreak order leaves out "A"`},
+		{`{"seats": 2, "terms": [12, null]}`, `the term at position 1, counting from 0, is under 1 month`},
+	} {
+		expectRefusal(t, c.input, c.want)
+	}
+}
+
+func TestAMissingFieldIsEmpty(t *testing.T) {
+	if got, want := mustReport(t, `{"seats": 2}`), reportOf(t, electionOf(nil, 2)); got != want {
+		t.Errorf("got:\n%s\nwant:\n%s", got, want)
+	}
+}
+
 func TestBallotsInLatin1DontCostJoseHisSeat(t *testing.T) {
 	expectUnreadable(t, `{"candidates": ["José", "Ben"], "seats": 1, "tiebreak": ["José", "Ben"], "ballots": [`+
 		"{\"ranks\": [[\"Jos\xe9\"]]}, {\"ranks\": [[\"Jos\xe9\"]]}, {\"ranks\": [[\"Ben\"]]}]}",
@@ -29,11 +59,8 @@ func TestANameIsReadExactlyOrRefused(t *testing.T) {
 		for _, b := range pieces {
 			name := a.written + b.written
 			if a.means != damaged && b.means != damaged {
-				var got strings.Builder
-				err := run(strings.NewReader(fmt.Sprintf(layout, name, name, name)), &got)
-				if want := "1.00000  N" + a.means + b.means + " (elected)"; err != nil || !strings.Contains(got.String(), want) {
-					t.Fatalf("%q: got %v and:\n%s\nwant it to have %q", name, err, &got, want)
-				}
+				got := mustReport(t, fmt.Sprintf(layout, name, name, name))
+				expectLines(t, got, "       1.00000  N"+a.means+b.means+" (elected)")
 				continue
 			}
 
@@ -59,18 +86,14 @@ func TestASecondListOfBallotsDoesntReplaceTheFirst(t *testing.T) {
 func TestEachFieldIsReadOnceHoweverItIsSpelled(t *testing.T) {
 	const input = `{"candidates": ["seats"], "seats": 1, "tiebreak": ["seats"], "terms": [12],
 		"ballots": [{"ranks": null}, {"ranks": [["ranks", "ranks"], ["seats"]]}]}`
-	var want strings.Builder
-	if err := run(strings.NewReader(input), &want); err != nil {
-		t.Fatal(err)
-	}
+	want := mustReport(t, input)
 
 	for _, field := range []string{"candidates", "seats", "tiebreak", "terms", "ballots", "ranks"} {
 		// encoding/json ignores case, and even takes a long s for an s.
 		for _, spelling := range []string{field, strings.ToUpper(field), strings.ReplaceAll(field, "s", "ſ")} {
-			var got strings.Builder
 			once := strings.ReplaceAll(input, field+`":`, spelling+`":`)
-			if err := run(strings.NewReader(once), &got); err != nil || got.String() != want.String() {
-				t.Errorf("%s: got %v and:\n%s\nwant:\n%s", once, err, &got, &want)
+			if got := mustReport(t, once); got != want {
+				t.Errorf("%s: got:\n%s\nwant:\n%s", once, got, want)
 			}
 
 			end := "}"
@@ -81,14 +104,5 @@ func TestEachFieldIsReadOnceHoweverItIsSpelled(t *testing.T) {
 			twice := fmt.Sprintf("%s, %+q: null%s", strings.TrimSuffix(input, end), spelling, end)
 			expectUnreadable(t, twice, fmt.Sprintf("the field %q is given twice", spelling))
 		}
-	}
-}
-
-func expectUnreadable(t *testing.T, input, why string) {
-	t.Helper()
-	var got strings.Builder
-	err := run(strings.NewReader(input), &got)
-	if want := "can't read the election: " + why; err == nil || err.Error() != want || got.Len() > 0 {
-		t.Fatalf("%q: got the error %v and a report of %d bytes, want %q", input, err, got.Len(), want)
 	}
 }

@@ -38,19 +38,6 @@ func TestEverySmallBallotMatchesARecount(t *testing.T) {
 	}
 }
 
-// listsOf returns every list of these items that's no longer than the limit.
-func listsOf[T any](items []T, limit int) [][]T {
-	lists := [][]T{{}}
-	if limit > 0 {
-		for _, rest := range listsOf(items, limit-1) {
-			for _, item := range items {
-				lists = append(lists, append([]T{item}, rest...))
-			}
-		}
-	}
-	return lists
-}
-
 func expectRecount(t *testing.T, e election.Election, record election.Record) {
 	if want := summarizeByHand(e); record.Ballots != want {
 		t.Errorf("got the ballots %+v, want %+v", record.Ballots, want)

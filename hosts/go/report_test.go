@@ -1,13 +1,11 @@
 package main
 
 import (
-	"errors"
-	"os"
-	"regexp"
+	"fmt"
 	"slices"
-	"strconv"
 	"strings"
 	"testing"
+	"time"
 
 	"stet/election"
 )
@@ -35,71 +33,85 @@ func TestTermsOnlyAddToTheEndOfTheReport(t *testing.T) {
 	}
 }
 
-func testdata(t *testing.T, name string) string {
-	t.Helper()
-	data, err := os.ReadFile("testdata/" + name)
-	if err != nil {
-		t.Fatal(err)
-	}
-	return string(data)
-}
-
-func mustReport(t *testing.T, input string) string {
-	t.Helper()
-	var out strings.Builder
-	if err := run(strings.NewReader(input), &out); err != nil {
-		t.Fatal(err)
-	}
-	return out.String()
-}
-
 func TestReportExplainsRarerEvents(t *testing.T) {
-	const vacancy = `{"candidates": ["A"], "seats": 3, "tiebreak": ["A"]}`
-	const equalSurpluses = `{"candidates": ["A", "B", "C", "D"], "seats": 3, "tiebreak": ["D", "C", "B", "A"],
-		"ballots": [{"ranks": [["A"]]}, {"ranks": [["A"]]}, {"ranks": [["A"]]},
-		            {"ranks": [["B"]]}, {"ranks": [["B"]]}, {"ranks": [["B"]]}]}`
-	// A loses the main count, so B and C have other positions in the term count.
-	const tiedForATerm = `{"candidates": ["A", "B", "C"], "seats": 2, "terms": [24, 12], "tiebreak": ["C", "B", "A"]}`
-	const vacantTerms = `{"candidates": ["A"], "seats": 3, "terms": [1, 36, 24], "tiebreak": ["A"]}`
+	vacancy := electionOf([]string{"A"}, 3)
+	expectLines(t, reportOf(t, vacancy),
+		"  A is elected, as there's a seat for everyone who remains.", "Winners: A\nVacant seats: 2")
+	expectLines(t, reportOf(t, withTerms(vacancy, 1, 36, 24)),
+		"  A serves 36 months.\n  A term of 24 months is vacant.\n  A term of 1 month is vacant.")
+	expectLines(t, reportOf(t, withTerms(electionOf(nil, 1), 12)),
+		"Vacant seats: 1\n\nTerms of office\n  A term of 12 months is vacant.")
 
-	for _, c := range []struct{ input, want string }{
-		{vacancy, "A is elected, as there's a seat for everyone who remains.\n"},
-		{vacancy, "Winners: A\nVacant seats: 2\n"},
-		{equalSurpluses, "Tied at 3.00000: B, A. Of these, B comes first in the tiebreak order.\n"},
-		{tiedForATerm, "Round 2: B is eliminated from this count, with 0.00000 votes, and still has a seat\n" +
-			"  Tied at 0.00000: C, B. Of these, B comes last in the tiebreak order.\n"},
-		{vacantTerms, "  A serves 36 months.\n  A term of 24 months is vacant.\n  A term of 1 month is vacant.\n"},
-		{`{"seats": 1, "terms": [12]}`, "Vacant seats: 1\n\nTerms of office\n  A term of 12 months is vacant.\n"},
-	} {
-		var got strings.Builder
-		if err := run(strings.NewReader(c.input), &got); err != nil || !strings.Contains(got.String(), c.want) {
-			t.Errorf("got %v and:\n%s\nwant it to have %q", err, &got, c.want)
-		}
-	}
+	equalSurpluses := electionOf([]string{"A", "B", "C", "D"}, 3, pile(3, "A"), pile(3, "B"))
+	expectLines(t, reportOf(t, withTiebreak(equalSurpluses, "D", "C", "B", "A")),
+		"  Tied at 3.00000: B, A. Of these, B comes first in the tiebreak order.")
+
+	// A loses the main count, so B and C have other positions in the term count.
+	tiedForATerm := withTiebreak(electionOf([]string{"A", "B", "C"}, 2), "C", "B", "A")
+	expectLines(t, reportOf(t, withTerms(tiedForATerm, 24, 12)),
+		"Round 2: B is eliminated from this count, with 0.00000 votes, and still has a seat\n"+
+			"  Tied at 0.00000: C, B. Of these, B comes last in the tiebreak order.")
 }
 
 func TestReportEndsWithAnyRunnerUp(t *testing.T) {
-	const threeForAna = `"ballots": [{"ranks": [["Ana"]]}, {"ranks": [["Ana"]]}, {"ranks": [["Ana"]]}]`
-	for _, c := range []struct{ input, want string }{
-		{
-			`{"candidates": ["Ana", "Ben, Jr."], "seats": 1, "tiebreak": ["Ana", "Ben, Jr."], ` + threeForAna + `}`,
-			"Winners: Ana\nRunner-up: \"Ben, Jr.\", with 0.00000 votes\n",
-		},
-		{
-			`{"candidates": ["Ana", "Cy", "Ben, Jr."], "seats": 1, "tiebreak": ["Ben, Jr.", "Ana", "Cy"], ` + threeForAna + `}`,
-			"Winners: Ana\nRunner-up: \"Ben, Jr.\", with 0.00000 votes\n" +
-				"  Tied at 0.00000: \"Ben, Jr.\", Cy. Of these, \"Ben, Jr.\" comes first in the tiebreak order.\n",
-		},
-		{
-			// Round 2 eliminates Ben, and shows the tie.
-			`{"candidates": ["Ana", "Ben"], "seats": 1, "tiebreak": ["Ana", "Ben"],
-				"ballots": [{"ranks": [["Ana"]]}, {"ranks": [["Ben"]]}]}`,
-			"Winners: Ana\nRunner-up: Ben, with 1.00000 votes\n",
-		},
-		{`{"seats": 2}`, "Winners: \nVacant seats: 2\n"},
-	} {
-		if got := mustReport(t, c.input); !strings.HasSuffix(got, c.want) {
-			t.Errorf("got:\n%s\nwant it to end with %q", got, c.want)
+	expectLastLines(t, reportOf(t, electionOf([]string{"Ana", "Ben, Jr."}, 1, pile(3, "Ana"))), `Winners: Ana
+Runner-up: "Ben, Jr.", with 0.00000 votes`)
+
+	tied := electionOf([]string{"Ana", "Cy", "Ben, Jr."}, 1, pile(3, "Ana"))
+	expectLastLines(t, reportOf(t, withTiebreak(tied, "Ben, Jr.", "Ana", "Cy")), `Winners: Ana
+Runner-up: "Ben, Jr.", with 0.00000 votes
+  Tied at 0.00000: "Ben, Jr.", Cy. Of these, "Ben, Jr." comes first in the tiebreak order.`)
+
+	// Round 2 eliminates Ben, and shows the tie.
+	eliminated := electionOf([]string{"Ana", "Ben"}, 1, pile(1, "Ana"), pile(1, "Ben"))
+	expectLastLines(t, reportOf(t, eliminated), "Winners: Ana\nRunner-up: Ben, with 1.00000 votes")
+
+	expectLastLines(t, reportOf(t, electionOf(nil, 2)), "Winners: \nVacant seats: 2")
+}
+
+func TestReportSaysWhichSpellingCostACandidateTheirVotes(t *testing.T) {
+	for _, c := range []struct{ listed, marked string }{{"\ufeffAna", "Ana"}, {"Jos\u00e9", "Jose\u0301"}} {
+		got := reportOf(t, electionOf([]string{c.listed, "Ben"}, 1, pile(3, c.marked, "Ben")))
+		expectLines(t, got, `Unknown name: "`+c.marked+`", on 3 ballots`, "Winners: Ben")
+	}
+}
+
+func TestUnknownNamesFollowTheLineOfMismarks(t *testing.T) {
+	shared := []election.Ballot{{Ranks: [][]string{{"Ana", "Ben", "Yul"}, {"Xi"}}}}
+	e := electionOf([]string{"Ana", "Ben"}, 1,
+		pile(1, "Zed", "Zed", "Ana"), pile(1, "Zed"), pile(1, "ana", "Ze", "Ben"), shared, pile(1, "", "Ana"))
+	expectLines(t, reportOf(t, e), `Ballots: 5 cast, 3 counted, 0 blank, 2 spoiled
+Mismarks: 0 skipped a rank, 1 shared a rank, 0 repeated a name, 5 had an unknown name
+Unknown name: "Zed", on 2 ballots
+Unknown name: "", on 1 ballot
+Unknown name: "Yul", on 1 ballot
+Unknown name: "Ze", on 1 ballot
+Unknown name: "ana", on 1 ballot
+Quota: 2.00000`)
+}
+
+// Each takes under a second. To search a list for each name would take minutes.
+func TestVeryManyWriteInsAreListedQuickly(t *testing.T) {
+	var writeIns []string
+	var apart []election.Ballot
+	for i := range 100_000 {
+		writeIns = append(writeIns, fmt.Sprint("Write-in ", i))
+		apart = append(apart, pile(1, writeIns[i], "Ana")...)
+	}
+	var want []election.UnknownName
+	for _, name := range slices.Sorted(slices.Values(writeIns)) {
+		want = append(want, election.UnknownName{Name: name, Ballots: 1})
+	}
+
+	for _, ballots := range [][]election.Ballot{apart, pile(1, writeIns...)} {
+		start := time.Now()
+		record := mustCount(t, electionOf([]string{"Ana", "Ben"}, 1, ballots))
+		lines := strings.Count(report(record), "\nUnknown name: ")
+		if took := time.Since(start); took > 10*time.Second {
+			t.Errorf("%d ballots took %v", len(ballots), took)
+		}
+		if !slices.Equal(record.UnknownNames, want) || lines != len(want) {
+			t.Errorf("%d ballots gave %d names in %d lines, or the wrong ones", len(ballots), len(record.UnknownNames), lines)
 		}
 	}
 }
@@ -107,8 +119,7 @@ func TestReportEndsWithAnyRunnerUp(t *testing.T) {
 func TestReportOfAnUnknownNameATiedRunnerUpAndTermsTogether(t *testing.T) {
 	e := electionOf([]string{"Ana", "Ben", "Cy", "Dee"}, 2,
 		pile(4, "Zed", "Ana"), pile(4, "Ben"), pile(1, "Cy", "Ben"), pile(1, "Dee"))
-	e.Tiebreak, e.Terms = []string{"Dee", "Cy", "Ana", "Ben"}, []election.Int{12, 24}
-	got := report(mustCount(t, e))
+	got := reportOf(t, withTerms(withTiebreak(e, "Dee", "Cy", "Ana", "Ben"), 12, 24))
 	if strings.Count(got, "Unknown name:") != 1 {
 		t.Errorf("got:\n%s\nwant one line for an unknown name", got)
 	}
@@ -125,71 +136,4 @@ Round 1: first choices
        4.00000  Ana (continuing)
        5.00000  Ben (elected)`)
 	expectLines(t, got, "  Ana serves 12 months.", "  Ben serves 24 months.")
-}
-
-func TestATieOfTwoDoesntReadAsATieOfFour(t *testing.T) {
-	candidates := []string{"Lee, Kim", "Ray, Ana"}
-	got := report(mustCount(t, election.Election{Candidates: candidates, Seats: 1, Tiebreak: candidates}))
-	for _, want := range []string{`Tied at 0.00000: "Lee, Kim", "Ray, Ana".`, `Winners: "Lee, Kim"`} {
-		if !strings.Contains(got, want) {
-			t.Fatalf("got:\n%s\nwant it to have %s", got, want)
-		}
-	}
-}
-
-// This tries every name of up to four of these pieces, as a winner with a surplus, in a tie and in
-// term counts. A blank one has to be refused, so it never reaches a report.
-func TestAnyNameCanBeReadBackFromTheReport(t *testing.T) {
-	reportFor := func(name string, votes int) string {
-		candidates := []string{"X", name, "Y", "Z"}
-		ballots := slices.Repeat([]election.Ballot{{Ranks: [][]string{{"X"}, {name}}}}, votes)
-		return report(mustCount(t, election.Election{
-			Candidates: candidates, Seats: 3, Terms: []election.Int{12, 24, 36}, Tiebreak: candidates, Ballots: ballots,
-		}))
-	}
-	// A name in a list is either in quotes, or runs to the next comma and has no space at its ends.
-	listed := regexp.MustCompile(`Tiebreak order: X, (".*"|[^",\s](?:[^",\r\n]*[^",\s])?), Y, Z\n`)
-
-	for _, pieces := range listsOf([]string{"é", " ", ",", `"`, `\`, "\n", "\r"}, 4) {
-		name := strings.Join(pieces, "")
-		if strings.Trim(name, " \t\r\n") == "" {
-			candidates := []string{"X", name}
-			_, err := election.Count(election.Election{Candidates: candidates, Seats: 1, Tiebreak: candidates})
-			var blank election.ProblemBlankCandidate
-			if !errors.As(err, &blank) || blank.Value != 1 {
-				t.Fatalf("%q: got %v, want a blank name at position 1", name, err)
-			}
-			continue
-		}
-
-		match := listed.FindStringSubmatch(reportFor(name, 0))
-		if match == nil {
-			t.Fatalf("%q can't be picked out of the tiebreak order", name)
-		}
-		shown := match[1]
-		if unquoted, err := strconv.Unquote(shown); err == nil && unquoted != name || err != nil && shown != name {
-			t.Fatalf("%q is shown as %s", name, shown)
-		}
-
-		// It's shown that way everywhere, and changes nothing else.
-		for _, votes := range []int{0, 12} {
-			if got, want := reportFor(name, votes), strings.ReplaceAll(reportFor("NAME", votes), "NAME", shown); got != want {
-				t.Fatalf("got:\n%s\nwant:\n%s", got, want)
-			}
-		}
-	}
-}
-
-func TestBadInputPrintsNoReport(t *testing.T) {
-	for _, c := range []struct{ input, want string }{
-		{`{"seats": 1, "ballots": [{"rank": []}]}`, `can't read the election: json: unknown field "rank"`},
-		{`{"seats": 1} {"seats": 2}`, `can't read the election: there's more input after it`},
-		{`{"seats": 1, "candidates": ["A"]}`, `the tiebreak order leaves out "A"`},
-		{`{"seats": 2, "terms": [12, null]}`, `the term at position 1, counting from 0, is under 1 month`},
-	} {
-		var got strings.Builder
-		if err := run(strings.NewReader(c.input), &got); err == nil || err.Error() != c.want || got.Len() > 0 {
-			t.Errorf("%s: got %v and %q, want %s", c.input, err, &got, c.want)
-		}
-	}
 }
