@@ -10,18 +10,38 @@ import (
 	"stet/election"
 )
 
-// A tally is the main count or a term count, with its names ready to print.
-type tally struct {
+// A wording has the lines that differ between the main count and a term count. Each is a format,
+// in which %s is a candidate's name and %v is their votes.
+type wording struct {
+	isEliminated, standsEliminated, reachedQuota, isUnopposed string
+}
+
+var mainCountWording = wording{
+	isEliminated:     "%s is eliminated, with %v votes\n",
+	standsEliminated: "%14v  %s (eliminated)\n",
+	reachedQuota:     "  %s is elected, having reached the quota.\n",
+	isUnopposed:      "  %s is elected, as there's a seat for everyone who remains.\n",
+}
+
+// Everyone in a term count has a seat already, and its wording mustn't suggest otherwise.
+var termCountWording = wording{
+	isEliminated:     "%s is eliminated from this count, with %v votes, and still has a seat\n",
+	standsEliminated: "%14v  %s (eliminated from this count, still has a seat)\n",
+	reachedQuota:     "  %s is elected to a longer term, having reached the quota.\n",
+	isUnopposed:      "  %s is elected to a longer term, as there's one for everyone who remains.\n",
+}
+
+// A shownCount is the main count or a term count, ready to print.
+type shownCount struct {
 	candidates []string
 	quota      election.Votes
 	rounds     []election.Round
-	// Everyone in a term count has a seat already, and its wording mustn't suggest otherwise.
-	isTermCount bool
+	wording    wording
 }
 
 // report sets a record out for members to read.
 func report(record election.Record) string {
-	count := tally{candidates: showNames(record.Candidates), quota: record.Quota, rounds: record.Rounds}
+	count := shownCount{showNames(record.Candidates), record.Quota, record.Rounds, mainCountWording}
 
 	var out strings.Builder
 	ballots := record.Ballots
@@ -53,14 +73,14 @@ func report(record election.Record) string {
 	return out.String()
 }
 
-func writeRunnerUp(out io.Writer, count tally, runnerUp election.RunnerUp) {
+func writeRunnerUp(out io.Writer, count shownCount, runnerUp election.RunnerUp) {
 	name := showName(runnerUp.Name)
 	fmt.Fprintf(out, "Runner-up: %s, with %v votes\n", name, runnerUp.Votes)
 	writeAnyTie(out, count, runnerUp.Tied, runnerUp.Votes, name, "first")
 }
 
 func writeTermCount(out io.Writer, number int, termCount election.TermCount) {
-	count := tally{candidates: showNames(termCount.Candidates), quota: termCount.Quota, rounds: termCount.Rounds, isTermCount: true}
+	count := shownCount{showNames(termCount.Candidates), termCount.Quota, termCount.Rounds, termCountWording}
 	shortest := withNoun(termCount.MonthsForOthers, "month")
 	fmt.Fprintf(out, "\nTerm count %d: who serves longer than %s\n", number, shortest)
 	fmt.Fprintln(out, "Everyone taking part has won a seat, and keeps it whatever happens in this count.")
@@ -92,7 +112,7 @@ func withNoun(number election.Int, noun string) string {
 	return fmt.Sprintf("%d %ss", number, noun)
 }
 
-func writeRounds(out io.Writer, count tally) {
+func writeRounds(out io.Writer, count shownCount) {
 	fmt.Fprintf(out, "Quota: %v\n", count.quota)
 	for i, round := range count.rounds {
 		fmt.Fprintf(out, "\nRound %d: ", i+1)
@@ -105,7 +125,7 @@ func writeRounds(out io.Writer, count tally) {
 	}
 }
 
-func writeTransfer(out io.Writer, count tally, transfer election.Transfer) {
+func writeTransfer(out io.Writer, count shownCount, transfer election.Transfer) {
 	from := count.candidates[transfer.From]
 	var tieRule string
 	switch transfer.Reason {
@@ -113,11 +133,7 @@ func writeTransfer(out io.Writer, count tally, transfer election.Transfer) {
 		fmt.Fprintf(out, "%s's surplus moves, which is %v/%v of each ballot\n", from, transfer.Moved, transfer.Held)
 		tieRule = "first"
 	case election.ReasonElimination:
-		if count.isTermCount {
-			fmt.Fprintf(out, "%s is eliminated from this count, with %v votes, and still has a seat\n", from, transfer.Held)
-		} else {
-			fmt.Fprintf(out, "%s is eliminated, with %v votes\n", from, transfer.Held)
-		}
+		fmt.Fprintf(out, count.wording.isEliminated, from, transfer.Held)
 		tieRule = "last"
 	}
 	writeAnyTie(out, count, transfer.Tied, transfer.Held, from, tieRule)
@@ -135,41 +151,38 @@ func writeTransfer(out io.Writer, count tally, transfer election.Transfer) {
 	}
 }
 
-func writeAnyTie(out io.Writer, count tally, tied []election.Int, votes election.Votes, picked, tieRule string) {
+func writeAnyTie(out io.Writer, count shownCount, tied []election.Int, votes election.Votes, picked, tieRule string) {
 	if len(tied) > 0 {
 		fmt.Fprintf(out, "  Tied at %v: %s. Of these, %s comes %s in the tiebreak order.\n",
 			votes, names(count, tied), picked, tieRule)
 	}
 }
 
-func writeStandings(out io.Writer, count tally, round election.Round) {
+func writeStandings(out io.Writer, count shownCount, round election.Round) {
 	total := round.Exhausted.Units() + round.LostToRounding.Units()
 	for candidate, standing := range round.Standings {
-		status := fmt.Sprint(standing.Status)
-		if count.isTermCount && standing.Status == election.StatusEliminated {
-			status = "eliminated from this count, still has a seat"
+		name := count.candidates[candidate]
+		if standing.Status == election.StatusEliminated {
+			fmt.Fprintf(out, count.wording.standsEliminated, standing.Votes, name)
+		} else {
+			fmt.Fprintf(out, "%14v  %s (%v)\n", standing.Votes, name, standing.Status)
 		}
-		fmt.Fprintf(out, "%14v  %s (%s)\n", standing.Votes, count.candidates[candidate], status)
 		total += standing.Votes.Units()
 	}
 	fmt.Fprintf(out, "%14v  exhausted\n", round.Exhausted)
 	fmt.Fprintf(out, "%14v  lost to rounding\n", round.LostToRounding)
 	fmt.Fprintf(out, "%14v  in all\n", election.VotesFromUnits(total))
 
-	outcome, prize := "elected", "a seat"
-	if count.isTermCount {
-		outcome, prize = "elected to a longer term", "one"
-	}
 	for _, candidate := range round.Elected {
-		why := "having reached the quota"
+		line := count.wording.reachedQuota
 		if round.Standings[candidate].Votes.Units() < count.quota.Units() {
-			why = "as there's " + prize + " for everyone who remains"
+			line = count.wording.isUnopposed
 		}
-		fmt.Fprintf(out, "  %s is %s, %s.\n", count.candidates[candidate], outcome, why)
+		fmt.Fprintf(out, line, count.candidates[candidate])
 	}
 }
 
-func names(count tally, candidates []election.Int) string {
+func names(count shownCount, candidates []election.Int) string {
 	var list []string
 	for _, candidate := range candidates {
 		list = append(list, count.candidates[candidate])
