@@ -2,6 +2,7 @@
 
 part proofs/ballot
 
+import ./lists { counts_agree, has_no_repeats }
 import ./marks {
   ballots_with_unknown_name, choices_above, chooses_only_whom_it_names, choices_on, is_blank,
   is_named_above, is_reading_of, is_what_is_left, left_at, lists_the_unknown_names,
@@ -9,7 +10,6 @@ import ./marks {
 }
 import ./piles { is_ranking }
 import ./promises { lists_first_rank_unknown_names, lists_only_marked_unknown_names }
-import ./setup { has_no_repeats }
 import ./unknown_names {
   UnknownName, list_unknown_names, only_one_listing_fits, unknown_at,
   unknown_names_are_of_the_ballots, unknown_names_come_from_marks,

@@ -3,6 +3,7 @@
 part proofs/counting
 
 import ./decide { Contest, Decision, decide, elect, is_over }
+import ./lists { has_no_repeats }
 import ./piles {
   Paper, deal, has_no_negative_worth, have_only_rankings, is_ranking, move_pile, units_in, worth_of,
 }
@@ -10,13 +11,13 @@ import ./promises {
   accounts_for, begins, can_receive, delivered, eliminates_only_the_lowest, follows, is_final,
   is_listed_in_order, names_elected, remaining, seated, votes_held, worth_after,
 }
-import ./proofs/rounding { rounding_loses_little }
 import ./proofs/handover { Handover }
 import ./proofs/matching {
   first_round_matches, is_carried_out, next_round_matches, piles_match_ballots,
 }
+import ./proofs/rounding { rounding_loses_little }
 import ./round { Parcel, Round, Standing, Transfer, Votes, max_ballots }
-import ./setup { has_no_repeats, is_order_of }
+import ./setup { is_order_of }
 import ./trail { matches_ballots }
 
 // Each ranking is a counted ballot's choices.

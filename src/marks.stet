@@ -2,7 +2,7 @@
 // rank by the marks above it, and share no code with `read_ballot`.
 
 import ./ballot { Ballot, BallotSummary, Reading }
-import ./setup { has_no_repeats }
+import ./lists { has_no_repeats }
 import ./unknown_names { UnknownName }
 
 // Each figure is the number of ballots that RULES.md puts in it.

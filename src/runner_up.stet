@@ -3,12 +3,13 @@
 part proofs/runner_up
 
 import ./decide { Contest, as_tie, level_with }
+import ./lists { has_no_repeats }
 import ./promises { delivered, each_round_follows, follows }
 import ./round { Round, Standing, Transfer, Votes }
 import ./runner_up_promises {
   has_standing, is_found_by_the_rules, is_last_out, leads_the_continuing, passes_over_nobody,
 }
-import ./setup { has_no_repeats, is_order_of }
+import ./setup { is_order_of }
 
 // The candidate who came closest to a seat without winning one.
 pub data RunnerUp {

@@ -1,5 +1,7 @@
 // Checks how the voting service set an election up. Nothing that a member marks can fail here.
 
+import ./lists { has_no_repeats }
+
 // Why an election can't be counted.
 pub type Problem =
   | no_seats
@@ -67,12 +69,6 @@ pub spec fn is_blank_name(name: Str) -> Bool {
 
 pub spec fn has_no_blanks(names: [Text]) -> Bool {
   every name in names { not is_blank_name(name) }
-}
-
-pub spec fn has_no_repeats<T: Exact>(items: [T]) -> Bool {
-  every i in 0..items.size {
-    every j in 0..i { not identical(items[i], items[j]) }
-  }
 }
 
 pub spec fn has_twice(names: [Text], name: Str) -> Bool {

@@ -4,9 +4,10 @@ part proofs/term_count
 
 import ./counting { count_rounds, elected_names }
 import ./decide { Contest, quota_for }
+import ./lists { are_some_of, has_no_repeats }
 import ./piles { is_ranking }
 import ./round { Round, Votes, max_ballots }
-import ./setup { has_no_repeats, is_order_of }
+import ./setup { is_order_of }
 import ./term_promises { among, keeps_the_round_promises, rankings_among }
 import ./trail { matches_ballots }
 

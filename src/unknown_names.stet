@@ -3,9 +3,9 @@
 part proofs/unknown_names
 
 import ./ballot { Ballot }
+import ./lists { appears_at_most_once, has_no_repeats }
 import ./marks { ballots_with_unknown_name, lists_the_unknown_names }
 import ./promises { lists_first_rank_unknown_names, lists_only_marked_unknown_names }
-import ./setup { has_no_repeats }
 
 // A name on the ballots that isn't a candidate's.
 pub data UnknownName {
@@ -31,7 +31,7 @@ pub fn unknown_at(ranks: [List<Text>], candidates: [Text]) -> List<Text> {
   unknown.sort()
   unknown.dedup()
   prove has_no_repeats(unknown)
-  prove every name: Text { unknown.count_of(name) <= 1 } by { occurs_once_at_most(name, unknown) }
+  prove every name: Text { unknown.count_of(name) <= 1 } by { appears_at_most_once(unknown, name) }
   unknown
 }
 
@@ -74,10 +74,4 @@ pub spec fn is_listing_of(listed: [UnknownName], names: [Text]) -> Bool {
 
 pub spec fn is_ahead(a: UnknownName, b: UnknownName) -> Bool {
   a.ballots > b.ballots or (a.ballots == b.ballots and a.name < b.name)
-}
-
-proof fn occurs_once_at_most(name: Text, names: [Text]) {
-  require has_no_repeats(names)
-
-  claim names.count_of(name) == if names.has(name) { 1 } else { 0 }
 }

@@ -25,7 +25,7 @@ func forManyElections(t *testing.T, check func(t *testing.T, e election.Election
 
 // Some of these begin others, or nearly match a candidate. UTF-16 would put the last two the other
 // way round.
-var unknownNames = []string{
+var inventedUnknownNames = []string{
 	"", "Zed", "Ze", "zed", "Member", "Member 0 ", "\ufeffMember 0",
 	"Jos\u00e9", "Jose\u0301", "\uff5e", "\U0001f600",
 }
@@ -53,7 +53,7 @@ func invent(random *rand.Rand, candidates, seats, ballots int) election.Election
 				if at := random.IntN(1 + candidates); at > 0 {
 					mismarked = append(mismarked, e.Candidates[at-1])
 				} else {
-					mismarked = append(mismarked, unknownNames[random.IntN(len(unknownNames))])
+					mismarked = append(mismarked, inventedUnknownNames[random.IntN(len(inventedUnknownNames))])
 				}
 			}
 			ranks = slices.Insert(ranks, random.IntN(len(ranks)+1), mismarked)

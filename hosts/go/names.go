@@ -4,10 +4,28 @@ import (
 	"strconv"
 	"strings"
 	"unicode"
+
+	"stet/election"
 )
 
-func showNames(names []string) []string {
-	var shown []string
+// shownNames are names that are ready to print, singly or as a list.
+type shownNames []string
+
+func (names shownNames) String() string {
+	return strings.Join(names, ", ")
+}
+
+// at picks out the names at these positions.
+func (names shownNames) at(positions []election.Int) shownNames {
+	var picked shownNames
+	for _, position := range positions {
+		picked = append(picked, names[position])
+	}
+	return picked
+}
+
+func showNames(names []string) shownNames {
+	var shown shownNames
 	for _, name := range names {
 		shown = append(shown, showName(name))
 	}
@@ -17,6 +35,11 @@ func showNames(names []string) []string {
 // showName makes a candidate's name ready to print.
 func showName(name string) string {
 	return isolate(quoteIfUnclear(name))
+}
+
+// showUnknownName always uses quotes, since a member could have written anything, or nothing.
+func showUnknownName(name string) string {
+	return isolate(strconv.Quote(name))
 }
 
 // quoteIfUnclear puts quotes around a name that could otherwise run into the text around it, or

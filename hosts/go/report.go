@@ -4,7 +4,6 @@ import (
 	"fmt"
 	"io"
 	"slices"
-	"strconv"
 	"strings"
 
 	"stet/election"
@@ -33,7 +32,7 @@ var termCountWording = wording{
 
 // A shownCount is the main count or a term count, ready to print.
 type shownCount struct {
-	candidates []string
+	candidates shownNames
 	quota      election.Votes
 	rounds     []election.Round
 	wording    wording
@@ -41,29 +40,8 @@ type shownCount struct {
 
 // report sets a record out for members to read.
 func report(record election.Record) string {
-	count := shownCount{showNames(record.Candidates), record.Quota, record.Rounds, mainCountWording}
-
 	var out strings.Builder
-	ballots := record.Ballots
-	fmt.Fprintf(&out, "Seats: %d\n", record.Seats)
-	fmt.Fprintf(&out, "Tiebreak order: %s\n", names(count, record.Tiebreak))
-	fmt.Fprintf(&out, "Ballots: %d cast, %d counted, %d blank, %d spoiled\n",
-		ballots.Cast, ballots.Counted, ballots.Blank, ballots.Spoiled)
-	fmt.Fprintf(&out, "Mismarks: %d skipped a rank, %d shared a rank, %d repeated a name, %d had an unknown name\n",
-		ballots.WithSkippedRank, ballots.WithSharedRank, ballots.WithRepeatedName, ballots.WithUnknownName)
-	for _, unknown := range record.UnknownNames {
-		fmt.Fprintf(&out, "Unknown name: %s, on %s\n", isolate(strconv.Quote(unknown.Name)), withNoun(unknown.Ballots, "ballot"))
-	}
-	writeRounds(&out, count)
-
-	fmt.Fprintf(&out, "\nWinners: %s\n", strings.Join(showNames(record.Winners), ", "))
-	if record.RunnerUp != nil {
-		writeRunnerUp(&out, count, *record.RunnerUp)
-	}
-	if record.VacantSeats > 0 {
-		fmt.Fprintf(&out, "Vacant seats: %d\n", record.VacantSeats)
-	}
-
+	writeMainCount(&out, record)
 	for i, termCount := range record.TermCounts {
 		writeTermCount(&out, i+1, termCount)
 	}
@@ -71,6 +49,32 @@ func report(record election.Record) string {
 		writeTerms(&out, record)
 	}
 	return out.String()
+}
+
+func writeMainCount(out io.Writer, record election.Record) {
+	count := shownCount{showNames(record.Candidates), record.Quota, record.Rounds, mainCountWording}
+	fmt.Fprintf(out, "Seats: %d\n", record.Seats)
+	fmt.Fprintf(out, "Tiebreak order: %s\n", count.candidates.at(record.Tiebreak))
+	writeBallots(out, record.Ballots, record.UnknownNames)
+	writeRounds(out, count)
+
+	fmt.Fprintf(out, "\nWinners: %s\n", showNames(record.Winners))
+	if record.RunnerUp != nil {
+		writeRunnerUp(out, count, *record.RunnerUp)
+	}
+	if record.VacantSeats > 0 {
+		fmt.Fprintf(out, "Vacant seats: %d\n", record.VacantSeats)
+	}
+}
+
+func writeBallots(out io.Writer, ballots election.BallotSummary, unknownNames []election.UnknownName) {
+	fmt.Fprintf(out, "Ballots: %d cast, %d counted, %d blank, %d spoiled\n",
+		ballots.Cast, ballots.Counted, ballots.Blank, ballots.Spoiled)
+	fmt.Fprintf(out, "Mismarks: %d skipped a rank, %d shared a rank, %d repeated a name, %d had an unknown name\n",
+		ballots.WithSkippedRank, ballots.WithSharedRank, ballots.WithRepeatedName, ballots.WithUnknownName)
+	for _, unknown := range unknownNames {
+		fmt.Fprintf(out, "Unknown name: %s, on %s\n", showUnknownName(unknown.Name), withNoun(unknown.Ballots, "ballot"))
+	}
 }
 
 func writeRunnerUp(out io.Writer, count shownCount, runnerUp election.RunnerUp) {
@@ -84,15 +88,15 @@ func writeTermCount(out io.Writer, number int, termCount election.TermCount) {
 	shortest := withNoun(termCount.MonthsForOthers, "month")
 	fmt.Fprintf(out, "\nTerm count %d: who serves longer than %s\n", number, shortest)
 	fmt.Fprintln(out, "Everyone taking part has won a seat, and keeps it whatever happens in this count.")
-	fmt.Fprintf(out, "Taking part: %s\n", strings.Join(count.candidates, ", "))
+	fmt.Fprintf(out, "Taking part: %s\n", count.candidates)
 	fmt.Fprintf(out, "Seats with a longer term: %d\n", termCount.Seats)
-	fmt.Fprintf(out, "Tiebreak order: %s\n", names(count, termCount.Tiebreak))
+	fmt.Fprintf(out, "Tiebreak order: %s\n", count.candidates.at(termCount.Tiebreak))
 	fmt.Fprintf(out, "Ballots: %d used, %d set aside\n", termCount.BallotsUsed, termCount.BallotsSetAside)
 	writeRounds(out, count)
 
 	others := slices.DeleteFunc(slices.Clone(termCount.Candidates), func(name string) bool { return slices.Contains(termCount.Elected, name) })
-	fmt.Fprintf(out, "\nServing longer than %s: %s\n", shortest, strings.Join(showNames(termCount.Elected), ", "))
-	fmt.Fprintf(out, "Serving %s: %s\n", shortest, strings.Join(showNames(others), ", "))
+	fmt.Fprintf(out, "\nServing longer than %s: %s\n", shortest, showNames(termCount.Elected))
+	fmt.Fprintf(out, "Serving %s: %s\n", shortest, showNames(others))
 }
 
 func writeTerms(out io.Writer, record election.Record) {
@@ -154,7 +158,7 @@ func writeTransfer(out io.Writer, count shownCount, transfer election.Transfer) 
 func writeAnyTie(out io.Writer, count shownCount, tied []election.Int, votes election.Votes, picked, tieRule string) {
 	if len(tied) > 0 {
 		fmt.Fprintf(out, "  Tied at %v: %s. Of these, %s comes %s in the tiebreak order.\n",
-			votes, names(count, tied), picked, tieRule)
+			votes, count.candidates.at(tied), picked, tieRule)
 	}
 }
 
@@ -180,12 +184,4 @@ func writeStandings(out io.Writer, count shownCount, round election.Round) {
 		}
 		fmt.Fprintf(out, line, count.candidates[candidate])
 	}
-}
-
-func names(count shownCount, candidates []election.Int) string {
-	var list []string
-	for _, candidate := range candidates {
-		list = append(list, count.candidates[candidate])
-	}
-	return strings.Join(list, ", ")
 }

@@ -123,14 +123,6 @@ proof fn summary_is_of_the_ballots(readings: [Reading], ballots: [Ballot], candi
   )
 }
 
-proof fn counts_agree<A: Exact, B: Exact>(a: [A], f: fn(A) -> Bool, b: [B], g: fn(B) -> Bool) {
-  require a.size == b.size, every i in 0..a.size { f(a[i]) == g(b[i]) }
-
-  claim a.count(f) == b.count(g)
-
-  if a.size > 0 { counts_agree(a[..a.size - 1], f, b[..b.size - 1], g) }
-}
-
 proof fn rankings_are_of_the_ballots(readings: [Reading], ballots: [Ballot], candidates: [Text]) {
   require readings.size == ballots.size
   require every at, reading in readings { is_reading_of(reading, ballots[at].ranks, candidates) }

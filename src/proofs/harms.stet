@@ -1,12 +1,12 @@
 // Why a record that matches its ballots gives nobody votes that weren't theirs, and withholds none.
 
 import ../ballot { Ballot }
+import ../lists { has_no_repeats }
 import ../marks { choices_above, choices_on, is_what_is_left, is_first_named, rankings_on, stop_of }
 import ../promises {
   ballots_naming, delivered, each_round_follows, follows, has_only_own_votes, has_own_first_marks,
 }
 import ../round { Round, Votes }
-import ../setup { has_no_repeats }
 import ../trail {
   has_passed_on_surplus, matches_ballots, spot_after, totals_match_ballots, votes_with, worth_to,
 }

@@ -2,10 +2,10 @@
 
 import ../ballot { Ballot, are_the_counted_rankings }
 import ../decide { Contest }
+import ../lists { has_no_repeats }
 import ../marks { rankings_on }
 import ../promises { accounts_for, each_round_follows, has_only_own_votes, has_own_first_marks }
 import ../round { Round }
-import ../setup { has_no_repeats }
 import ../term_count { Poll }
 import ../trail { matches_ballots }
 import ./harms { first_marks_are_counted, reading_is_true_to_marks, votes_come_from_marks }

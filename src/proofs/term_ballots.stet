@@ -1,9 +1,10 @@
 // Why a term count that's held on the main count's rankings is true to the ballots as marked.
 
 import ../ballot { Ballot, are_the_counted_rankings }
+import ../lists { are_some_of, has_no_repeats }
 import ../marks { choices_on, rankings_on }
-import ../setup { has_no_repeats, spells }
-import ../term_count { Poll, TermCount, are_some_of, is_held_on }
+import ../setup { spells }
+import ../term_count { Poll, TermCount, is_held_on }
 import ../term_promises {
   among, keeps_the_round_promises, has_only_marked_votes, is_of_the_ballots, rankings_among,
 }

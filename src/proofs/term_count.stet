@@ -9,10 +9,6 @@ pub spec fn is_sound_poll(poll: Poll) -> Bool {
     and every choices in poll.rankings { is_ranking(choices, poll.candidates.size) }
 }
 
-pub spec fn are_some_of(names: [Text], candidates: [Text]) -> Bool {
-  has_no_repeats(names) and every name in names { candidates.has(name) }
-}
-
 // The term count is of the poll's ballots and drawn order, less anyone who isn't taking part.
 pub spec fn is_held_on(term_count: TermCount, poll: Poll) -> Bool {
   opaque

@@ -92,12 +92,6 @@ proof fn splits_in_two(left: [Text], elected: [Text]) {
   }
 }
 
-proof fn appears_at_most_once(names: [Text], name: Text) {
-  require has_no_repeats(names)
-
-  claim names.count_of(name) == if names.has(name) { 1 } else { 0 }
-}
-
 proof fn counts_follow_the_steps(
   left: [Text],
   terms: [Int],
