@@ -22,7 +22,7 @@ import ./src/setup {
 }
 import ./src/term_count { Poll, TermCount }
 import ./src/term_promises {
-  keeps_the_round_promises, follows_the_steps, has_only_marked_votes, is_of_the_ballots, lengths_of,
+  follows_the_steps, has_only_marked_votes, is_of_the_ballots, keeps_the_round_promises, lengths_of,
   rewards_its_winners, shares_out,
 }
 import ./src/terms { Allotment, Term, give_out_terms }
@@ -78,7 +78,7 @@ export fn count(election: Election) -> Record fails Problem {
 
   // ---- The record is true to the ballots ----
   // See also `shuffling_changes_nothing` below, and `well_marked_is_read_as_marked` in
-  // src/marks.stet.
+  // src/proofs/marks.stet.
 
   // The figures for counted, blank, spoiled and mismarked ballots are true of what was marked.
   claim if succeeds {

@@ -4,9 +4,9 @@ part proofs/ballot
 
 import ./lists { counts_agree, has_no_repeats }
 import ./marks {
-  ballots_with_unknown_name, choices_above, chooses_only_whom_it_names, choices_on, is_blank,
-  is_named_above, is_reading_of, is_what_is_left, left_at, lists_the_unknown_names,
-  marks_an_unknown_name, rankings_on, repeats_a_name, skips_a_rank, stop_of, sums_up, is_spoiled,
+  ballots_with_unknown_name, choices_above, choices_on, is_blank, is_named_above, is_reading_of,
+  is_what_is_left, left_at, lists_the_unknown_names, marks_an_unknown_name, rankings_on,
+  repeats_a_name, skips_a_rank, stop_of, sums_up,
 }
 import ./piles { is_ranking }
 import ./promises { lists_first_rank_unknown_names, lists_only_marked_unknown_names }

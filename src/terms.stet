@@ -5,7 +5,7 @@ part proofs/terms
 import ./lists { appears_at_most_once, are_some_of, has_no_repeats }
 import ./term_count { Poll, TermCount, hold_term_count, is_held_on, is_sound_poll }
 import ./term_promises {
-  keeps_the_round_promises, follows_the_steps, lengths_of, rewards_its_winners, shares_out,
+  follows_the_steps, keeps_the_round_promises, lengths_of, rewards_its_winners, shares_out,
 }
 
 pub data Term { winner: Text, months: Int }

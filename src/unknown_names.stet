@@ -58,20 +58,3 @@ pub fn list_unknown_names(take names: List<Text>) -> List<UnknownName> {
   listed.sort_by(unknown => (-unknown.ballots, unknown.name[..]))
   listed
 }
-
-// Each of the names is listed once, with the number of times that it occurs, and no other is.
-pub spec fn is_listing_of(listed: [UnknownName], names: [Text]) -> Bool {
-  (every unknown in listed {
-    unknown.ballots >= 1 and unknown.ballots == names.count_of(unknown.name)
-  })
-    and (every name in names {
-      any unknown in listed { unknown.name == name }
-    })
-    and every j in 0..listed.size {
-      every i in 0..j { listed[i].name != listed[j].name }
-    }
-}
-
-pub spec fn is_ahead(a: UnknownName, b: UnknownName) -> Bool {
-  a.ballots > b.ballots or (a.ballots == b.ballots and a.name < b.name)
-}

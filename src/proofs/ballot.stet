@@ -77,25 +77,11 @@ proof fn summary_is_of_the_ballots(readings: [Reading], ballots: [Ballot], candi
     ballots,
     ballot => choices_on(ballot.ranks, candidates).size > 0,
   )
-  prove every ballot in ballots {
-    not is_blank(ballot.ranks) or choices_on(ballot.ranks, candidates).is_empty()
-  } by {
-    chooses_only_whom_it_names(ballot.ranks, candidates)
-  }
-
   counts_agree(
     readings,
     reading => not is_counted(reading) and not reading.is_marked,
     ballots,
     ballot => is_blank(ballot.ranks),
-  )
-
-  // The prover manages this figure alone, but it's shown in the same way as the rest.
-  counts_agree(
-    readings,
-    reading => not is_counted(reading) and reading.is_marked,
-    ballots,
-    ballot => is_spoiled(ballot.ranks, candidates),
   )
   counts_agree(
     readings,

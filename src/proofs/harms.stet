@@ -2,13 +2,13 @@
 
 import ../ballot { Ballot }
 import ../lists { has_no_repeats }
-import ../marks { choices_above, choices_on, is_what_is_left, is_first_named, rankings_on, stop_of }
+import ../marks { choices_above, choices_on, is_what_is_left, rankings_on }
 import ../promises {
   ballots_naming, delivered, each_round_follows, follows, has_only_own_votes, has_own_first_marks,
 }
 import ../round { Round, Votes }
 import ../trail {
-  has_passed_on_surplus, matches_ballots, spot_after, totals_match_ballots, votes_with, worth_to,
+  has_passed_on_surplus, matches_ballots, spot_after, totals_match_ballots, votes_with,
 }
 
 // The choices are all named on the ballot, and begin with anyone who's alone at its first rank.

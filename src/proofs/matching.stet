@@ -2,7 +2,7 @@
 
 import ../piles { Paper, units_in }
 import ../promises { adds_up, carries_totals, delivered, new_worth }
-import ../round { Round, Standing, Transfer, Votes }
+import ../round { Round, Transfer, Votes }
 import ../trail {
   Spot, ballots_listed, goes, has_passed_on_surplus, matches_ballots, parcels_match_ballots,
   spot_after, totals_match_ballots, votes_with, worth_to,

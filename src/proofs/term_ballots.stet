@@ -2,11 +2,11 @@
 
 import ../ballot { Ballot, are_the_counted_rankings }
 import ../lists { are_some_of, has_no_repeats }
-import ../marks { choices_on, rankings_on }
+import ../marks { rankings_on }
 import ../setup { spells }
 import ../term_count { Poll, TermCount, is_held_on }
 import ../term_promises {
-  among, keeps_the_round_promises, has_only_marked_votes, is_of_the_ballots, rankings_among,
+  among, has_only_marked_votes, is_of_the_ballots, keeps_the_round_promises, rankings_among,
 }
 import ./harms {
   first_marks_are_counted, is_true_to_marks, reading_is_true_to_marks, votes_come_from_marks,
