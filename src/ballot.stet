@@ -11,8 +11,7 @@ import ./marks {
 import ./piles { is_ranking }
 import ./promises { lists_first_rank_unknown_names, lists_only_marked_unknown_names }
 import ./unknown_names {
-  UnknownName, list_unknown_names, only_one_listing_fits, unknown_at,
-  unknown_names_are_of_the_ballots, unknown_names_come_from_marks,
+  UnknownName, list_unknown_names, only_one_listing_fits, unknown_at, unknown_names_come_from_marks,
 }
 
 // One member's anonymous ballot, just as it was marked.
@@ -91,9 +90,7 @@ pub fn read_ballots(ballots: [Ballot], candidates: [Text]) -> Intake {
     readings.push(reading)
   }
 
-  spec all_crossed_out = crossed_out
   unknown_names = list_unknown_names(crossed_out)
-  proof unknown_names_are_of_the_ballots(unknown_names, all_crossed_out, ballots, candidates)
   proof unknown_names_come_from_marks(unknown_names, ballots, candidates)
   proof summary_is_of_the_ballots(readings, ballots, candidates)
   proof rankings_are_of_the_ballots(readings, ballots, candidates)

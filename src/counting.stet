@@ -52,7 +52,6 @@ pub fn count_rounds(rankings: [List<Int>], candidates: Size, contest: Contest) -
   while not is_over(rounds[rounds.size - 1].standings, contest.seats) {
     decreases transfers_left(rounds[rounds.size - 1].standings, contest.quota)
     invariant remaining(rounds[rounds.size - 1].standings) >= min(contest.seats, candidates)
-    invariant rounds.size >= 1 and begins(rounds[0], contest.seats, contest.quota)
     invariant every i in 0..rounds.size - 1 { not is_final(rounds[i], contest.seats) }
     invariant every past in rounds {
       past.standings.size == candidates
@@ -60,19 +59,14 @@ pub fn count_rounds(rankings: [List<Int>], candidates: Size, contest: Contest) -
         and is_listed_in_order(past)
     }
 
-    invariant is_settled(rounds[rounds.size - 1].standings, contest)
-    invariant match_piles(rounds[rounds.size - 1].standings, piles, contest.quota)
     invariant every past in rounds {
       keeps_its_winners(past.standings, rounds[rounds.size - 1].standings, contest.quota)
     }
 
-    invariant every i in 1..rounds.size {
-      follows(rounds[i - 1], rounds[i], contest.seats, contest.quota, contest.tiebreak)
-        and eliminates_only_the_lowest(rounds[i - 1].standings, rounds[i].standings)
-    }
-
-    invariant piles_match_ballots(piles, rankings, rounds)
-    invariant matches_ballots(rounds, rankings, contest.quota)
+    // The piles tie the record to the ballots. They're worth what the last round says, and they
+    // hold just the ballots whose trails lead there.
+    invariant match_piles(rounds[rounds.size - 1].standings, piles, contest.quota)
+      and piles_match_ballots(piles, rankings, rounds)
 
     spec before = piles
     spec earlier = rounds

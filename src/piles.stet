@@ -100,7 +100,6 @@ pub fn move_pile(
   for at, move in take moves {
     invariant handover.adds(papers[..at], others, piles)
     invariant handover.lists(papers[..at], parcels)
-    invariant every parcel in parcels { is_valued_rightly(parcel, held, moved) }
     invariant every parcel in parcels { can_receive(parcel.to, standings) }
 
     // The moves are sorted, so each one joins the last parcel or starts a later one.

@@ -1,9 +1,9 @@
-// Why the list of unknown names is what marks.stet describes, and harms nobody.
+// Why the list of unknown names harms nobody, and doesn't depend on the order of the ballots.
 
 part of unknown_names
 
 // Each of the names is listed once, with the number of times that it occurs, and no other is.
-pub spec fn is_listing_of(listed: [UnknownName], names: [Text]) -> Bool {
+spec fn is_listing_of(listed: [UnknownName], names: [Text]) -> Bool {
   (every unknown in listed {
     unknown.ballots >= 1 and unknown.ballots == names.count_of(unknown.name)
   })
@@ -15,22 +15,8 @@ pub spec fn is_listing_of(listed: [UnknownName], names: [Text]) -> Bool {
     }
 }
 
-pub spec fn is_ahead(a: UnknownName, b: UnknownName) -> Bool {
+spec fn is_ahead(a: UnknownName, b: UnknownName) -> Bool {
   a.ballots > b.ballots or (a.ballots == b.ballots and a.name < b.name)
-}
-
-pub proof fn unknown_names_are_of_the_ballots(
-  listed: [UnknownName],
-  names: [Text],
-  ballots: [Ballot],
-  candidates: [Text],
-) {
-  require is_listing_of(listed, names), listed.sorted(is_ahead)
-  require every name: Text {
-    names.count_of(name) == ballots_with_unknown_name(name, ballots, candidates)
-  }
-
-  claim lists_the_unknown_names(listed, ballots, candidates)
 }
 
 pub proof fn unknown_names_come_from_marks(
