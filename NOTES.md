@@ -33,7 +33,6 @@ count itself, and has to change whenever they do.
 - A candidate's name is never trimmed.
 - A blank name on a ballot is an unknown name. One that's only in the tiebreak order is refused as
   somebody who isn't a candidate.
-- An incomplete tiebreak order is refused even if no tie would have come up.
 - A term has no upper limit.
 - Empty ranks at the bottom of a ballot aren't a mismark.
 - Those who take part in a term count are listed in the order of the list of candidates, as the
@@ -46,7 +45,7 @@ count itself, and has to change whenever they do.
   quote or a control character. Between quotes, it uses Go's escapes.
 - The direction marks around a right-to-left name go outside any quotes, and Arabic-Indic digits
   count as right-to-left text. The name runs in the direction of its first letter as printed, even
-  an escape's, so in a right-to-left name an escape's backslash is on its right.
+  an escape's.
 - Straight after its line of mismarks, the report gives a line for each unknown name, always in
   quotes.
 - The report gives any runner-up straight after its line of winners. If they were tied with other

@@ -1,6 +1,5 @@
 // Counts ranked ballots for several board seats, and returns a record that any member can check.
-// RULES.md gives the rules of the count in a member's words. The claims on `count` are grouped as
-// they are under "What's proved" in README.md, and its steps come after them.
+// RULES.md gives the rules of the count in a member's words.
 
 import ./src/ballot { Ballot, BallotSummary, Intake, order_of_ballots_is_ignored, read_ballots }
 import ./src/counting { count_rounds, elected_names }
@@ -75,6 +74,9 @@ claim max_ballots == 90_000_000_000_000
 // Counts an election by the single transferable vote.
 export fn count(election: Election) -> Record fails Problem {
   require election.ballots.size <= max_ballots
+
+  // These claims are grouped as they are under "What's proved" in README.md. The count's own steps
+  // come after them.
 
   // ---- The record is true to the ballots ----
   // See also `shuffling_changes_nothing` below, and `well_marked_is_read_as_marked` in
